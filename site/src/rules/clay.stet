@@ -1,0 +1,56 @@
+// The clay on the wheel, and what a press does to it.
+//
+// Clay is a stack of rows, each a millimeter tall, with row 0 at the foot. Every distance from the
+// wheel's axis is a whole number of tenths of a millimeter.
+
+pub const tenths_per_mm = 10
+
+// No rib cuts closer to the axis than this, so a pot is never cut in two.
+pub const core_radius = 50
+
+// The side of a rib that faces the axis. `distances` has an entry for each row from `bottom` up.
+pub data Edge { bottom: Int, distances: List<Int> }
+
+// Returns the radius that this edge trims a row down to, or none if it's above or below the row.
+pub fn Edge.reach(self, row: Int) -> Int? {
+  if row < @bottom or row >= @bottom + @distances.size { return none }
+  max(@distances[row - @bottom], core_radius)
+}
+
+// Other modules can't write `radii`, so a press is the only way to change a piece of clay.
+pub type Clay { pub readonly radii: List<Int> }
+
+pub fn Clay.new(take radii: List<Int>) -> Clay { Clay { radii } }
+
+pub fn Clay.height(self) -> Int { @radii.size }
+
+pub fn Clay.pressed(self, edge: Edge) -> Clay {
+  claim result.height() == @height()
+
+  // A press never adds clay, and never cuts through the pot.
+  claim every row in 0..@height() { result.radii[row] <= @radii[row] }
+  claim every row in 0..@height() { result.radii[row] >= min(@radii[row], core_radius) }
+
+  // The rib leaves its own curve wherever it meets clay, and changes nothing else.
+  claim every row in 0..@height() {
+    result.radii[row] == min(@radii[row], edge.reach(row) else @radii[row])
+  }
+
+  Clay { radii: List.filled_by(@radii.size, row => @cut_to(edge, row) else @radii[row]) }
+}
+
+// Returns a row's new radius if the edge would take any clay from it.
+pub fn Clay.cut_to(self, edge: Edge, row: Int) -> Int? {
+  reach = try edge.reach(row)
+  if reach < @radii[row] { reach } else { none }
+}
+
+pub fn Clay.is_cut_by(self, edge: Edge) -> Bool {
+  claim result == any row in 0..@height() { @pressed(edge).radii[row] != @radii[row] }
+
+  for row in 0..@height() {
+    if @cut_to(edge, row) is not none { return true }
+  }
+
+  false
+}
