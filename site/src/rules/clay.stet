@@ -3,7 +3,9 @@
 // Clay is a stack of rows, each a millimeter tall, with row 0 at the foot. Every distance from the
 // wheel's axis is a whole number of tenths of a millimeter.
 
-pub const tenths_per_mm = 10
+pub fn to_mm(tenths: Int) -> F64 { F64(tenths) / 10.0 }
+
+pub fn to_tenths(mm: F64) -> Int { (mm * 10.0).round().to_int_clamped() }
 
 // No rib cuts closer to the axis than this, so a pot is never cut in two.
 pub const core_radius = 50
@@ -15,6 +17,10 @@ pub data Edge { bottom: Int, distances: List<Int> }
 pub fn Edge.reach(self, row: Int) -> Int? {
   if row < @bottom or row >= @bottom + @distances.size { return none }
   max(@distances[row - @bottom], core_radius)
+}
+
+pub fn Edge.moved(self, up: Int, out: Int) -> Edge {
+  Edge { bottom: @bottom + up, distances: @distances.map(distance => distance + out) }
 }
 
 // Other modules can't write `radii`, so a press is the only way to change a piece of clay.
