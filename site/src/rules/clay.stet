@@ -3,6 +3,8 @@
 // Clay is a stack of rows, each a millimeter tall, with row 0 at the foot. Every distance from the
 // wheel's axis is a whole number of tenths of a millimeter.
 
+pub type Radius = Int where it >= 0
+
 pub fn to_mm(tenths: Int) -> F64 { F64(tenths) / 10.0 }
 
 pub fn to_tenths(mm: F64) -> Int { (mm * 10.0).round().to_int_clamped() }
@@ -14,8 +16,8 @@ pub const core_radius = 50
 pub data Edge { bottom: Int, distances: List<Int> }
 
 // Returns the radius that this edge trims a row down to, or none if it's above or below the row.
-pub fn Edge.reach(self, row: Int) -> Int? {
-  if row < @bottom or row >= @bottom + @distances.size { return none }
+pub fn Edge.reach(self, row: Size) -> Radius? {
+  if row < @bottom or row - @distances.size >= @bottom { return none }
   max(@distances[row - @bottom], core_radius)
 }
 
@@ -24,9 +26,9 @@ pub fn Edge.moved(self, up: Int, out: Int) -> Edge {
 }
 
 // Other modules can't write `radii`, so a press is the only way to change a piece of clay.
-pub type Clay { pub readonly radii: List<Int> }
+pub type Clay { pub readonly radii: List<Radius> }
 
-pub fn Clay.new(take radii: List<Int>) -> Clay { Clay { radii } }
+pub fn Clay.new(take radii: List<Radius>) -> Clay { Clay { radii } }
 
 pub fn Clay.height(self) -> Int { @radii.size }
 
@@ -46,7 +48,7 @@ pub fn Clay.pressed(self, edge: Edge) -> Clay {
 }
 
 // Returns a row's new radius if the edge would take any clay from it.
-pub fn Clay.cut_to(self, edge: Edge, row: Int) -> Int? {
+pub fn Clay.cut_to(self, edge: Edge, row: Size) -> Radius? {
   reach = try edge.reach(row)
   if reach < @radii[row] { reach } else { none }
 }

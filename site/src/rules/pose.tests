@@ -12,11 +12,11 @@ test "a flip and half a turn stand the same side on its head" {
 }
 
 test "turning counterclockwise leans the top toward the axis" {
-  edge = Pose { rib: :fin, notch: 15, distance: 600 }.edge()
+  edge = Pose { rib: :fin, notch: 15, row: 50, distance: 600 }.edge()
 
   // At 45 degrees, the side crosses the middle's row 14√2 = 19.8 mm from the middle.
-  expect edge.reach(0) == 402
-  expect edge.reach(10) == 302 and edge.reach(-10) == 502
+  expect edge.reach(50) == 402
+  expect edge.reach(60) == 302 and edge.reach(40) == 502
 }
 
 test "an edge has no gaps, however its rib is held" {
