@@ -1,0 +1,81 @@
+// How a rib follows the player's hand. The outline acts as a soft stop that a rib can rest on and
+// roll along, so the game is about finding a matching curve and not about a steady hand.
+import ./clay { Edge, core_radius }
+import ./pose { Pose, notches_per_turn }
+import ./pot { Pot }
+import ./ribs { Rib }
+
+// The pot stands on a chuck, which lets a rib hang this far below its foot.
+pub const wheel_row = -24
+pub const rows_above_rim = 24
+pub const farthest = 1250
+
+// A rib that's dragged more than 9 mm past the outline breaks through the stop.
+const stop_depth = 90
+
+pub type Move = slide(rows: Int) | push(tenths: Int) | turn(notches: Int) | flip | swap(Rib) | snug
+
+// A rib that's resting on the outline stays on it, unless it's pushed. One that's clear of the
+// outline stops there.
+pub fn moved(pose: Pose, move: Move, pot: Pot) -> Pose {
+  next = within_reach(moved_freely(pose, move), pot)
+  if move is :snug { return snug(next, pot) }
+
+  before = pot.clearance(pose.edge()) else return next
+  after = pot.clearance(next.edge()) else return next
+  keeps_resting = before == 0 and move is not :push(_)
+  if keeps_resting or after < 0 < before { snug(next, pot) } else { next }
+}
+
+fn moved_freely(pose: Pose, move: Move) -> Pose {
+  match move {
+    :slide(rows) => Pose { ..pose, row: pose.row + rows }
+    :push(tenths) => Pose { ..pose, distance: pose.distance - tenths }
+    :turn(notches) => Pose { ..pose, notch: (pose.notch + notches).floor_mod(notches_per_turn) }
+    :flip => upside_down(pose)
+    :swap(rib) => Pose { ..pose, rib }
+    :snug => pose
+  }
+}
+
+// A flip swaps top and bottom, so the same side of the rib goes on facing the clay.
+fn upside_down(pose: Pose) -> Pose {
+  notch = (notches_per_turn / 2 - pose.notch).floor_mod(notches_per_turn)
+  Pose { ..pose, is_flipped: not pose.is_flipped, notch }
+}
+
+// Returns where a rib ends up when it's dragged to `wanted`.
+pub fn dragged(wanted: Pose, pot: Pot) -> Pose {
+  pose = within_reach(wanted, pot)
+  clearance = pot.clearance(pose.edge()) else return pose
+  if -stop_depth <= clearance < 0 { snug(pose, pot) } else { pose }
+}
+
+// Moves a rib straight in or out, until it just touches the outline.
+fn snug(pose: Pose, pot: Pot) -> Pose {
+  clearance = pot.clearance(pose.edge()) else return pose
+  within_reach(Pose { ..pose, distance: pose.distance - clearance }, pot)
+}
+
+// Keeps a rib above the wheel, out of the core, and near enough to the pot to be seen.
+pub fn within_reach(pose: Pose, pot: Pot) -> Pose {
+  edge = pose.edge()
+  lifted = pose.row + max(wheel_row - edge.bottom, 0)
+  Pose {
+    ..pose,
+    row: min(lifted, pot.height() + rows_above_rim),
+    distance: min(pose.distance + depth_in_core(edge), farthest),
+  }
+}
+
+fn depth_in_core(edge: Edge) -> Int {
+  nearest = edge.distances.min() else return 0
+  max(core_radius - nearest, 0)
+}
+
+// A new blank begins with the rib held beside it, 8 mm from its widest part.
+pub fn at_rest(rib: Rib, pot: Pot) -> Pose {
+  pose = Pose { rib, row: pot.height() / 2 }
+  widest = pot.clay.radii.max() else 0
+  Pose { ..pose, distance: widest + 80 - (pose.edge().distances.min() else 0) }
+}

@@ -1,0 +1,41 @@
+const tube = Pot(List.filled(100, 400), List.filled(100, 600))
+const cone = Pot(List.filled_by(100, row => 200 + 3 * row), List.filled(100, 600))
+
+// The fin's straight side is 14 mm from its middle, so it rests on the tube at 54 mm.
+fn fin_at(distance: Int) -> Pose { Pose { rib: :fin, row: 40, distance } }
+
+test "a dragged rib stops at the outline, until it's forced through" {
+  expect dragged(fin_at(560), tube).distance == 560
+  expect dragged(fin_at(450), tube).distance == 540
+  expect dragged(fin_at(449), tube).distance == 449
+}
+
+test "one push stops at the outline, and the next crosses it" {
+  resting = moved(fin_at(543), :push(10), tube)
+  expect resting.distance == 540
+  expect moved(resting, :push(10), tube).distance == 530
+}
+
+test "a resting rib follows the outline as it slides, and a free one doesn't" {
+  resting = moved(fin_at(900), :snug, cone)
+  expect moved(resting, :slide(-10), cone).distance == resting.distance - 30
+  expect moved(fin_at(900), :slide(-10), cone).distance == 900
+}
+
+test "a flip shows the clay the same edge upside down" {
+  pose = Pose { rib: :comma, notch: 17, row: 50, distance: 1000 }
+  flipped = moved(pose, :flip, tube)
+  expect flipped.edge().distances == pose.edge().distances.reversed()
+  expect moved(flipped, :flip, tube) == pose
+}
+
+test "a rib at rest is clear of the clay" {
+  expect not tube.clay.is_cut_by(at_rest(each(Rib.all), tube).edge())
+}
+
+test "a snug rib never gouges, and stays in reach" (rib: Rib, notch: u8, row: i16, distance: i16) {
+  pose = moved(Pose { rib, notch, row, distance }, :snug, cone)
+  expect not cone.would_gouge(pose.edge())
+  expect pose.edge().bottom >= -24 and pose.row <= 124 and pose.distance <= 1250
+  expect pose.edge().distances.all(it => it >= core_radius)
+}
