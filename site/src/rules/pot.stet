@@ -61,7 +61,7 @@ pub fn Pot.pressed(self, edge: Edge) -> Pot {
   claim result.is_gouged() == (@is_gouged() or @would_gouge(edge))
 
   presses = if @clay.is_cut_by(edge) { @presses + 1 } else { @presses }
-  Pot { outline: @outline, clay: @clay.pressed(edge), presses }
+  Pot { outline: copy @outline, clay: @clay.pressed(edge), presses }
 }
 
 // The gouge warning. It's true exactly when a press would cut some row to inside the outline.

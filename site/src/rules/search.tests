@@ -79,6 +79,10 @@ fn finish(choices: [Choice], presses: Int) -> List<Pose>? {
   for first in choices {
     if first.left.has(row) { continue }
     rest = choices.map(it => Choice { ..it, left: it.left.without(it.left.without(first.left)) })
+
+    // It's hopeless if the best of the next presses doesn't do its share of what's left.
+    most_done = first.left.count() - (rest.map(it => it.left.count()).min() else 0)
+    if most_done * (presses - 1) < first.left.count() { continue }
     if finish(best_of(rest), presses - 1) is some(recipe) { return [first.pose] + recipe }
   }
 

@@ -1,0 +1,39 @@
+// A customer's order: an outline, three ribs, and a way to make the one with the others.
+import ./aim
+import ./clay { Radius, to_mm, to_tenths }
+import ./pose { Pose }
+import ./pot { Pot, is_recipe }
+import ./ribs { Rib }
+
+pub data Order {
+  key id: Text,  // A finished pot is saved under this.
+  title: Text,
+  customer: Text,
+  request: Text,
+  thanks: Text,
+  outline: List<Radius>,
+  ribs: [Rib; 3],
+  recipe: List<Pose>,
+}
+
+pub fn Order.par(self) -> Int { @recipe.size }
+
+// A blank is a lumpy barrel that's wider than the widest part of the outline.
+pub fn Order.blank(self) -> Pot {
+  widest = to_mm(@outline.max() else 0)
+  radii: List<Radius> = List.filled_by(@outline.size, row => {
+    from_middle = 2.0 * F64(row) / F64(@outline.size) - 1.0
+    lumps = 0.5 * (F64(row) / 4.3).sin() + 0.6 * (F64(row) / 9.7).sin()
+    to_tenths(widest + 11.0 - 4.0 * from_middle.powi(6) - 1.5 * from_middle + lumps)
+  })
+
+  Pot(@outline, radii)
+}
+
+pub fn Order.can_be_made(self) -> Bool {
+  blank = @blank()
+  edges = @recipe.map(pose => pose.edge())
+  @recipe.all(pose => @ribs.has(pose.rib) and aim.within_reach(pose, blank) == pose)
+    and is_recipe(edges, @outline)
+    and blank.pressed_with_all(edges).matches_order()
+}
