@@ -1,0 +1,102 @@
+// Paints the customer's outline over the clay, and shades what's still to come off.
+import browser
+import ../rules/clay { Clay, Radius, to_mm }
+import ../rules/point { Point }
+import ../rules/pot { fit }
+import ./pen { Pen, on_disc }
+
+const right_color = "#6ff0b0"
+
+// Neighboring rows, from `start` up to but not including `end`.
+type Run { start: Int, end: Int }
+
+fn runs(height: Int, includes: fn(Int) -> Bool) -> List<Run> {
+  var found = List<Run>()
+  for row in 0..height {
+    if not includes(row) { continue }
+    if found.last()?.end == row {
+      found[found.size - 1].end += 1
+    } else {
+      found.push(Run { start: row, end: row + 1 })
+    }
+  }
+
+  found
+}
+
+expect runs(6, row => row != 2) == [Run { start: 0, end: 2 }, Run { start: 3, end: 6 }]
+
+pub fn paint_excess(pen: Pen, clay: Clay, outline: [Radius]) {
+  thick = runs(outline.size, row => fit(clay.radii[row], outline[row]) == :thick)
+  pen.save()
+  trace_between(pen, thick, outline, clay.radii)
+  pen.fill_style = "rgb(58 24 30 / 0.46)"
+  pen.fill()
+  pen.clip()
+
+  pen.begin_path()
+  for start in -180..outline.size by 3 {
+    pen.move_to(-90, start)
+    pen.line_to(90, start + 180)
+  }
+
+  stroke(pen, "rgb(255 214 180 / 0.17)", 0.3)
+  pen.restore()
+}
+
+// The outline is dashed where there's work to do, and solid green where the clay is right.
+pub fn paint_outline(pen: Pen, clay: Clay, outline: [Radius]) {
+  fits = List.filled_by(outline.size, row => fit(clay.radii[row], outline[row]))
+  trace_along(pen, runs(outline.size, row => fits[row] != :right), outline)
+  pen.set_line_dash([1.6, 1.6])
+  stroke(pen, "#fff8ec", 0.55)
+  pen.set_line_dash(List<F64>())
+
+  trace_along(pen, runs(outline.size, row => fits[row] == :right), outline)
+  stroke(pen, right_color, 0.9)
+}
+
+fn stroke(pen: Pen, color: Str, width: F64) {
+  pen.stroke_style = color
+  pen.line_width = width
+  pen.stroke()
+}
+
+// Traces a profile on both sides of the pot.
+fn trace_along(pen: Pen, parts: [Run], radii: [Radius]) {
+  pen.begin_path()
+  for run in parts {
+    for side in [-1.0, 1.0] { add_line(pen, run.points(radii), side) }
+  }
+}
+
+// Traces the area between two profiles, on both sides of the pot.
+fn trace_between(pen: Pen, parts: [Run], inner: [Radius], outer: [Radius]) {
+  pen.begin_path()
+  for run in parts {
+    var points = run.points(inner) + run.points(outer).reversed()
+    if run.start == 0 {
+      points += under_foot(outer[0]).reversed() + under_foot(inner[0])
+    }
+
+    for side in [-1.0, 1.0] { add_line(pen, points, side) }
+  }
+}
+
+// The curve of a foot, from its nearest point round to its side.
+fn under_foot(radius: Radius) -> List<Point> {
+  List.filled_by(10, step => on_disc(0.0, to_mm(radius), F64(10 * step).to_radians()))
+}
+
+fn add_line(pen: Pen, points: [Point], side: F64) {
+  pen.move_to(side * points[0].x, points[0].y)
+  for point in points { pen.line_to(side * point.x, point.y) }
+}
+
+// A run reaches half a row past each of its ends, so that even one row can be seen.
+fn Run.points(self, radii: [Radius]) -> List<Point> {
+  var points: List<Point> = [Point(to_mm(radii[@start]), max(F64(@start) - 0.5, 0.0))]
+  for row in @start..@end { points.push(Point(to_mm(radii[row]), F64(row))) }
+  points.push(Point(to_mm(radii[@end - 1]), min(F64(@end) - 0.5, F64(radii.size - 1))))
+  points
+}

@@ -1,0 +1,25 @@
+// Paints one frame of the workshop.
+import ../rules/pot { Pot }
+import ./body
+import ./camera { Camera }
+import ./guide
+import ./light { Light }
+import ./pen { Pen, look_through }
+import ./studio
+import ./wall { Wall }
+
+pub type Painter { pen: Pen, damp: Light }
+
+pub fn Painter.new(pen: Pen) -> Painter { Painter { pen, damp: Light(:damp) } }
+
+pub fn Painter.paint_studio(self, camera: Camera, spin: F64) {
+  look_through(@pen, camera)
+  studio.paint_room(@pen, camera)
+  studio.paint_wheel(@pen, spin)
+}
+
+pub fn Painter.paint_aiming(self, pot: Pot, spin: F64) {
+  body.paint_clay(@pen, Wall(pot.clay.radii, pot.outline), @damp, spin)
+  guide.paint_excess(@pen, pot.clay, pot.outline)
+  guide.paint_outline(@pen, pot.clay, pot.outline)
+}

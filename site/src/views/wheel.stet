@@ -1,0 +1,38 @@
+// The canvas that shows the wheel.
+import browser
+import ../paint/camera { Camera }
+import ../paint/pen { match_screen }
+import ../paint/scene { Painter }
+import ../workshop
+
+// This is in radians a second.
+const trimming_speed = 5.0
+
+pub view Wheel() {
+  <canvas
+    id="wheel"
+    role="img"
+    aria-label="Clay spinning on the wheel"
+    on.mount={await animate(element)}
+  ></canvas>
+}
+
+fn animate(canvas: HTMLCanvasElement) {
+  painter = Painter(canvas.get_context("2d") else return)
+  var spin = 0.0
+  var last_frame = await Window.next_frame()
+  loop {
+    match_screen(canvas)
+    paint(painter, Camera(F64(canvas.width), F64(canvas.height), workshop.pot), spin)
+
+    now = await Window.next_frame()
+    seconds = (now - last_frame) / 1000.0
+    last_frame = now
+    spin += seconds * trimming_speed
+  }
+}
+
+fn paint(painter: Painter, camera: Camera, spin: F64) {
+  painter.paint_studio(camera, spin)
+  painter.paint_aiming(workshop.pot, spin)
+}
