@@ -40,6 +40,20 @@ h1 em { display: block; color: #eab389; font-size: 1.75rem; }
 
 .stage { grid-area: stage; position: relative; overflow: hidden; background: #1b282b; }
 
+.tools {
+  grid-area: tools;
+  display: flex;
+  flex-wrap: wrap;
+  align-items: center;
+  justify-content: space-between;
+  gap: 0.3rem 0.6rem;
+  min-height: 5.6rem;
+  padding: 0.5rem 1rem;
+  background: #2b2019;
+}
+
+button.large { height: 3rem; padding-inline: 1rem; font-size: 1rem; font-weight: 600; white-space: nowrap; }
+
 @media (max-width: 860px) {
   .workshop {
     grid-template:
@@ -53,5 +67,6 @@ h1 em { display: block; color: #eab389; font-size: 1.75rem; }
   }
 
   .workshop > header { padding: 0.15rem 0.3rem 0.15rem 0.8rem; }
+  .tools { gap: 0.3rem; padding: 0.5rem; }
   h1, h1 em { display: inline; font-size: 1.15rem; }
 }

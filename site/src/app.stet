@@ -1,4 +1,6 @@
+import ./views/status { Status }
 import ./views/ticket { Ticket }
+import ./views/tools { Tools }
 import ./views/wheel { Wheel }
 
 view Page() {
@@ -9,6 +11,8 @@ view Page() {
     <Ticket/>
     <div class="stage">
       <Wheel/>
+      <Status/>
     </div>
+    <Tools/>
   </main>
 }

@@ -29,3 +29,9 @@ pub fn is_clay(color: TestColor) -> Bool { color.r > color.g + 10 }
 
 // Returns the presses, the par and the progress.
 pub fn figures(tab: BrowserTab) -> List<Text> { tab.texts(css(".ticket dd")) }
+
+pub fn advice(tab: BrowserTab) -> Text { tab.texts(css("#advice")).join("") }
+
+pub fn click_times(tab: BrowserTab, target: Str, times: Int) {
+  for _ in 0..times { tab.click(target) }
+}

@@ -2,10 +2,12 @@
 import browser
 import ../rules/clay { Clay, Radius, to_mm }
 import ../rules/point { Point }
-import ../rules/pot { fit }
+import ../rules/pot { Pot, fit }
 import ./pen { Pen, on_disc }
 
 const right_color = "#6ff0b0"
+const promise_color = "#ffd21f"
+const gouge_color = "#f0222b"
 
 // Neighboring rows, from `start` up to but not including `end`.
 type Run { start: Int, end: Int }
@@ -54,6 +56,37 @@ pub fn paint_outline(pen: Pen, clay: Clay, outline: [Radius]) {
 
   trace_along(pen, runs(outline.size, row => fits[row] == :right), outline)
   stroke(pen, right_color, 0.9)
+
+  trace_between(pen, runs(outline.size, row => fits[row] == :gouged), clay.radii, outline)
+  pen.fill_style = "rgb(240 34 43 / 0.3)"
+  pen.fill()
+}
+
+// Fades the clay that a press would take, so that the pot beneath it stands out.
+pub fn paint_cut(pen: Pen, pot: Pot, after: Clay) {
+  cut = runs(pot.height(), row => after.radii[row] < pot.clay.radii[row])
+  trace_between(pen, cut, after.radii, pot.clay.radii)
+  pen.fill_style = "rgb(36 52 55 / 0.55)"
+  pen.fill()
+}
+
+// Marks in gold the outline that a press would reach, and in red the clay that it would gouge.
+pub fn paint_forecast(pen: Pen, pot: Pot, after: Pot) {
+  (fits, new_fits) = (pot.fits(), after.fits())
+  trace_along(
+    pen,
+    runs(pot.height(), row => fits[row] == :thick and new_fits[row] == :right),
+    pot.outline,
+  )
+  stroke(pen, "rgb(255 210 31 / 0.25)", 3.2)
+  stroke(pen, promise_color, 1.2)
+
+  (radii, new_radii) = (pot.clay.radii, after.clay.radii)
+  gouges = runs(pot.height(), row => new_fits[row] == :gouged and new_radii[row] < radii[row])
+  trace_between(pen, gouges, new_radii, pot.outline)
+  pen.fill_style = gouge_color
+  pen.fill()
+  stroke(pen, gouge_color, 1.2)
 }
 
 fn stroke(pen: Pen, color: Str, width: F64) {

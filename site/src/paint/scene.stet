@@ -1,10 +1,12 @@
 // Paints one frame of the workshop.
+import ../rules/pose { Pose }
 import ../rules/pot { Pot }
 import ./body
 import ./camera { Camera }
 import ./guide
 import ./light { Light }
 import ./pen { Pen, look_through }
+import ./steel
 import ./studio
 import ./wall { Wall }
 
@@ -18,8 +20,13 @@ pub fn Painter.paint_studio(self, camera: Camera, spin: F64) {
   studio.paint_wheel(@pen, spin)
 }
 
-pub fn Painter.paint_aiming(self, pot: Pot, spin: F64) {
+pub fn Painter.paint_aiming(self, pot: Pot, pose: Pose, spin: F64) {
+  edge = pose.edge()
+  after = pot.pressed(edge)
   body.paint_clay(@pen, Wall(pot.clay.radii, pot.outline), @damp, spin)
   guide.paint_excess(@pen, pot.clay, pot.outline)
+  guide.paint_cut(@pen, pot, after.clay)
+  steel.paint_rib(@pen, pose, would_gouge: pot.would_gouge(edge))
   guide.paint_outline(@pen, pot.clay, pot.outline)
+  guide.paint_forecast(@pen, pot, after)
 }

@@ -37,3 +37,5 @@ pub fn Order.can_be_made(self) -> Bool {
     and is_recipe(edges, @outline)
     and blank.pressed_with_all(edges).matches_order()
 }
+
+pub fn Order.first_pose(self) -> Pose { aim.at_rest(@ribs[0], @blank()) }

@@ -3,6 +3,7 @@ import browser
 import ../paint/camera { Camera }
 import ../paint/pen { match_screen }
 import ../paint/scene { Painter }
+import ../rules/pose { Pose }
 import ../workshop
 
 // This is in radians a second.
@@ -12,9 +13,15 @@ pub view Wheel() {
   <canvas
     id="wheel"
     role="img"
-    aria-label="Clay spinning on the wheel"
+    aria-label={describe(workshop.pose)}
     on.mount={await animate(element)}
   ></canvas>
+}
+
+fn describe(pose: Pose) -> Text {
+  flipped = if pose.is_flipped { "flipped and " } else { "" }
+  place = "{pose.row} mm up and {pose.middle().x.to_fixed(1)} mm out"
+  "{pose.rib.label} rib, {flipped}turned {pose.degrees()}°, {place}"
 }
 
 fn animate(canvas: HTMLCanvasElement) {
@@ -34,5 +41,5 @@ fn animate(canvas: HTMLCanvasElement) {
 
 fn paint(painter: Painter, camera: Camera, spin: F64) {
   painter.paint_studio(camera, spin)
-  painter.paint_aiming(workshop.pot, spin)
+  painter.paint_aiming(workshop.pot, workshop.pose, spin)
 }

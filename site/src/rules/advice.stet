@@ -1,0 +1,26 @@
+// What the player most needs to know about the pot and the rib as they stand.
+import ./clay { Edge }
+import ./pot { Pot }
+
+pub type Advice =
+  | would_gouge
+  | is_gouged
+  | is_finished
+  | misses_clay
+  | roughs_out           // The press would take clay, but bring none of it to the outline.
+  | gains(percent: Int)  // This is the progress that the pot would then have.
+  | would_finish
+
+pub fn advise(pot: Pot, edge: Edge) -> Advice {
+  // No other advice ever takes the warning's place.
+  claim (result == :would_gouge) == pot.would_gouge(edge)
+
+  if pot.would_gouge(edge) { return :would_gouge }
+  if pot.is_gouged() { return :is_gouged }
+  if pot.matches_order() { return :is_finished }
+  if not pot.clay.is_cut_by(edge) { return :misses_clay }
+
+  after = pot.pressed(edge)
+  if after.matches_order() { return :would_finish }
+  if after.fits() == pot.fits() { :roughs_out } else { :gains(after.percent_right()) }
+}

@@ -1,0 +1,34 @@
+// The line over the wheel that says what a press would do, and warns of a gouge.
+import icons { Icon }
+import ../rules/advice { Advice, advise }
+import ../workshop
+
+pub view Status() {
+  live now = advise(workshop.pot, workshop.edge)
+
+  <p
+    id="advice"
+    role="status"
+    class.alarm={@now is :would_gouge}
+    class.spoiled={@now is :is_gouged}
+    class.promising={@now is :gains(_) | :would_finish}
+    class.finished={@now is :is_finished}
+  >
+    if @now is :would_gouge { <Icon name={icons.triangle_alert}/> }
+    {wording(@now, workshop.pot.presses)}
+  </p>
+}
+
+fn wording(now: Advice, presses: Int) -> Text {
+  match now {
+    :would_gouge => "Gouge! The rib would cut inside the outline."
+    :is_gouged => "The pot is gouged. Undo, or glaze it as it is."
+    :is_finished => "That's the shape! It's ready to glaze."
+    :misses_clay if presses == 0 =>
+      "Drag the rib to the dashed line, and turn it until its edge fits."
+    :misses_clay => "Move the rib to the clay that's still shaded."
+    :roughs_out => "This takes clay, but stops short of the line."
+    :gains(percent) => "Press here, and {percent}% will be on the line."
+    :would_finish => "This press finishes the pot!"
+  }
+}
