@@ -35,3 +35,15 @@ pub fn advice(tab: BrowserTab) -> Text { tab.texts(css("#advice")).join("") }
 pub fn click_times(tab: BrowserTab, target: Str, times: Int) {
   for _ in 0..times { tab.click(target) }
 }
+
+pub fn point_at(tab: BrowserTab, place: Point) {
+  at = pixel(tab, place.x, place.y)
+  tab.point_at(wheel, at.x, at.y)
+}
+
+pub fn drag(tab: BrowserTab, from: Point, to: Point) {
+  point_at(tab, from)
+  tab.pointer_down()
+  point_at(tab, to)
+  tab.pointer_up()
+}

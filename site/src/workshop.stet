@@ -3,6 +3,7 @@ import extra/undo { History }
 import ./rules/aim { Move }
 import ./rules/book
 import ./rules/order { Order }
+import ./rules/point { Point }
 import ./rules/pot { Pot }
 
 pub var order = book.orders[0]
@@ -25,6 +26,8 @@ pub fn begin(next: Order) {
 pub fn start_over() { begin(@order) }
 
 pub fn move_rib(move: Move) { @pose = aim.moved(@pose, move, @pot) }
+
+pub fn drag_rib(middle: Point) { @pose = aim.dragged(@pose.centered_on(middle), @pot) }
 
 pub fn press() {
   if not @would_cut { return }

@@ -10,7 +10,7 @@ import ./steel
 import ./studio
 import ./wall { Wall }
 
-pub type Painter { pen: Pen, damp: Light }
+pub type Painter { pub readonly pen: Pen, damp: Light }
 
 pub fn Painter.new(pen: Pen) -> Painter { Painter { pen, damp: Light(:damp) } }
 

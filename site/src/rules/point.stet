@@ -13,6 +13,9 @@ pub fn Point.mirrored(self) -> Point { Point(-@x, @y) }
 
 pub fn Point.length(self) -> F64 { @x.hypot(@y) }
 
+// The angle from the x axis, in degrees counterclockwise.
+pub fn Point.bearing(self) -> F64 { @y.atan2(@x).to_degrees() }
+
 // Turns counterclockwise around the origin.
 pub fn Point.turned(self, degrees: F64) -> Point {
   (sin, cos) = (degrees.to_radians().sin(), degrees.to_radians().cos())

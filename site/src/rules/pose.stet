@@ -19,6 +19,10 @@ pub fn Pose.degrees(self) -> Int { @notch * degrees_per_notch }
 
 pub fn Pose.middle(self) -> Point { Point(to_mm(@distance), F64(@row)) }
 
+pub fn Pose.centered_on(self, middle: Point) -> Pose {
+  Pose { ..self, row: middle.y.round().to_int_clamped(), distance: to_tenths(middle.x) }
+}
+
 // The rib's polygon, flipped and turned, as offsets from its middle.
 pub fn Pose.shape(self) -> List<Point> {
   @rib.shape()

@@ -3,4 +3,9 @@ canvas {
   inset: 0;
   width: 100%;
   height: 100%;
+  cursor: grab;
+  touch-action: none;
 }
+
+.over-knob { cursor: pointer; }
+.holding { cursor: grabbing; }

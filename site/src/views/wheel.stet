@@ -1,6 +1,8 @@
 // The canvas that shows the wheel.
 import browser
+import ../hand
 import ../paint/camera { Camera }
+import ../paint/knob
 import ../paint/pen { match_screen }
 import ../paint/scene { Painter }
 import ../rules/pose { Pose }
@@ -14,6 +16,13 @@ pub view Wheel() {
     id="wheel"
     role="img"
     aria-label={describe(workshop.pose)}
+    class.holding={hand.is_holding}
+    class.over-knob={hand.is_over_knob}
+    on.pointerdown={hand.take_hold(event)}
+    on.pointermove={hand.follow(event)}
+    on.pointerup={hand.let_go(event)}
+    on.pointercancel={hand.let_go(event)}
+    on.wheel={hand.scroll(event)}
     on.mount={await animate(element)}
   ></canvas>
 }
@@ -42,4 +51,5 @@ fn animate(canvas: HTMLCanvasElement) {
 fn paint(painter: Painter, camera: Camera, spin: F64) {
   painter.paint_studio(camera, spin)
   painter.paint_aiming(workshop.pot, workshop.pose, spin)
+  knob.paint_knob(painter.pen, workshop.pose, hand.knob_bearing, camera)
 }

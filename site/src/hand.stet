@@ -1,0 +1,84 @@
+// What a mouse or a finger does on the wheel. A drag on the rib's knob turns it, and a drag
+// anywhere else slides it, so a finger needn't cover what it's moving.
+import ./paint/camera { Camera }
+import ./paint/knob
+import ./rules/point { Point }
+import ./rules/pose { degrees_per_notch }
+import ./workshop
+
+type Hold =
+  | sliding(offset: Point)               // From the pointer to the rib's middle.
+  | turning(pivot: Point, degrees: F64)  // The bearing of the pointer at the latest notch.
+
+type Grip { pointer: Int, hold: Hold }
+
+var grip: Grip? = none
+var scrolled = 0.0
+pub var is_over_knob = false
+
+pub live is_holding = @grip is not none
+
+// The knob goes round with the pointer, and then springs back to where it's easy to reach.
+pub live knob_bearing = if @grip?.hold is some(:turning(_, degrees)) {
+  degrees
+} else {
+  knob.resting_bearing
+}
+
+fn camera_for(event: PointerEvent) -> Camera { Camera(event.width, event.height, workshop.pot) }
+
+fn is_on_knob(event: PointerEvent) -> Bool {
+  camera = camera_for(event)
+  middle = camera.to_pixel(knob.place(workshop.pose, knob.resting_bearing, camera))
+  middle.minus(Point(event.x, event.y)).length() <= max(knob.radius * camera.scale + 4.0, 26.0)
+}
+
+pub fn take_hold(event: PointerEvent) {
+  is_second_finger = @grip is some(grip) and grip.pointer != event.id
+  if event.button != 0 or is_second_finger { return }
+
+  pivot = workshop.pose.middle()
+  at = camera_for(event).to_world(event.x, event.y)
+  hold: Hold = if is_on_knob(event) {
+    :turning(pivot, at.minus(pivot).bearing())
+  } else {
+    :sliding(pivot.minus(at))
+  }
+
+  @grip = Grip { pointer: event.id, hold }
+}
+
+pub fn follow(event: PointerEvent) {
+  held = @grip else {
+    @is_over_knob = is_on_knob(event)
+    return
+  }
+
+  if held.pointer != event.id { return }
+  at = camera_for(event).to_world(event.x, event.y)
+  match held.hold {
+    :sliding(offset) => workshop.drag_rib(at.plus(offset))
+    :turning(pivot, degrees) => {
+      swing = (at.minus(pivot).bearing() - degrees + 180.0).floor_mod(360.0) - 180.0
+      notches = (swing / F64(degrees_per_notch)).round().to_int_clamped()
+      workshop.move_rib(:turn(notches))
+      @grip = Grip { ..held, hold: :turning(pivot, degrees + F64(notches * degrees_per_notch)) }
+    }
+  }
+}
+
+pub fn let_go(event: PointerEvent) {
+  if @grip?.pointer == event.id { @grip = none }
+}
+
+// A mouse wheel's click is one notch. A trackpad sends many small steps, which are added up.
+pub fn scroll(event: PointerEvent) {
+  is_zooming_page = event.ctrl or event.meta
+  if is_zooming_page { return }
+
+  event.prevent_default()
+  @scrolled += event.dy
+  if @scrolled.abs() < 24.0 { return }
+  workshop.move_rib(:turn(if @scrolled < 0.0 { 1 } else { -1 }))
+  @scrolled = 0.0
+}

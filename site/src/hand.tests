@@ -1,0 +1,63 @@
+import test_tabs { BrowserTab }
+import ./player { advice, color_at, drag, figures, open_workshop, pixel, point_at, wheel }
+
+with test_tabs
+
+// This leaves the fin's middle 42 mm up and 53.9 mm out.
+fn open_with_fin_on_line() -> BrowserTab {
+  tab = open_workshop()
+  tab.click("Fin")
+  tab.click("To the line")
+  tab
+}
+
+test "a rib that's dragged a little too far stops at the outline" {
+  tab = open_with_fin_on_line()
+  drag(tab, Point(60, 42), Point(55, 37))
+  expect tab.name_of(wheel) == "Fin rib, turned 0°, 37 mm up and 53.9 mm out"
+
+  point_at(tab, Point(90, 70))
+  expect tab.name_of(wheel) == "Fin rib, turned 0°, 37 mm up and 53.9 mm out"
+}
+
+test "a rib that's forced through is warned of, and gouges if it's pressed anyway" {
+  tab = open_with_fin_on_line()
+  drag(tab, Point(60, 42), Point(48, 42))
+  expect advice(tab) == "Gouge! The rib would cut inside the outline."
+  red = color_at(tab, 34, 35)
+  expect (red.r, red.g, red.b) == (240, 34, 43)
+
+  tab.click("Press anyway")
+  expect advice(tab) == "The pot is gouged. Undo, or glaze it as it is."
+  expect figures(tab) == ["1", "2", "0%"]
+  tab.click("Undo")
+  expect advice(tab) == "Gouge! The rib would cut inside the outline."
+}
+
+test "the knob and the mouse wheel turn the rib" {
+  tab = open_with_fin_on_line()
+
+  // The knob is 50 mm from the rib's middle at 30 degrees, and this swings it up to 90.
+  drag(tab, Point(53.9 + 43.3, 42.0 + 25.0), Point(53.9, 92))
+  expect tab.name_of(wheel).starts_with("Fin rib, turned 60°, 42 mm up")
+  tab.scroll_by(wheel, 0, 120)
+  expect tab.name_of(wheel).starts_with("Fin rib, turned 57°, 42 mm up")
+  expect advice(tab).starts_with("Press here")
+}
+
+test "a second finger is ignored, and an interrupted touch lets go" {
+  tab = open_with_fin_on_line()
+  (low, high, aside) = (pixel(tab, 80, 10), pixel(tab, 80, 20), pixel(tab, -60, 80))
+  tab.finger_down(wheel, high.x, high.y)
+  tab.finger_down(wheel, aside.x, aside.y, finger: 2)
+  tab.finger_move(wheel, aside.x, low.y, finger: 2)
+  tab.finger_up(finger: 2)
+  expect tab.name_of(wheel).contains("42 mm up")
+  tab.finger_move(wheel, low.x, low.y)
+  expect tab.name_of(wheel).contains("32 mm up")
+
+  tab.cancel_touch()
+  tab.finger_down(wheel, high.x, high.y)
+  tab.finger_move(wheel, low.x, low.y)
+  expect tab.name_of(wheel).contains("22 mm up")
+}
