@@ -1,11 +1,13 @@
 // Paints one frame of the workshop.
 import ../rules/pose { Pose }
 import ../rules/pot { Pot }
+import ../rules/stroke { Stroke }
 import ./body
 import ./camera { Camera }
 import ./guide
 import ./light { Light }
 import ./pen { Pen, look_through }
+import ./ribbon
 import ./steel
 import ./studio
 import ./wall { Wall }
@@ -29,4 +31,17 @@ pub fn Painter.paint_aiming(self, pot: Pot, pose: Pose, spin: F64) {
   steel.paint_rib(@pen, pose, would_gouge: pot.would_gouge(edge))
   guide.paint_outline(@pen, pot.clay, pot.outline)
   guide.paint_forecast(@pen, pot, after)
+}
+
+pub fn Painter.paint_cutting(self, pot: Pot, stroke: Stroke, spin: F64) {
+  clay = stroke.clay()
+  body.paint_clay(@pen, Wall(clay.radii, pot.outline), @damp, spin)
+  guide.paint_excess(@pen, clay, pot.outline)
+  steel.paint_rib(@pen, stroke.pose())
+  guide.paint_outline(@pen, clay, pot.outline)
+}
+
+pub fn Painter.paint_ribbons(self, presses: Int, stroke: Stroke?) {
+  ribbon.paint_trimmings(@pen, if stroke is none { presses } else { presses - 1 })
+  if stroke is some(latest) { ribbon.paint_ribbons(@pen, latest) }
 }

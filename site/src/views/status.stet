@@ -9,6 +9,7 @@ pub view Status() {
   <p
     id="advice"
     role="status"
+    class.hushed={workshop.is_cutting}
     class.alarm={@now is :would_gouge}
     class.spoiled={@now is :is_gouged}
     class.promising={@now is :gains(_) | :would_finish}

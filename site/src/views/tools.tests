@@ -1,5 +1,6 @@
-import test_tabs { css }
-import ../player { advice, click_times, color_at, figures, is_clay, open_workshop, wheel }
+import test_tabs { css, wait }
+import ../player { advice, click_times, color_at, drag, figures, is_clay, open_workshop, wheel }
+import ../rules/point { Point }
 
 with test_tabs
 
@@ -29,6 +30,7 @@ test "a press does what the page forecast, and can't be made twice" {
   tab.click("Press")
   expect figures(tab) == ["1", "2", "39%"]
   expect tab.is_disabled("Press")
+  wait(3s)
   green = color_at(tab, -39.9, 31)
   expect (green.r, green.g, green.b) == (111, 240, 176)
   expect not is_clay(color_at(tab, -43, 43)) and is_clay(color_at(tab, -43, 12))
@@ -43,4 +45,16 @@ test "Undo takes back one press, and a new blank takes back all of them" {
   tab.click("New blank")
   expect figures(tab) == ["0", "2", "0%"]
   expect tab.is_disabled("Undo")
+}
+
+test "Undo in the middle of a cut leaves the blank whole" {
+  tab = open_workshop()
+  for step in ["Fin", "To the line", "Press"] { tab.click(step) }
+  wait(1s)
+  tab.click("Undo")
+  tab.click("Turn left")
+  wait(3s)
+  expect figures(tab) == ["0", "2", "0%"]
+  drag(tab, Point(60, 42), Point(100, 42))
+  expect is_clay(color_at(tab, -47, 43))
 }

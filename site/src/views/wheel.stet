@@ -44,12 +44,21 @@ fn animate(canvas: HTMLCanvasElement) {
     now = await Window.next_frame()
     seconds = (now - last_frame) / 1000.0
     last_frame = now
-    spin += seconds * trimming_speed
+    workshop.advance(seconds)
+    if not Window.matches_media("(prefers-reduced-motion: reduce)") {
+      spin += seconds * trimming_speed
+    }
   }
 }
 
 fn paint(painter: Painter, camera: Camera, spin: F64) {
   painter.paint_studio(camera, spin)
-  painter.paint_aiming(workshop.pot, workshop.pose, spin)
-  knob.paint_knob(painter.pen, workshop.pose, hand.knob_bearing, camera)
+  if workshop.stroke is some(stroke) and stroke.is_cutting() {
+    painter.paint_cutting(workshop.pot, stroke, spin)
+  } else {
+    painter.paint_aiming(workshop.pot, workshop.pose, spin)
+    knob.paint_knob(painter.pen, workshop.pose, hand.knob_bearing, camera)
+  }
+
+  painter.paint_ribbons(workshop.pot.presses, workshop.stroke)
 }
