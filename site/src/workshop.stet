@@ -12,12 +12,14 @@ pub var order = book.orders[0]
 pub var pot = book.orders[0].blank()
 pub var pose = book.orders[0].first_pose()
 pub var stroke: Stroke? = none
+pub var had_hint = false
 var history = History<Pot>.new()
 
 pub live edge = @pose.edge()
 pub live would_cut = @pot.clay.is_cut_by(@edge)
 pub live would_gouge = @pot.would_gouge(@edge)
 pub live is_cutting = @stroke?.is_cutting() else false
+pub live hint = @order.hint(@pot)
 pub live can_undo = @history.can_undo()
 
 pub fn begin(next: Order) {
@@ -25,6 +27,7 @@ pub fn begin(next: Order) {
   @pot = next.blank()
   @pose = next.first_pose()
   @stroke = none
+  @had_hint = false
   @history.clear()
 }
 
@@ -33,6 +36,11 @@ pub fn start_over() { begin(@order) }
 pub fn move_rib(move: Move) { hold_at(aim.moved(@pose, move, @pot)) }
 
 pub fn drag_rib(middle: Point) { hold_at(aim.dragged(@pose.centered_on(middle), @pot)) }
+
+pub fn take_hint() {
+  hold_at(@hint else return)
+  @had_hint = true
+}
 
 // A player who moves on isn't kept waiting for the last cut to play out.
 fn hold_at(next: Pose) {

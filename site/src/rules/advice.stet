@@ -22,5 +22,5 @@ pub fn advise(pot: Pot, edge: Edge) -> Advice {
 
   after = pot.pressed(edge)
   if after.matches_order() { return :would_finish }
-  if after.fits() == pot.fits() { :roughs_out } else { :gains(after.percent_right()) }
+  if after.thick_rows() == pot.thick_rows() { :roughs_out } else { :gains(after.percent_right()) }
 }

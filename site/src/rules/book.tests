@@ -1,3 +1,4 @@
+import ./aim
 import ./search
 
 expect Set.of(orders.map(order => order.id)).size == orders.size
@@ -21,4 +22,18 @@ test "an order can't be made if its recipe stops short, gouges or borrows a rib"
   borrowing.ribs[0] = :anvil
   expect orders[0].can_be_made()
   expect not (short.can_be_made() or gouging.can_be_made() or borrowing.can_be_made())
+}
+
+test "hints finish a pot, whatever safe presses came first" (pick: u8, tries: [(u8, u8); 3]) {
+  order = orders[pick % orders.size]
+  var pot = order.blank()
+  for index, (notch, row) in tries {
+    pot = pot.pressed(aim.moved(Pose { rib: order.ribs[index], notch, row }, :snug, pot).edge())
+  }
+
+  for _ in 0..order.par() {
+    if order.hint(pot) is some(pose) { pot = pot.pressed(pose.edge()) }
+  }
+
+  expect pot.matches_order() and order.hint(pot) is none
 }

@@ -39,3 +39,9 @@ pub fn Order.can_be_made(self) -> Bool {
 }
 
 pub fn Order.first_pose(self) -> Pose { aim.at_rest(@ribs[0], @blank()) }
+
+// Returns the press of the recipe that would do this pot the most good, if any would.
+pub fn Order.hint(self, pot: Pot) -> Pose? {
+  best = try @recipe.min_by(pose => pot.pressed(pose.edge()).thick_rows())
+  if pot.pressed(best.edge()).thick_rows() < pot.thick_rows() { best } else { none }
+}

@@ -49,6 +49,8 @@ pub fn Pot.matches_order(self) -> Bool {
   true
 }
 
+pub fn Pot.thick_rows(self) -> Int { @fits().count(it => it == :thick) }
+
 // This rounds down, so only a pot that matches its order gets to 100.
 pub fn Pot.percent_right(self) -> Int { @fits().count(it => it == :right) * 100 / @height() }
 

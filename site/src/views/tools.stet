@@ -25,6 +25,12 @@ pub view Tools() {
         disabled={not workshop.can_undo}
         on.click={workshop.undo_press()}
       />
+      <Tool
+        label="Hint"
+        icon={icons.lightbulb}
+        disabled={workshop.hint is none}
+        on.click={workshop.take_hint()}
+      />
       <Tool label="New blank" icon={icons.cylinder} on.click={workshop.start_over()}/>
     </div>
     <div class="group finish">

@@ -58,3 +58,13 @@ test "Undo in the middle of a cut leaves the blank whole" {
   drag(tab, Point(60, 42), Point(100, 42))
   expect is_clay(color_at(tab, -47, 43))
 }
+
+test "hints lead to the finished shape" {
+  tab = open_workshop()
+  for step in ["Hint", "Hint", "Press", "Hint"] { tab.click(step) }
+  expect advice(tab) == "This press finishes the pot!"
+  tab.click("Press")
+  expect advice(tab) == "That's the shape! It's ready to glaze."
+  expect figures(tab) == ["2", "2", "100%"]
+  expect tab.is_disabled("Hint")
+}
