@@ -1,7 +1,10 @@
+import widgets/dialog
 import ./views/status { Status }
 import ./views/ticket { Ticket }
 import ./views/tools { Tools }
+import ./views/verdict { GlazeTools, Verdict }
 import ./views/wheel { Wheel }
+import ./workshop
 
 view Page() {
   <main class="workshop dark">
@@ -11,8 +14,13 @@ view Page() {
     <Ticket/>
     <div class="stage">
       <Wheel/>
-      <Status/>
+      if workshop.firing is some(firing) {
+        if firing.is_done() { <Verdict piece={firing.piece}/> }
+      } else {
+        <Status/>
+      }
     </div>
-    <Tools/>
+    if workshop.firing is some(firing) { <GlazeTools piece={firing.piece}/> } else { <Tools/> }
+    <dialog.ConfirmDialog/>
   </main>
 }

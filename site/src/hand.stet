@@ -35,7 +35,7 @@ fn is_on_knob(event: PointerEvent) -> Bool {
 
 pub fn take_hold(event: PointerEvent) {
   is_second_finger = @grip is some(grip) and grip.pointer != event.id
-  if event.button != 0 or is_second_finger { return }
+  if event.button != 0 or is_second_finger or workshop.is_fired { return }
 
   pivot = workshop.pose.middle()
   at = camera_for(event).to_world(event.x, event.y)
@@ -74,7 +74,7 @@ pub fn let_go(event: PointerEvent) {
 // A mouse wheel's click is one notch. A trackpad sends many small steps, which are added up.
 pub fn scroll(event: PointerEvent) {
   is_zooming_page = event.ctrl or event.meta
-  if is_zooming_page { return }
+  if is_zooming_page or workshop.is_fired { return }
 
   event.prevent_default()
   @scrolled += event.dy

@@ -1,8 +1,12 @@
 // What's on the wheel, and everything that the player can do to it.
 import extra/undo { History }
+import widgets/dialog
 import ./rules/aim { Move }
 import ./rules/book
+import ./rules/firing { Firing }
+import ./rules/grade { judge }
 import ./rules/order { Order }
+import ./rules/piece { Glaze, Piece }
 import ./rules/point { Point }
 import ./rules/pose { Pose }
 import ./rules/pot { Pot }
@@ -12,7 +16,8 @@ pub var order = book.orders[0]
 pub var pot = book.orders[0].blank()
 pub var pose = book.orders[0].first_pose()
 pub var stroke: Stroke? = none
-pub var had_hint = false
+pub var firing: Firing? = none
+var had_hint = false
 var history = History<Pot>.new()
 
 pub live edge = @pose.edge()
@@ -20,6 +25,8 @@ pub live would_cut = @pot.clay.is_cut_by(@edge)
 pub live would_gouge = @pot.would_gouge(@edge)
 pub live is_cutting = @stroke?.is_cutting() else false
 pub live hint = @order.hint(@pot)
+pub live is_fired = @firing is not none
+pub live is_cool = @firing?.is_done() else false
 pub live can_undo = @history.can_undo()
 
 pub fn begin(next: Order) {
@@ -27,11 +34,14 @@ pub fn begin(next: Order) {
   @pot = next.blank()
   @pose = next.first_pose()
   @stroke = none
+  @firing = none
   @had_hint = false
   @history.clear()
 }
 
 pub fn start_over() { begin(@order) }
+
+pub fn next_order() { begin(book.after(@order)) }
 
 pub fn move_rib(move: Move) { hold_at(aim.moved(@pose, move, @pot)) }
 
@@ -61,7 +71,30 @@ pub fn undo_press() {
   @stroke = none
 }
 
+pub action glaze() {
+  skip if running
+
+  if not (@pot.matches_order() or @pot.is_gouged()) {
+    detail = "Some clay is still shaded, so the pot would earn no stars."
+    is_sure = await dialog.confirm(
+      "Glaze it unfinished?",
+      detail: detail,
+      accept: "Glaze it anyway",
+      decline: "Keep trimming",
+    )
+    if not is_sure { return }
+  }
+
+  @stroke = none
+  @firing = Firing { piece: Piece(@pot, @order.glaze, judge(@pot, @order.par(), @had_hint)) }
+}
+
+pub fn reglaze(choice: Glaze) {
+  if edit @firing is some(firing) { firing.piece.glaze = choice }
+}
+
 pub fn advance(seconds: F64) {
+  if not @is_cool and edit @firing is some(firing) { firing.seconds += seconds }
   if edit @stroke is some(stroke) { stroke.advance(seconds) }
   if @stroke?.is_over() == true { @stroke = none }
 }

@@ -10,9 +10,9 @@ import ./wall { Wall }
 const columns = 128
 const leans = 180
 
-pub table Finish | shine: F64 | sharpness: F64 | reflection: F64 {
-  damp           | 0.20       | 14.0           | 0.0
-  glossy         | 0.22       | 24.0           | 0.72
+pub table Finish | ambient: F64 | shine: F64 | sharpness: F64 | reflection: F64 {
+  damp           | 0.28         | 0.20       | 14.0           | 0.0
+  glossy         | 0.40         | 0.22       | 24.0           | 0.72
 }
 
 pub type Light { picture: OffscreenCanvas }
@@ -60,7 +60,8 @@ fn Normal.facing(self, x: F64, y: F64, z: F64) -> F64 { max(@x * x + @y * y + @z
 
 // The light comes from a window that's high on the left, and a little bounces back from the right.
 fn overlay(normal: Normal, finish: Finish) -> [u8; 4] {
-  lit = 0.26 + 0.78 * normal.facing(-0.50, 0.42, 0.76) + 0.24 * normal.facing(0.9, -0.3, -0.3)
+  direct = 0.76 * normal.facing(-0.50, 0.42, 0.76)
+  lit = finish.ambient + direct + 0.24 * normal.facing(0.9, -0.3, -0.3)
   shadow = (1.0 - lit).clamp(0.0, 1.0)
   sheen = finish.shine * normal.facing(-0.40, 0.22, 0.89).pow(finish.sharpness)
   gleam = min(sheen + finish.reflection * reflected(normal), 1.0)

@@ -1,9 +1,12 @@
 // Paints one frame of the workshop.
+import ../rules/clay { Radius }
+import ../rules/firing { Firing }
 import ../rules/pose { Pose }
 import ../rules/pot { Pot }
 import ../rules/stroke { Stroke }
 import ./body
 import ./camera { Camera }
+import ./glazing
 import ./guide
 import ./light { Light }
 import ./pen { Pen, look_through }
@@ -12,9 +15,11 @@ import ./steel
 import ./studio
 import ./wall { Wall }
 
-pub type Painter { pub readonly pen: Pen, damp: Light }
+pub type Painter { pub readonly pen: Pen, damp: Light, glossy: Light }
 
-pub fn Painter.new(pen: Pen) -> Painter { Painter { pen, damp: Light(:damp) } }
+pub fn Painter.new(pen: Pen) -> Painter {
+  Painter { pen, damp: Light(:damp), glossy: Light(:glossy) }
+}
 
 pub fn Painter.paint_studio(self, camera: Camera, spin: F64) {
   look_through(@pen, camera)
@@ -44,4 +49,16 @@ pub fn Painter.paint_cutting(self, pot: Pot, stroke: Stroke, spin: F64) {
 pub fn Painter.paint_ribbons(self, presses: Int, stroke: Stroke?) {
   ribbon.paint_trimmings(@pen, if stroke is none { presses } else { presses - 1 })
   if stroke is some(latest) { ribbon.paint_ribbons(@pen, latest) }
+}
+
+pub fn Painter.paint_firing(self, firing: Firing, outline: [Radius], camera: Camera, spin: F64) {
+  wall = Wall(firing.piece.radii, outline)
+  if firing.has_melted() {
+    glazing.paint_glazed(@pen, wall, @glossy, firing.piece.glaze, spin)
+  } else {
+    body.paint_clay(@pen, wall, @damp, spin)
+    glazing.paint_raw_glaze(@pen, wall, @damp, firing.coverage(), spin)
+  }
+
+  if firing.heat() > 0.0 { glazing.paint_heat(@pen, wall, camera, firing.heat()) }
 }

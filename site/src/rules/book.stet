@@ -7,6 +7,12 @@ import ./sketch { outline_through }
 const can_all_be_made: Bool = orders.all(order => order.can_be_made())
 claim can_all_be_made
 
+// The first order follows the last.
+pub fn after(current: Order) -> Order {
+  index = orders.find_where(order => order.id == current.id) else panic("it isn't in the book")
+  orders[(index + 1) % orders.size]
+}
+
 pub const orders: List<Order> = [
   Order {
     id: "cup",
@@ -14,6 +20,7 @@ pub const orders: List<Order> = [
     customer: "Odile, who keeps bees",
     request: "Something to warm both hands on, with a little waist to hold it by.",
     thanks: "It sits in my hands as if it grew there.",
+    glaze: :celadon,
     outline: outline_through([(0, 26), (19, 38), (43, 39), (65, 34), (83, 40)]),
     ribs: [:kidney, :wave, :fin],
     recipe: [
@@ -27,6 +34,7 @@ pub const orders: List<Order> = [
     customer: "Jun, of the night stall",
     request: "Wide enough for broth, and a proper foot so it won't scald the counter.",
     thanks: "My regulars are going to fight over this one.",
+    glaze: :tenmoku,
     outline: outline_through([(0, 29), (8, 29), (27, 45), (48, 58), (62, 61), (75, 65)]),
     ribs: [:kidney, :ginkgo, :comma],
     recipe: [
@@ -41,6 +49,7 @@ pub const orders: List<Order> = [
     customer: "Odile, once again",
     request: "The bees have outdone themselves. Round, please, with a lip for the string.",
     thanks: "Plump as a bumblebee. You shall have the first spoonful.",
+    glaze: :honey,
     outline: outline_through([(0, 30), (21, 43), (51, 51), (73, 41), (89, 33), (101, 37)]),
     ribs: [:fin, :kidney, :comma],
     recipe: [
@@ -55,6 +64,7 @@ pub const orders: List<Order> = [
     customer: "Mr. Achterberg",
     request: "My garden gives me one tulip a year. I'd like to do it justice.",
     thanks: "Now I have only to wait until April.",
+    glaze: :cobalt,
     outline: outline_through([
       (0, 20), (17, 35), (40, 38), (67, 23), (95, 14), (113, 14), (128, 20),
     ]),
@@ -71,6 +81,7 @@ pub const orders: List<Order> = [
     customer: "The Harbor Players",
     request: "The king is poisoned in act three. It has to look good from the back row.",
     thanks: "He has never been so glad to die.",
+    glaze: :oxblood,
     outline: outline_through([
       (0, 34), (11, 21), (29, 13), (48, 15), (66, 33), (91, 40), (114, 37), (129, 39),
     ]),
@@ -88,6 +99,7 @@ pub const orders: List<Order> = [
     customer: "Madam Shen",
     request: "High shoulders, and a mouth just wide enough for one winter branch.",
     thanks: "My grandmother had its twin. Thank you.",
+    glaze: :snow,
     outline: outline_through([
       (0, 27), (21, 29), (60, 41), (95, 51), (116, 42), (130, 21), (140, 18), (150, 23),
     ]),
@@ -105,6 +117,7 @@ pub const orders: List<Order> = [
     customer: "Tomás, the ferryman",
     request: "Two bellies and a waist, so I can tie it to the rail.",
     thanks: "That'll ride out any crossing.",
+    glaze: :tenmoku,
     outline: outline_through([
       (0, 24), (17, 41), (38, 45), (61, 34), (78, 21), (98, 29), (115, 26), (131, 12), (151, 15),
     ]),
@@ -123,6 +136,7 @@ pub const orders: List<Order> = [
     customer: "Ingrid, at the lighthouse",
     request: "The big lamp is no good for reading. Give it a knob that I can grip in mittens.",
     thanks: "The second finest light on this coast.",
+    glaze: :celadon,
     outline: outline_through([
       (0, 38), (11, 35), (25, 18), (37, 14), (57, 25), (76, 20), (104, 12), (121, 15), (134, 22),
       (147, 21), (158, 25),
@@ -142,6 +156,7 @@ pub const orders: List<Order> = [
     customer: "The Marrow Society",
     request: "For this year's heaviest marrow. It should be frankly too grand.",
     thanks: "Magnificent. The runner-up wept.",
+    glaze: :cobalt,
     outline: outline_through([
       (0, 34), (8, 32), (21, 20), (33, 20), (46, 38), (69, 54), (95, 54), (114, 44), (126, 26),
       (140, 22), (155, 26), (169, 38), (175, 39),

@@ -2,6 +2,7 @@ import ./aim
 import ./search
 
 expect Set.of(orders.map(order => order.id)).size == orders.size
+expect after(orders[0]).id == "bowl" and after(orders[8]).id == "cup"
 
 test "each order has three different ribs, and a blank that's too thick everywhere" {
   order = orders[each(0..orders.size)]

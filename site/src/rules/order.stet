@@ -1,6 +1,7 @@
 // A customer's order: an outline, three ribs, and a way to make the one with the others.
 import ./aim
 import ./clay { Radius, to_mm, to_tenths }
+import ./piece { Glaze }
 import ./pose { Pose }
 import ./pot { Pot, is_recipe }
 import ./ribs { Rib }
@@ -11,6 +12,7 @@ pub data Order {
   customer: Text,
   request: Text,
   thanks: Text,
+  glaze: Glaze,
   outline: List<Radius>,
   ribs: [Rib; 3],
   recipe: List<Pose>,

@@ -19,6 +19,7 @@
 .rib[aria-pressed="true"] { background: #3a2d22; box-shadow: inset 0 0 0 1.5px var(--gold); }
 .tool.rib[aria-pressed="true"] svg { fill: #e2edf1; }
 .finish :first-child { width: 8.2rem; }
+.ready { background: var(--green); color: #0c2a1c; }
 .gouging { background: #d8232a; color: white; }
 
 @media (max-width: 860px) {

@@ -42,6 +42,14 @@ pub view Tools() {
       >
         if workshop.would_gouge { "Press anyway" } else { "Press" }
       </button>
+      <button
+        class="large"
+        class.ready={workshop.pot.matches_order()}
+        disabled={workshop.pot.presses == 0}
+        on.click={workshop.glaze()}
+      >
+        "Glaze"
+      </button>
     </div>
   </div>
 }

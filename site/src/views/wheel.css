@@ -9,3 +9,4 @@ canvas {
 
 .over-knob { cursor: pointer; }
 .holding { cursor: grabbing; }
+.fired { cursor: default; touch-action: auto; }

@@ -8,14 +8,12 @@ import ../paint/scene { Painter }
 import ../rules/pose { Pose }
 import ../workshop
 
-// This is in radians a second.
-const trimming_speed = 5.0
-
 pub view Wheel() {
   <canvas
     id="wheel"
     role="img"
-    aria-label={describe(workshop.pose)}
+    aria-label={if workshop.is_fired { "The glazed pot" } else { describe(workshop.pose) }}
+    class.fired={workshop.is_fired}
     class.holding={hand.is_holding}
     class.over-knob={hand.is_over_knob}
     on.pointerdown={hand.take_hold(event)}
@@ -45,14 +43,22 @@ fn animate(canvas: HTMLCanvasElement) {
     seconds = (now - last_frame) / 1000.0
     last_frame = now
     workshop.advance(seconds)
-    if not Window.matches_media("(prefers-reduced-motion: reduce)") {
-      spin += seconds * trimming_speed
-    }
+    spin += seconds * radians_a_second()
   }
+}
+
+fn radians_a_second() -> F64 {
+  if Window.matches_media("(prefers-reduced-motion: reduce)") { return 0.0 }
+  if workshop.is_fired { 0.6 } else { 5.0 }
 }
 
 fn paint(painter: Painter, camera: Camera, spin: F64) {
   painter.paint_studio(camera, spin)
+  if workshop.firing is some(firing) {
+    painter.paint_firing(firing, workshop.pot.outline, camera, spin)
+    return
+  }
+
   if workshop.stroke is some(stroke) and stroke.is_cutting() {
     painter.paint_cutting(workshop.pot, stroke, spin)
   } else {

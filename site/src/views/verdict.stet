@@ -1,0 +1,63 @@
+// What's shown once a pot is fired: the customer's verdict, and a choice of glazes.
+import ../rules/order { Order }
+import ../rules/piece { Glaze, Piece }
+import ../workshop
+import ./stars { Stars }
+
+pub view Verdict(piece: Piece) {
+  <section class="verdict" role="status">
+    <Stars count={piece.grade.stars}/>
+    <h2>{piece.grade.title}</h2>
+    <p class="remark">"“{remark(piece, workshop.order)}”"</p>
+    <p class="score">{score(piece, workshop.order.par())}</p>
+  </section>
+}
+
+fn remark(piece: Piece, order: Order) -> Text {
+  match piece.grade {
+    :gouged => "It isn't what I drew. It has character, I suppose."
+    :unfinished => "I think that mine is still in there somewhere."
+    :sound | :fine | :masterwork => order.thanks
+  }
+}
+
+fn score(piece: Piece, par: Int) -> Text {
+  tally = "{piece.presses.with_noun("press", "presses")}, and par is {par}."
+  if piece.grade == :fine and piece.presses <= par {
+    "{tally} The hint cost a star."
+  } else {
+    tally
+  }
+}
+
+pub view GlazeTools(piece: Piece) {
+  <div class="tools">
+    <div class="glazes" role="group" aria-label="Glazes">
+      for glaze in Glaze.all {
+        <button
+          class="ghost"
+          aria-pressed={glaze == piece.glaze}
+          on.click={workshop.reglaze(glaze)}
+        >
+          <span style.background-color={glaze.high} style.color={glaze.drip}></span>
+          {glaze.label}
+        </button>
+      }
+    </div>
+
+    // These wait for the kiln, so that a double click on Glaze doesn't skip it.
+    <div class="onward">
+      <button class="large" disabled={not workshop.is_cool} on.click={workshop.start_over()}>
+        "Try again"
+      </button>
+      <button
+        class="large primary"
+        disabled={not workshop.is_cool}
+        autofocus={workshop.is_cool}
+        on.click={workshop.next_order()}
+      >
+        "Next order"
+      </button>
+    </div>
+  </div>
+}
