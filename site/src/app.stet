@@ -1,4 +1,5 @@
 import widgets/dialog
+import ./views/cabinet { Cabinet }
 import ./views/status { Status }
 import ./views/ticket { Ticket }
 import ./views/tools { Tools }
@@ -21,6 +22,7 @@ view Page() {
       }
     </div>
     if workshop.firing is some(firing) { <GlazeTools piece={firing.piece}/> } else { <Tools/> }
+    <Cabinet/>
     <dialog.ConfirmDialog/>
   </main>
 }

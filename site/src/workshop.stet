@@ -1,4 +1,5 @@
 // What's on the wheel, and everything that the player can do to it.
+import storage
 import extra/undo { History }
 import widgets/dialog
 import ./rules/aim { Move }
@@ -10,11 +11,15 @@ import ./rules/piece { Glaze, Piece }
 import ./rules/point { Point }
 import ./rules/pose { Pose }
 import ./rules/pot { Pot }
+import ./rules/shelf { Shelf }
 import ./rules/stroke { Stroke }
 
-pub var order = book.orders[0]
-pub var pot = book.orders[0].blank()
-pub var pose = book.orders[0].first_pose()
+live saved = storage.slot("shelf", Shelf())
+pub live shelf = @saved.value
+
+pub var order = @shelf.first_open_order()
+pub var pot = @order.blank()
+pub var pose = @order.first_pose()
 pub var stroke: Stroke? = none
 pub var firing: Firing? = none
 var had_hint = false
@@ -29,7 +34,19 @@ pub live is_fired = @firing is not none
 pub live is_cool = @firing?.is_done() else false
 pub live can_undo = @history.can_undo()
 
-pub fn begin(next: Order) {
+pub action take_order(next: Order) {
+  skip if running
+
+  has_work = @pot.presses > 0 and not @is_fired
+  if has_work
+      and not await is_sure(
+        "Scrap this pot?",
+        "It hasn't been glazed, so it won't be kept.",
+        "Scrap it",
+      ) {
+    return
+  }
+
   @order = next
   @pot = next.blank()
   @pose = next.first_pose()
@@ -39,9 +56,9 @@ pub fn begin(next: Order) {
   @history.clear()
 }
 
-pub fn start_over() { begin(@order) }
+pub fn start_over() { take_order(@order) }
 
-pub fn next_order() { begin(book.after(@order)) }
+pub fn next_order() { take_order(book.after(@order)) }
 
 pub fn move_rib(move: Move) { hold_at(aim.moved(@pose, move, @pot)) }
 
@@ -76,21 +93,26 @@ pub action glaze() {
 
   if not (@pot.matches_order() or @pot.is_gouged()) {
     detail = "Some clay is still shaded, so the pot would earn no stars."
-    is_sure = await dialog.confirm(
-      "Glaze it unfinished?",
-      detail: detail,
-      accept: "Glaze it anyway",
-      decline: "Keep trimming",
-    )
-    if not is_sure { return }
+    if not await is_sure("Glaze it unfinished?", detail, "Glaze it anyway") { return }
   }
 
   @stroke = none
   @firing = Firing { piece: Piece(@pot, @order.glaze, judge(@pot, @order.par(), @had_hint)) }
+  shelve()
 }
 
 pub fn reglaze(choice: Glaze) {
   if edit @firing is some(firing) { firing.piece.glaze = choice }
+  shelve()
+}
+
+fn shelve() {
+  (made_for, piece) = (@order, @firing?.piece else return)
+  @saved.change(it => it.offer(made_for, piece))
+}
+
+fn is_sure(question: Str, detail: Str, accept: Str) -> Bool {
+  await dialog.confirm(question, detail: detail, accept: accept, decline: "Keep trimming")
 }
 
 pub fn advance(seconds: F64) {

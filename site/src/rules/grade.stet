@@ -1,10 +1,10 @@
 // How a finished pot is judged.
+import json { Json }
 import ./pot { Pot }
 
 // A pot may be this many presses over par and still be fine work.
 const presses_to_spare = 2
 
-// These go from worst to best.
 pub table Grade | stars: Int | title: Str {
   gouged        | 0          | "Gouged"
   unfinished    | 0          | "Still thick"
@@ -12,6 +12,8 @@ pub table Grade | stars: Int | title: Str {
   fine          | 2          | "Fine work"
   masterwork    | 3          | "A masterwork"
 }
+
+Grade is Json
 
 pub fn judge(pot: Pot, par: Int, had_hint: Bool) -> Grade {
   claim (result.stars > 0) == pot.matches_order()

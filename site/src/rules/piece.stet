@@ -1,4 +1,5 @@
 // A pot that has been glazed and fired, and can't be trimmed any more.
+import json { Json }
 import ./clay { Radius }
 import ./grade { Grade }
 import ./pot { Pot }
@@ -13,7 +14,10 @@ pub table Glaze | label: Str | low: Literal | high: Literal | drip: Literal {
   snow          | "Snow"     | "#d8cfbc"    | "#fbf7ee"     | "#238c92"
 }
 
-pub data Piece { radii: List<Radius>, glaze: Glaze, presses: Int, grade: Grade }
+Glaze is Json
+
+pub data Piece { radii: List<Radius>, glaze: Glaze, presses: Size, grade: Grade }
+Piece is Json
 
 pub fn Piece.new(pot: Pot, glaze: Glaze, grade: Grade) -> Piece {
   // What's glazed is the pot that was made, and not the one that was ordered.

@@ -43,6 +43,7 @@ test "Undo takes back one press, and a new blank takes back all of them" {
   tab.click("Undo")
   expect figures(tab) == ["1", "2", "39%"]
   tab.click("New blank")
+  tab.click("Scrap it")
   expect figures(tab) == ["0", "2", "0%"]
   expect tab.is_disabled("Undo")
 }

@@ -1,0 +1,37 @@
+// The player's best pot for each order.
+import json { Json }
+import ./book
+import ./order { Order }
+import ./piece { Piece }
+
+pub type Shelf { pieces: Map<Text, Piece> = Map() }
+pub Shelf is Json
+
+pub fn Shelf.new() -> Shelf { Shelf {} }
+
+// A saved piece of the wrong height was made for some other outline, and is passed over.
+pub fn Shelf.piece_for(self, order: Order) -> Piece? {
+  piece = try @pieces.get(order.id)
+  if piece.radii.size == order.outline.size { piece } else { none }
+}
+
+pub fn Shelf.stars_for(self, order: Order) -> Int { @piece_for(order)?.grade.stars else 0 }
+
+pub fn Shelf.stars(self) -> Int { book.orders.sum(order => @stars_for(order)) }
+
+// The newer piece wins a tie, which is how a change of glaze is kept.
+pub fn Shelf.offer(edit self, order: Order, piece: Piece) {
+  // Trying an order again never loses stars.
+  claim if piece.radii.size == order.outline.size {
+    @stars_for(order) == max((old self).stars_for(order), piece.grade.stars)
+  }
+
+  if @piece_for(order) is some(kept) and merit(kept) > merit(piece) { return }
+  @pieces[order.id] = piece
+}
+
+fn merit(piece: Piece) -> (Int, Int) { (piece.grade.stars, -piece.presses) }
+
+pub fn Shelf.first_open_order(self) -> Order {
+  book.orders.first_where(order => @stars_for(order) == 0) else book.orders[0]
+}

@@ -1,0 +1,26 @@
+.cabinet { grid-area: shelf; display: flex; flex-direction: column; padding: 1rem 1.1rem; overflow-y: auto; }
+h2 { display: flex; justify-content: space-between; align-items: baseline; margin: 0 0 0.4rem; font-size: 1.1rem; font-weight: 400; }
+small { color: #c4b299; font: 0.8rem var(--font-sans); }
+
+.niches {
+  flex: 1;
+  display: grid;
+  grid-template: repeat(3, minmax(5rem, 1fr)) / repeat(3, minmax(0, 1fr));
+  max-height: 29.5rem;
+  border: 4px solid #523a27;
+  border-bottom: 0;
+  border-radius: 4px;
+  background: #150f0c;
+}
+
+button { position: relative; display: block; height: auto; padding: 0; border-radius: 0; box-shadow: inset 0 10px 10px -6px black; }
+button:hover { background: #271c15; }
+button[aria-current="true"] { background: radial-gradient(at 50% 70%, #55401f, #150f0c 75%); }
+canvas { position: absolute; left: 0; bottom: 1.15rem; width: 100%; height: calc(100% - 2.1rem); object-fit: contain; object-position: bottom; }
+.rating { position: absolute; top: 0.25rem; left: 50%; translate: -50%; font-size: 0.7rem; }
+.name { position: absolute; inset: auto 0 0; background: #523a27; color: var(--paper); font-size: 0.72rem; line-height: 1.2rem; text-align: center; }
+[aria-current="true"] .name { background: var(--gold); color: var(--ink); }
+
+@media (max-width: 860px) {
+  .niches { flex: none; height: 23rem; }
+}

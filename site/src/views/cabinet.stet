@@ -1,0 +1,42 @@
+// The cabinet that shows the player's pots, and where an order is chosen.
+import browser
+import json
+import ../paint/miniature { paint_miniature }
+import ../rules/book
+import ../rules/order { Order }
+import ../workshop
+import ./stars { Stars }
+
+pub view Cabinet() {
+  <section class="cabinet">
+    <h2>
+      "Your shelf "
+      <small id="tally">"{workshop.shelf.stars()} of {3 * book.orders.size} stars"</small>
+    </h2>
+    <div class="niches">
+      for order in book.orders { <Niche order={order}/> }
+    </div>
+  </section>
+}
+
+view Niche(order: Order) {
+  live piece = workshop.shelf.piece_for(order)
+  live stars = workshop.shelf.stars_for(order)
+
+  <button
+    class="plain"
+    aria-label={if @piece is none { order.title } else { "{order.title}, {@stars} of 3 stars" }}
+    aria-current={order.id == workshop.order.id}
+    on.click={if order.id != workshop.order.id or workshop.is_fired { workshop.take_order(order) }}
+  >
+    // A new key brings a new canvas, which is painted once.
+    <canvas
+      width="200"
+      height="220"
+      key={json.encode(@piece)}
+      on.mount={paint_miniature(element, order.outline, @piece)}
+    ></canvas>
+    if @piece is not none { <span class="rating"><Stars count={@stars}/></span> }
+    <span class="name">{order.title}</span>
+  </button>
+}

@@ -1,0 +1,68 @@
+import test_tabs { BrowserTab, TestColor, css, wait }
+import ../player { figures, open_workshop }
+
+with test_tabs
+
+fn make_with_hints(tab: BrowserTab) {
+  while tab.is_enabled("Hint") {
+    tab.click("Hint")
+    tab.click("Press")
+  }
+
+  tab.click("Glaze")
+}
+
+fn color_of_cup(tab: BrowserTab) -> TestColor {
+  canvas = css(".niches > :first-child canvas")
+  box = tab.bounding_box(canvas)
+  tab.color_at(canvas, box.width / 2.0, box.height * 0.85)
+}
+
+test "a fired pot goes on the shelf in its glaze, and is there after a reload" {
+  tab = open_workshop()
+  expect tab.texts(css("#tally")) == ["0 of 27 stars"] and color_of_cup(tab).a < 50
+  make_with_hints(tab)
+  expect color_of_cup(tab).g > color_of_cup(tab).r
+  tab.click("Oxblood")
+  tab.reload()
+  expect color_of_cup(tab).r > 2 * color_of_cup(tab).g
+  expect tab.is_visible("Tea cup, 2 of 3 stars")
+  expect tab.texts(css(".ticket h2")) == ["Noodle bowl"]
+}
+
+test "a worse try leaves the better pot on the shelf" {
+  tab = open_workshop()
+  make_with_hints(tab)
+  wait(5s)
+  for step in ["Try again", "Hint", "Press", "Glaze", "Glaze it anyway"] { tab.click(step) }
+  expect tab.texts(css("#tally")) == ["2 of 27 stars"]
+}
+
+test "two tabs fill one shelf" {
+  (first, second) = (open_workshop(), open_workshop())
+  second.click("Honey jar")
+  make_with_hints(first)
+  make_with_hints(second)
+  expect first.texts(css("#tally")) == ["4 of 27 stars"]
+}
+
+test "leaving a half-trimmed pot asks first" {
+  tab = open_workshop()
+  for step in ["Hint", "Press", "Tea cup", "Goblet", "Keep trimming"] { tab.click(step) }
+  expect figures(tab)[..2] == ["1", "2"]
+  for step in ["Goblet", "Scrap it"] { tab.click(step) }
+  expect figures(tab) == ["0", "4", "0%"]
+  expect tab.texts(css(".rib")) == ["Ginkgo", "Anvil", "Fin"]
+}
+
+test "every order can be made at par on the page" {
+  set_time_limit(3m)
+  tab = open_workshop()
+  for title in tab.texts(css(".niches .name")) {
+    tab.click(title)
+    make_with_hints(tab)
+    expect figures(tab)[0] == figures(tab)[1]
+  }
+
+  expect tab.texts(css("#tally")) == ["18 of 27 stars"]
+}
