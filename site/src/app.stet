@@ -1,5 +1,8 @@
 import widgets/dialog
+import widgets/tooltips
+import ./keys
 import ./views/cabinet { Cabinet }
+import ./views/help { Help }
 import ./views/status { Status }
 import ./views/ticket { Ticket }
 import ./views/tools { Tools }
@@ -8,9 +11,10 @@ import ./views/wheel { Wheel }
 import ./workshop
 
 view Page() {
-  <main class="workshop dark">
+  <main class="workshop dark" on.keydown={keys.handle(event)}>
     <header>
       <h1>"Trim the " <em>"Spinning Pot"</em></h1>
+      <Help/>
     </header>
     <Ticket/>
     <div class="stage">
@@ -24,5 +28,6 @@ view Page() {
     if workshop.firing is some(firing) { <GlazeTools piece={firing.piece}/> } else { <Tools/> }
     <Cabinet/>
     <dialog.ConfirmDialog/>
+    <tooltips.Tooltips/>
   </main>
 }

@@ -32,13 +32,13 @@ pub live is_cutting = @stroke?.is_cutting() else false
 pub live hint = @order.hint(@pot)
 pub live is_fired = @firing is not none
 pub live is_cool = @firing?.is_done() else false
+pub live has_work = @pot.presses > 0 and not @is_fired
 pub live can_undo = @history.can_undo()
 
 pub action take_order(next: Order) {
   skip if running
 
-  has_work = @pot.presses > 0 and not @is_fired
-  if has_work
+  if @has_work
       and not await is_sure(
         "Scrap this pot?",
         "It hasn't been glazed, so it won't be kept.",
@@ -91,6 +91,7 @@ pub fn undo_press() {
 pub action glaze() {
   skip if running
 
+  if not @has_work { return }
   if not (@pot.matches_order() or @pot.is_gouged()) {
     detail = "Some clay is still shaded, so the pot would earn no stars."
     if not await is_sure("Glaze it unfinished?", detail, "Glaze it anyway") { return }

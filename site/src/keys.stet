@@ -1,0 +1,39 @@
+// The keyboard. One list feeds both the keys and the help sheet.
+import widgets/shortcuts { Command, Listener }
+import ./rules/aim { Move }
+import ./workshop
+
+pub type Wish = move(Move) | pick(slot: Int) | press | undo | hint | glaze
+
+pub const commands: List<Command<Wish>> = [
+  Command { id: :move(:slide(1)), label: "Slide up", keys: "up" },
+  Command { id: :move(:slide(-1)), label: "Slide down", keys: "down" },
+  Command { id: :move(:push(10)), label: "Slide in", keys: "left" },
+  Command { id: :move(:push(-10)), label: "Slide out", keys: "right" },
+  Command { id: :move(:turn(1)), label: "Turn left", keys: "a" },
+  Command { id: :move(:turn(-1)), label: "Turn right", keys: "d" },
+  Command { id: :move(:flip), label: "Flip", keys: "f" },
+  Command { id: :move(:snug), label: "To the line", keys: "s" },
+  Command { id: :pick(0), label: "First rib", keys: "1" },
+  Command { id: :pick(1), label: "Second rib", keys: "2" },
+  Command { id: :pick(2), label: "Third rib", keys: "3" },
+  Command { id: :press, label: "Press", keys: "p" },
+  Command { id: :undo, label: "Undo", keys: "z" },
+  Command { id: :hint, label: "Hint", keys: "h" },
+  Command { id: :glaze, label: "Glaze", keys: "g" },
+]
+
+var listener = Listener()
+
+pub fn handle(event: KeyEvent) {
+  if workshop.is_fired { return }
+  wish = @listener.press(event, commands) else return
+  match wish {
+    :move(move) => workshop.move_rib(move)
+    :pick(slot) => workshop.move_rib(:swap(workshop.order.ribs[slot]))
+    :press => workshop.press()
+    :undo => workshop.undo_press()
+    :hint => workshop.take_hint()
+    :glaze => workshop.glaze()
+  }
+}

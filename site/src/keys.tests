@@ -1,0 +1,51 @@
+import test_tabs { BrowserTab, css, wait }
+import ./player { advice, figures, open_workshop, wheel }
+
+with test_tabs
+
+fn type_keys(tab: BrowserTab, keys: [(Str, Int)]) {
+  for (key, times) in keys {
+    for _ in 0..times { tab.press(key) }
+  }
+}
+
+test "the cup can be made at par by keys alone, for three stars" {
+  set_time_limit(2m)
+  tab = open_workshop()
+
+  // A hint on an earlier blank isn't held against this one.
+  tab.press("h")
+  tab.click("New blank")
+  type_keys(tab, [("2", 1), ("f", 1), ("d", 2), ("up", 42), ("s", 1), ("p", 2)])
+  type_keys(tab, [("1", 1), ("down", 59), ("a", 58), ("p", 1), ("g", 1)])
+  wait(5s)
+  expect tab.texts(css(".verdict :is(h2, .score)")) == ["A masterwork", "2 presses, and par is 2."]
+  expect tab.texts(css("#tally")) == ["3 of 27 stars"]
+}
+
+test "one step in from the line brings the warning, and one step out clears it" {
+  tab = open_workshop()
+  for key in ["3", "s", "left"] { tab.press(key) }
+  expect advice(tab) == "Gouge! The rib would cut inside the outline."
+  tab.press("right")
+  expect advice(tab) == "Press here, and 39% will be on the line."
+  type_keys(tab, [("right", 3)])
+  expect advice(tab) == "This takes clay, but stops short of the line."
+}
+
+test "keys don't glaze a blank, or change a pot that's fired" {
+  tab = open_workshop()
+  for key in ["g", "p", "z", "h", "p", "h", "p", "g", "z", "left", "p", "g"] { tab.press(key) }
+  expect figures(tab) == ["2", "2", "100%"]
+  expect tab.name_of(wheel) == "The glazed pot"
+}
+
+test "keys do nothing behind the instructions" {
+  tab = open_workshop()
+  tab.click("How to play")
+  for key in ["s", "p"] { tab.press(key) }
+  tab.click("Back to the wheel")
+  expect figures(tab)[0] == "0"
+  for key in ["s", "p"] { tab.press(key) }
+  expect figures(tab)[0] == "1"
+}
