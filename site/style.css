@@ -54,7 +54,12 @@ h1 em { display: block; color: #eab389; font-size: 1.75rem; }
 
 button.large { height: 3rem; padding-inline: 1rem; font-size: 1rem; font-weight: 600; white-space: nowrap; }
 
-@media (max-width: 860px) {
+/* The tools need the window's whole width to stay on one line. */
+@media (max-width: 1240px) {
+  .workshop { grid-template-areas: "header stage" "ticket stage" "shelf stage" "tools tools"; }
+}
+
+@media (max-width: 900px) {
   .workshop {
     grid-template:
       "header" auto

@@ -12,7 +12,7 @@ import ./workshop
 
 view Page() {
   <main class="workshop dark" on.keydown={keys.handle(event)}>
-    <header>
+    <header id="top">
       <h1>"Trim the " <em>"Spinning Pot"</em></h1>
       <Help/>
     </header>

@@ -1,5 +1,5 @@
-import test_tabs { css }
-import ./player { color_at, figures, is_clay, open_workshop }
+import test_tabs { css, wait }
+import ./player { color_at, figures, is_clay, open_workshop, wheel }
 
 with test_tabs
 
@@ -14,4 +14,15 @@ test "the blank is drawn, and is shaded outside the outline" {
   tab = open_workshop()
   expect is_clay(color_at(tab, -47, 43)) and not is_clay(color_at(tab, -52, 43))
   expect color_at(tab, -41, 43).r < color_at(tab, -37, 43).r - 30
+}
+
+test "the wheel and Press are in view together, on a phone or a small laptop" {
+  (width, height) = each((360, 700), (1024, 640))
+  tab = open_workshop()
+  tab.resize(width, height)
+  tab.click("Prize urn")
+  wait(400ms)
+  press = tab.bounding_box("Press")
+  expect tab.bounding_box(wheel).y >= 0.0 and press.y + press.height <= F64(height)
+  expect not tab.overflows_horizontally(css("html"))
 }

@@ -54,6 +54,9 @@ pub action take_order(next: Order) {
   @firing = none
   @had_hint = false
   @history.clear()
+
+  // On a phone, the shelf that the order was chosen from is below the wheel.
+  Window.scroll_into_view("top")
 }
 
 pub fn start_over() { take_order(@order) }

@@ -25,6 +25,12 @@ pub fn match_screen(canvas: HTMLCanvasElement) {
   if canvas.height != height { canvas.height = height }
 }
 
+pub fn snapshot(canvas: HTMLCanvasElement) -> OffscreenCanvas {
+  picture = OffscreenCanvas(canvas.width, canvas.height)
+  if picture.get_context("2d") is some(pen) { pen.draw_image(canvas, 0, 0) }
+  picture
+}
+
 pub fn fill_view(pen: Pen, camera: Camera) {
   corner = camera.bottom_left()
   pen.fill_rect(corner.x, corner.y, camera.width / camera.scale, camera.height / camera.scale)

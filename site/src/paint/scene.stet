@@ -1,4 +1,5 @@
 // Paints one frame of the workshop.
+import browser
 import ../rules/clay { Radius }
 import ../rules/firing { Firing }
 import ../rules/pose { Pose }
@@ -9,21 +10,32 @@ import ./camera { Camera }
 import ./glazing
 import ./guide
 import ./light { Light }
-import ./pen { Pen, look_through }
+import ./pen { Pen, look_through, snapshot }
 import ./ribbon
 import ./steel
 import ./studio
 import ./wall { Wall }
 
-pub type Painter { pub readonly pen: Pen, damp: Light, glossy: Light }
+pub type Painter { pub readonly pen: Pen, damp: Light, glossy: Light, room: Room? = none }
+
+// The room's gradients are slow to paint and never move, so a picture of them is kept.
+type Room { camera: Camera, picture: OffscreenCanvas }
 
 pub fn Painter.new(pen: Pen) -> Painter {
   Painter { pen, damp: Light(:damp), glossy: Light(:glossy) }
 }
 
-pub fn Painter.paint_studio(self, camera: Camera, spin: F64) {
-  look_through(@pen, camera)
-  studio.paint_room(@pen, camera)
+pub fn Painter.paint_studio(edit self, camera: Camera, spin: F64) {
+  if @room is some(room) and room.camera == camera {
+    @pen.reset_transform()
+    @pen.draw_image(room.picture, 0, 0)
+    look_through(@pen, camera)
+  } else {
+    look_through(@pen, camera)
+    studio.paint_room(@pen, camera)
+    @room = Room { camera, picture: snapshot(@pen.canvas) }
+  }
+
   studio.paint_wheel(@pen, spin)
 }
 

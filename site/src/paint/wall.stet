@@ -10,7 +10,7 @@ pub type Wall { radii: List<F64>, pub readonly mouth: F64 }
 
 // A blank is already hollowed to suit its outline, so its rim gets thinner as it's trimmed.
 pub fn Wall.new(radii: [Radius], outline: [Radius]) -> Wall {
-  require radii.size == outline.size and radii.size >= 6
+  require radii.size == outline.size and radii.size >= 2
 
   rim = to_mm(min(radii[radii.size - 1], outline[radii.size - 1]))
   Wall { radii: radii.map(radius => to_mm(radius)), mouth: max(rim - 2.2, 0.0) }
@@ -24,13 +24,17 @@ pub fn Wall.radius(self, height: F64) -> F64 {
   @radii[row] * (1.0 - share) + @radii[row + 1] * share
 }
 
-// The angle by which the wall faces upward. It's measured over a few rows, or the rounding of the
+// The angle by which the wall faces upward. It's averaged over a few rows, or the rounding of the
 // radii would show as stripes.
 pub fn Wall.lean(self, height: F64) -> F64 {
-  middle = height.clamp(2.5, @top() - 2.5)
-  near = @radius(middle - 1.5) - @radius(middle + 1.5)
-  far = @radius(middle - 2.5) - @radius(middle + 2.5)
-  (near + far).atan2(8.0)
+  var total = 0.0
+  for offset in -3..=3 {
+    middle = (height + F64(offset)).clamp(0.5, @top() - 0.5)
+    weight = F64(4 - offset.abs()) / 16.0
+    total += weight * (@radius(middle - 0.5) - @radius(middle + 0.5)).atan()
+  }
+
+  total
 }
 
 pub fn Wall.point(self, height: F64, angle: F64) -> Point {

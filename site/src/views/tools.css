@@ -22,9 +22,10 @@
 .ready { background: var(--green); color: #0c2a1c; }
 .gouging { background: #d8232a; color: white; }
 
-@media (max-width: 860px) {
-  .tool { min-width: 2.5rem; padding: 0.45rem 0.2rem; font-size: 0.68rem; }
-  .rib { width: 3rem; padding: 0.2rem; }
+@media (max-width: 900px) {
+  .group:not(.finish) { gap: 0; }
+  .tool { min-width: 2.3rem; padding: 0.45rem 0.15rem; font-size: 0.66rem; }
+  .rib { width: 2.8rem; padding: 0.2rem; }
   .tool.rib svg { width: 2.1rem; height: 2.1rem; }
   .finish :first-child { width: 7.6rem; }
 }

@@ -25,22 +25,11 @@ p { margin: 0; }
 .glazes [aria-pressed="true"] { background: #3a2d22; box-shadow: inset 0 0 0 1.5px var(--gold); }
 .glazes span { width: 2.1rem; height: 2.1rem; border-radius: 50%; box-shadow: inset 0 0.8rem 0.4rem -0.2rem; }
 
-@media (max-width: 860px) {
-  .verdict {
-    inset: 0.5rem 0.5rem auto;
-    display: flex;
-    flex-wrap: wrap;
-    align-items: center;
-    gap: 0 0.6rem;
-    width: auto;
-    padding: 0.45rem 0.7rem;
-    font-size: 1.1rem;
-    rotate: none;
-  }
-
-  h2 { margin: 0; font-size: 1.15rem; }
-  .remark { width: 100%; font-size: 0.9rem; }
-  .score { margin: 0; }
+@media (max-width: 900px) {
+  .verdict { top: 12%; width: min(13rem, 32%); padding: 0.6rem; font-size: 1.3rem; }
+  h2 { font-size: 1.05rem; }
+  .remark { font-size: 0.9rem; }
+  .score { font-size: 0.75rem; }
   .glazes, .onward { width: 100%; gap: 0.25rem; }
   button { flex: 1; }
   .glazes button { width: auto; }

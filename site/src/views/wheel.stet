@@ -32,12 +32,12 @@ fn describe(pose: Pose) -> Text {
 }
 
 fn animate(canvas: HTMLCanvasElement) {
-  painter = Painter(canvas.get_context("2d") else return)
+  var painter = Painter(canvas.get_context("2d") else return)
   var spin = 0.0
   var last_frame = await Window.next_frame()
   loop {
     match_screen(canvas)
-    paint(painter, Camera(F64(canvas.width), F64(canvas.height), workshop.pot), spin)
+    paint(edit painter, Camera(F64(canvas.width), F64(canvas.height), workshop.pot), spin)
 
     now = await Window.next_frame()
     seconds = (now - last_frame) / 1000.0
@@ -52,7 +52,7 @@ fn radians_a_second() -> F64 {
   if workshop.is_fired { 0.6 } else { 5.0 }
 }
 
-fn paint(painter: Painter, camera: Camera, spin: F64) {
+fn paint(edit painter: Painter, camera: Camera, spin: F64) {
   painter.paint_studio(camera, spin)
   if workshop.firing is some(firing) {
     painter.paint_firing(firing, workshop.pot.outline, camera, spin)
