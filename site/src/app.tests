@@ -4,6 +4,7 @@ import ./player { color_at, figures, is_clay, open_workshop, wheel }
 with test_tabs
 
 test "the page opens at the first order" {
+  set_time_limit(2m)
   tab = open_workshop()
   expect tab.texts(css(".ticket h2")) == ["Tea cup"]
   expect figures(tab) == ["0", "2", "0%"]
@@ -11,12 +12,14 @@ test "the page opens at the first order" {
 
 // At 43 mm up, the cup's outline has a radius of 39 mm, and its blank has one of about 49 mm.
 test "the blank is drawn, and is shaded outside the outline" {
+  set_time_limit(2m)
   tab = open_workshop()
   expect is_clay(color_at(tab, -47, 43)) and not is_clay(color_at(tab, -52, 43))
   expect color_at(tab, -41, 43).r < color_at(tab, -37, 43).r - 30
 }
 
 test "the wheel and Press are in view together, on a phone or a small laptop" {
+  set_time_limit(2m)
   (width, height) = each((360, 700), (1024, 640))
   tab = open_workshop()
   tab.resize(width, height)
@@ -25,4 +28,11 @@ test "the wheel and Press are in view together, on a phone or a small laptop" {
   press = tab.bounding_box("Press")
   expect tab.bounding_box(wheel).y >= 0.0 and press.y + press.height <= F64(height)
   expect not tab.overflows_horizontally(css("html"))
+}
+
+test "nothing that's done at random breaks the page" {
+  set_time_limit(5m)
+  tab = open_workshop()
+  tab.set_frame_rate(1)
+  expect tab.run_random_steps(60) succeeds
 }

@@ -12,6 +12,7 @@ fn open_with_fin_on_line() -> BrowserTab {
 }
 
 test "a rib that's dragged a little too far stops at the outline" {
+  set_time_limit(2m)
   tab = open_with_fin_on_line()
   drag(tab, Point(60, 42), Point(55, 37))
   expect tab.name_of(wheel) == "Fin rib, turned 0°, 37 mm up and 53.9 mm out"
@@ -21,6 +22,7 @@ test "a rib that's dragged a little too far stops at the outline" {
 }
 
 test "a rib that's forced through is warned of, and gouges if it's pressed anyway" {
+  set_time_limit(2m)
   tab = open_with_fin_on_line()
   drag(tab, Point(60, 42), Point(48, 42))
   expect advice(tab) == "Gouge! The rib would cut inside the outline."
@@ -35,6 +37,7 @@ test "a rib that's forced through is warned of, and gouges if it's pressed anywa
 }
 
 test "the knob and the mouse wheel turn the rib" {
+  set_time_limit(2m)
   tab = open_with_fin_on_line()
 
   // The knob is 50 mm from the rib's middle at 30 degrees, and this swings it up to 90.
@@ -46,6 +49,7 @@ test "the knob and the mouse wheel turn the rib" {
 }
 
 test "a second finger is ignored, and an interrupted touch lets go" {
+  set_time_limit(2m)
   tab = open_with_fin_on_line()
   (low, high, aside) = (pixel(tab, 80, 10), pixel(tab, 80, 20), pixel(tab, -60, 80))
   tab.finger_down(wheel, high.x, high.y)
@@ -60,4 +64,17 @@ test "a second finger is ignored, and an interrupted touch lets go" {
   tab.finger_down(wheel, high.x, high.y)
   tab.finger_move(wheel, low.x, low.y)
   expect tab.name_of(wheel).contains("22 mm up")
+}
+
+test "a drag that's interrupted by a question doesn't leave the rib stuck to the pointer" {
+  set_time_limit(2m)
+  tab = open_with_fin_on_line()
+  tab.click("Press")
+  point_at(tab, Point(60, 0))
+  tab.pointer_down()
+  tab.press("g")
+  tab.pointer_up()
+  tab.press("escape")
+  point_at(tab, Point(90, 70))
+  expect tab.name_of(wheel) == "Fin rib, turned 0°, 42 mm up and 53.9 mm out"
 }

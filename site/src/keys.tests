@@ -24,6 +24,7 @@ test "the cup can be made at par by keys alone, for three stars" {
 }
 
 test "one step in from the line brings the warning, and one step out clears it" {
+  set_time_limit(2m)
   tab = open_workshop()
   for key in ["3", "s", "left"] { tab.press(key) }
   expect advice(tab) == "Gouge! The rib would cut inside the outline."
@@ -34,6 +35,7 @@ test "one step in from the line brings the warning, and one step out clears it" 
 }
 
 test "keys don't glaze a blank, or change a pot that's fired" {
+  set_time_limit(2m)
   tab = open_workshop()
   for key in ["g", "p", "z", "h", "p", "h", "p", "g", "z", "left", "p", "g"] { tab.press(key) }
   expect figures(tab) == ["2", "2", "100%"]
@@ -41,6 +43,7 @@ test "keys don't glaze a blank, or change a pot that's fired" {
 }
 
 test "keys do nothing behind the instructions" {
+  set_time_limit(2m)
   tab = open_workshop()
   tab.click("How to play")
   for key in ["s", "p"] { tab.press(key) }

@@ -19,6 +19,7 @@ fn color_of_cup(tab: BrowserTab) -> TestColor {
 }
 
 test "a fired pot goes on the shelf in its glaze, and is there after a reload" {
+  set_time_limit(2m)
   tab = open_workshop()
   expect tab.texts(css("#tally")) == ["0 of 27 stars"] and color_of_cup(tab).a < 50
   make_with_hints(tab)
@@ -31,6 +32,7 @@ test "a fired pot goes on the shelf in its glaze, and is there after a reload" {
 }
 
 test "a worse try leaves the better pot on the shelf" {
+  set_time_limit(2m)
   tab = open_workshop()
   make_with_hints(tab)
   wait(5s)
@@ -39,6 +41,7 @@ test "a worse try leaves the better pot on the shelf" {
 }
 
 test "two tabs fill one shelf" {
+  set_time_limit(2m)
   (first, second) = (open_workshop(), open_workshop())
   second.click("Honey jar")
   make_with_hints(first)
@@ -47,6 +50,7 @@ test "two tabs fill one shelf" {
 }
 
 test "leaving a half-trimmed pot asks first" {
+  set_time_limit(2m)
   tab = open_workshop()
   for step in ["Hint", "Press", "Tea cup", "Goblet", "Keep trimming"] { tab.click(step) }
   expect figures(tab)[..2] == ["1", "2"]

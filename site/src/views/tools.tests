@@ -5,6 +5,7 @@ import ../rules/point { Point }
 with test_tabs
 
 test "the bench has the order's three ribs, and each tool moves the one in hand" {
+  set_time_limit(2m)
   tab = open_workshop()
   expect tab.texts(css(".rib")) == ["Kidney", "Wave", "Fin"]
   tab.click("Fin")
@@ -18,6 +19,7 @@ test "the bench has the order's three ribs, and each tool moves the one in hand"
 // The fin's straight side covers rows 16 to 80, and rests on the cup's belly at 39.9 mm. The
 // outline is within 2 mm of that in rows 19 to 48 and 78 to 80, which is 33 of its 84 rows.
 test "a press does what the page forecast, and can't be made twice" {
+  set_time_limit(2m)
   tab = open_workshop()
   expect tab.is_disabled("Press")
   tab.click("Fin")
@@ -37,6 +39,7 @@ test "a press does what the page forecast, and can't be made twice" {
 }
 
 test "Undo takes back one press, and a new blank takes back all of them" {
+  set_time_limit(2m)
   tab = open_workshop()
   for step in ["Fin", "To the line", "Press", "Wave", "Press"] { tab.click(step) }
   expect figures(tab)[0] == "2"
@@ -49,6 +52,7 @@ test "Undo takes back one press, and a new blank takes back all of them" {
 }
 
 test "Undo in the middle of a cut leaves the blank whole" {
+  set_time_limit(2m)
   tab = open_workshop()
   for step in ["Fin", "To the line", "Press"] { tab.click(step) }
   wait(1s)
@@ -61,6 +65,7 @@ test "Undo in the middle of a cut leaves the blank whole" {
 }
 
 test "hints lead to the finished shape" {
+  set_time_limit(2m)
   tab = open_workshop()
   for step in ["Hint", "Hint", "Press", "Hint"] { tab.click(step) }
   expect advice(tab) == "This press finishes the pot!"

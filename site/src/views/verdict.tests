@@ -5,6 +5,7 @@ import ../rules/point { Point }
 with test_tabs
 
 test "a finished pot is fired and judged, and the next order follows" {
+  set_time_limit(2m)
   tab = open_workshop()
   expect tab.is_disabled("Glaze")
   for step in ["Hint", "Press", "Hint", "Press", "Glaze"] { tab.click(step) }
@@ -26,6 +27,7 @@ test "a finished pot is fired and judged, and the next order follows" {
 // The fin leaves a wall of 39.9 mm from row 16 up. Below it is the blank, where the outline is
 // only 33 mm at row 10.
 test "an unfinished pot is glazed as it is, after a question" {
+  set_time_limit(2m)
   tab = open_workshop()
   for step in ["Fin", "To the line", "Press", "Glaze", "Keep trimming"] { tab.click(step) }
   expect tab.is_enabled("Undo")
@@ -38,6 +40,7 @@ test "an unfinished pot is glazed as it is, after a question" {
 }
 
 test "a gouged pot earns no stars" {
+  set_time_limit(2m)
   tab = open_workshop()
   for step in ["Fin", "To the line"] { tab.click(step) }
   drag(tab, Point(60, 42), Point(45, 42))
