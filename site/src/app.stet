@@ -1,6 +1,8 @@
+import icons { Icon }
 import widgets/dialog
 import widgets/tooltips
 import ./keys
+import ./sound
 import ./views/cabinet { Cabinet }
 import ./views/help { Help }
 import ./views/status { Status }
@@ -14,6 +16,7 @@ view Page() {
   <main class="workshop dark" on.keydown={keys.handle(event)}>
     <header id="top">
       <h1>"Trim the " <em>"Spinning Pot"</em></h1>
+      <SoundSwitch/>
       <Help/>
     </header>
     <Ticket/>
@@ -30,4 +33,12 @@ view Page() {
     <dialog.ConfirmDialog/>
     <tooltips.Tooltips/>
   </main>
+}
+
+view SoundSwitch() {
+  live label = if sound.is_muted { "Turn sound on" } else { "Turn sound off" }
+
+  <button class="ghost icon" aria-label={@label} data-tip={@label} on.click={sound.toggle()}>
+    <Icon name={if sound.is_muted { icons.volume_x } else { icons.volume_2 }}/>
+  </button>
 }

@@ -36,3 +36,10 @@ test "nothing that's done at random breaks the page" {
   tab.set_frame_rate(1)
   expect tab.run_random_steps(60) succeeds
 }
+
+test "sound stays off after a reload" {
+  tab = open_workshop()
+  tab.click("Turn sound off")
+  tab.reload()
+  expect tab.is_visible("Turn sound on")
+}

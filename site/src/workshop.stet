@@ -13,6 +13,7 @@ import ./rules/pose { Pose }
 import ./rules/pot { Pot }
 import ./rules/shelf { Shelf }
 import ./rules/stroke { Stroke }
+import ./sound
 
 live saved = storage.slot("shelf", Shelf())
 pub live shelf = @saved.value
@@ -81,6 +82,7 @@ fn hold_at(next: Pose) {
 
 pub fn press() {
   if not @would_cut { return }
+  sound.scrape(@would_gouge)
   @history.record(@pot)
   @stroke = Stroke(@pot.clay, @pose)
   @pot = @pot.pressed(@edge)
@@ -103,6 +105,12 @@ pub action glaze() {
   @stroke = none
   @firing = Firing { piece: Piece(@pot, @order.glaze, judge(@pot, @order.par(), @had_hint)) }
   shelve()
+}
+
+task ring_when_cool {
+  run while @is_cool
+
+  if @firing is some(firing) { sound.ring(firing.piece.grade.stars) }
 }
 
 pub fn reglaze(choice: Glaze) {

@@ -5,8 +5,8 @@ import ./easing { eased }
 import ./pose { Pose }
 
 // These are in seconds from the start.
-const cut_begins = 0.3
-const cut_ends = 1.6
+pub const cut_begins = 0.3
+pub const cut_ends = 1.6
 const ribbons_land = 2.5
 
 pub type Stroke {
