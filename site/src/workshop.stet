@@ -39,14 +39,8 @@ pub live can_undo = @history.can_undo()
 pub action take_order(next: Order) {
   skip if running
 
-  if @has_work
-      and not await is_sure(
-        "Scrap this pot?",
-        "It hasn't been glazed, so it won't be kept.",
-        "Scrap it",
-      ) {
-    return
-  }
+  detail = "It hasn't been glazed, so it won't be kept."
+  if @has_work and not await is_sure("Scrap this pot?", detail, "Scrap it") { return }
 
   @order = next
   @pot = next.blank()

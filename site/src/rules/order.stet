@@ -1,6 +1,6 @@
 // A customer's order: an outline, three ribs, and a way to make the one with the others.
 import ./aim
-import ./clay { Radius, to_mm, to_tenths }
+import ./clay { Edge, Radius, to_mm, to_tenths }
 import ./piece { Glaze }
 import ./pose { Pose }
 import ./pot { Pot, is_recipe }
@@ -32,9 +32,17 @@ pub fn Order.blank(self) -> Pot {
   Pot(@outline, radii)
 }
 
+pub fn Order.recipe_edges(self) -> List<Edge> { @recipe.map(pose => pose.edge()) }
+
 pub fn Order.can_be_made(self) -> Bool {
+  claim if result {
+    (every pose in @recipe { @ribs.has(pose.rib) })
+      and is_recipe(@recipe_edges(), @outline)
+      and @blank().pressed_with_all(@recipe_edges()).matches_order()
+  }
+
   blank = @blank()
-  edges = @recipe.map(pose => pose.edge())
+  edges = @recipe_edges()
   @recipe.all(pose => @ribs.has(pose.rib) and aim.within_reach(pose, blank) == pose)
     and is_recipe(edges, @outline)
     and blank.pressed_with_all(edges).matches_order()
