@@ -12,10 +12,11 @@ fn make_with_hints(tab: BrowserTab) {
   tab.click("Glaze")
 }
 
-fn color_of_cup(tab: BrowserTab) -> TestColor {
+// Reads the shelf's picture of the cup, low down and a share of the way across.
+fn color_of_cup(tab: BrowserTab, across: F64 = 0.5) -> TestColor {
   canvas = css(".niches > :first-child canvas")
   box = tab.bounding_box(canvas)
-  tab.color_at(canvas, box.width / 2.0, box.height * 0.85)
+  tab.color_at(canvas, box.width * across, box.height * 0.88)
 }
 
 test "a fired pot goes on the shelf in its glaze, and is there after a reload" {
@@ -29,6 +30,16 @@ test "a fired pot goes on the shelf in its glaze, and is there after a reload" {
   expect color_of_cup(tab).r > 2 * color_of_cup(tab).g
   expect tab.is_visible("Tea cup, 2 of 3 stars")
   expect tab.texts(css(".ticket h2")) == ["Noodle bowl"]
+}
+
+test "the shelf shows the lump that was left on a pot, until a better one is made" {
+  set_time_limit(2m)
+  tab = open_workshop()
+  for step in ["Fin", "To the line", "Press", "Glaze", "Glaze it anyway"] { tab.click(step) }
+  expect color_of_cup(tab, across: 0.17).a == 255
+  tab.click("Tea cup, 0 of 3 stars")
+  make_with_hints(tab)
+  expect color_of_cup(tab, across: 0.17).a == 0
 }
 
 test "a worse try leaves the better pot on the shelf" {
