@@ -17,11 +17,22 @@ pub data Edge { bottom: Int, distances: List<Int> }
 
 // Returns the radius that this edge trims a row down to, or none if it's above or below the row.
 pub fn Edge.reach(self, row: Size) -> Radius? {
+  // It covers one row for each of its distances, and no others.
+  claim (result is not none) == (@bottom <= row < @bottom + @distances.size)
+
+  // It gives that row's own distance, but stops 5 mm short of the axis.
+  claim every index, distance in @distances {
+    if row == @bottom + index { result == max(distance, 50) }
+  }
+
   if row < @bottom or row - @distances.size >= @bottom { return none }
   max(@distances[row - @bottom], core_radius)
 }
 
 pub fn Edge.moved(self, up: Int, out: Int) -> Edge {
+  claim result.bottom == @bottom + up and result.distances.size == @distances.size
+  claim every index, distance in @distances { result.distances[index] == distance + out }
+
   Edge { bottom: @bottom + up, distances: @distances.map(distance => distance + out) }
 }
 
@@ -37,11 +48,16 @@ pub fn Clay.pressed(self, edge: Edge) -> Clay {
 
   // A press never adds clay, and never cuts through the pot.
   claim every row in 0..@height() { result.radii[row] <= @radii[row] }
-  claim every row in 0..@height() { result.radii[row] >= min(@radii[row], core_radius) }
+  claim every row in 0..@height() { result.radii[row] >= min(@radii[row], 50) }
 
   // The rib leaves its own curve wherever it meets clay, and changes nothing else.
   claim every row in 0..@height() {
     result.radii[row] == min(@radii[row], edge.reach(row) else @radii[row])
+  }
+
+  // No clay is lost above or below the rib.
+  claim every row in 0..@height() {
+    edge.bottom <= row < edge.bottom + edge.distances.size or result.radii[row] == @radii[row]
   }
 
   Clay { radii: List.filled_by(@radii.size, row => @cut_to(edge, row) else @radii[row]) }

@@ -1,5 +1,12 @@
 const lump = Clay([400, 400, 300, 400, 400])
 
+test "an edge reaches the rows from its bottom to its top, and stops at the core" {
+  edge = Edge { bottom: 2, distances: [380, 49, 51] }
+  expect edge.reach(1) is none and edge.reach(5) is none
+  expect edge.reach(2) == 380 and edge.reach(3) == 50 and edge.reach(4) == 51
+  expect Edge { bottom: 2, distances: [] }.reach(2) is none
+}
+
 test "a press leaves the rib's curve, but doesn't fill a hollow" {
   edge = Edge { bottom: 1, distances: [380, 350, 320] }
   expect lump.pressed(edge).radii == [400, 380, 300, 320, 400]

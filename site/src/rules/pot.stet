@@ -71,6 +71,13 @@ pub fn Pot.would_gouge(self, edge: Edge) -> Bool {
   spec after = @clay.pressed(edge).radii
   claim result == any row in 0..@height() { after[row] < min(@clay.radii[row], @outline[row]) }
 
+  // In terms of the steel alone: some of it is inside both the clay and the outline, in a row where
+  // those are wider than the core.
+  claim result == any row in 0..@height() {
+    0 <= row - edge.bottom < edge.distances.size
+      and max(edge.distances[row - edge.bottom], 50) < min(@clay.radii[row], @outline[row])
+  }
+
   for row, outline in @outline {
     if @clay.cut_to(edge, row) is some(radius) and radius < outline { return true }
   }
