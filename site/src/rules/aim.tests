@@ -23,10 +23,13 @@ test "a resting rib follows the outline as it slides, and a free one doesn't" {
 }
 
 test "a flip shows the clay the same edge upside down" {
-  pose = Pose { rib: :comma, notch: 17, row: 50, distance: 1000 }
-  flipped = moved(pose, :flip, tube)
-  expect flipped.edge().distances == pose.edge().distances.reversed()
-  expect moved(flipped, :flip, tube) == pose
+  rib = each(Rib.all)
+  for notch in 0..120 {
+    pose = Pose { rib, notch, row: 50, distance: 1000 }
+    flipped = moved(pose, :flip, tube)
+    expect flipped.edge().distances == pose.edge().distances.reversed()
+    expect moved(flipped, :flip, tube) == pose
+  }
 }
 
 test "a rib at rest is clear of the clay" {

@@ -25,12 +25,30 @@ pub fn Pose.centered_on(self, middle: Point) -> Pose {
 
 // The rib's polygon, flipped and turned, as offsets from its middle.
 pub fn Pose.shape(self) -> List<Point> {
-  @rib.shape()
-    .map(point => (if @is_flipped { point.mirrored() } else { point }).turned(F64(@degrees())))
+  @rib.shape().map(point => {
+    leveled((if @is_flipped { point.mirrored() } else { point }).turned(F64(@degrees())))
+  })
 }
+
+// A turn isn't exact, so a corner or a flat side that should be level with a row ends up a hair
+// above or below it. Without this, that hair would decide whether the row is cut.
+fn leveled(point: Point) -> Point { Point(point.x, (point.y * 1e9).round() / 1e9) }
 
 // A rib is pushed straight in, so each row is cut by the part of it that's nearest to the axis.
 pub fn Pose.edge(self) -> Edge { near_side(@shape()).moved(@row, @distance) }
+
+// Sliding a rib slides its edge by just as much, and doesn't change its curve.
+pub proof fn edge_follows_rib(from: Pose, to: Pose) {
+  require from.rib == to.rib and from.is_flipped == to.is_flipped and from.notch == to.notch
+
+  claim if from.edge() returns was and to.edge() returns now {
+    now.bottom - was.bottom == to.row - from.row
+      and now.distances.size == was.distances.size
+      and every index, distance in was.distances {
+        now.distances[index] - distance == to.distance - from.distance
+      }
+  }
+}
 
 fn near_side(shape: [Point]) -> Edge {
   heights = shape.map(point => point.y)
