@@ -18,6 +18,15 @@ pub type Move = slide(rows: Int) | push(tenths: Int) | turn(notches: Int) | flip
 // A rib that's resting on the outline stays on it, unless it's pushed. One that's clear of the
 // outline stops there.
 pub fn moved(pose: Pose, move: Move, pot: Pot) -> Pose {
+  // Nothing stops a swap, a flip or a turn, and no other move makes one.
+  claim result.rib == if move is :swap(rib) { rib } else { pose.rib }
+  claim (result.is_flipped != pose.is_flipped) == (move is :flip)
+  claim result.notch == match move {
+    :turn(notches) => (pose.notch + notches).floor_mod(120)
+    :flip => (60 - pose.notch).floor_mod(120)
+    else => pose.notch
+  }
+
   next = within_reach(moved_freely(pose, move), pot)
   if move is :snug { return snug(next, pot) }
 
@@ -46,6 +55,13 @@ fn upside_down(pose: Pose) -> Pose {
 
 // Returns where a rib ends up when it's dragged to `wanted`.
 pub fn dragged(wanted: Pose, pot: Pot) -> Pose {
+  claim result == Pose { ..wanted, row: result.row, distance: result.distance }
+
+  // A drag can put a rib anywhere that it can be held without crossing the outline.
+  claim if can_be_held(wanted, pot) and (pot.clearance(wanted.edge()) else 0) >= 0 {
+    result == wanted
+  }
+
   pose = within_reach(wanted, pot)
   clearance = pot.clearance(pose.edge()) else return pose
   if -stop_depth <= clearance < 0 { snug(pose, pot) } else { pose }
@@ -57,8 +73,30 @@ fn snug(pose: Pose, pot: Pot) -> Pose {
   within_reach(Pose { ..pose, distance: pose.distance - clearance }, pot)
 }
 
+// A player can hold a rib at any notch, if it's above the wheel and out of the core, and its middle
+// is at most 24 mm above the pot and 125 mm from the axis.
+pub spec fn can_be_held(pose: Pose, pot: Pot) -> Bool {
+  0 <= pose.notch < 120
+    and pose.edge().bottom >= -24
+    and pose.row <= pot.height() + 24
+    and pose.distance <= 1250
+    and every distance in pose.edge().distances { distance >= 50 }
+}
+
+pub fn is_in_reach(pose: Pose, pot: Pot) -> Bool {
+  claim result == can_be_held(pose, pot)
+
+  edge = pose.edge()
+  0 <= pose.notch < notches_per_turn
+    and edge.bottom >= wheel_row
+    and depth_in_core(edge) == 0
+    and within_reach(pose, pot) == pose
+}
+
 // Keeps a rib above the wheel, out of the core, and near enough to the pot to be seen.
 pub fn within_reach(pose: Pose, pot: Pot) -> Pose {
+  claim if can_be_held(pose, pot) { result == pose }
+
   edge = pose.edge()
   lifted = pose.row + max(wheel_row - edge.bottom, 0)
   Pose {

@@ -8,6 +8,8 @@ test "each order has three different ribs, and a blank that's too thick everywhe
   order = orders[each(0..orders.size)]
   expect Set.of(order.ribs).size == 3
   expect order.blank().fits().all(it => it == :thick)
+  expect aim.is_in_reach(order.first_pose(), order.blank())
+  expect not order.blank().clay.is_cut_by(order.first_pose().edge())
 }
 
 test "no par can be beaten" {
@@ -23,6 +25,25 @@ test "an order can't be made if its recipe stops short, gouges or borrows a rib"
   borrowing.ribs[0] = :anvil
   expect orders[0].can_be_made()
   expect not (short.can_be_made() or gouging.can_be_made() or borrowing.can_be_made())
+}
+
+// A tube of 40 rows, which one press of the fin's straight side would finish.
+fn tube_made_by(pose: Pose, radius: Int = 400) -> Order {
+  Order { ..orders[0], outline: List.filled(40, radius), recipe: [pose] }
+}
+
+test "an order can't be made by a recipe that works, but that no player could follow" {
+  fin = Pose { rib: :fin, row: 2, distance: 540 }
+  expect tube_made_by(fin).can_be_made()
+
+  through_wheel = tube_made_by(Pose { ..fin, row: 1 })
+  too_far_out = tube_made_by(Pose { ..fin, distance: 1251 }, radius: 1111)
+  in_core = tube_made_by(Pose { ..fin, distance: 189 }, radius: 49)
+  off_the_line = tube_made_by(Pose { ..fin, distance: 541 })
+  for order in [through_wheel, too_far_out, in_core, off_the_line] {
+    expect order.blank().pressed_with_all(order.recipe_edges()).matches_order()
+    expect not order.can_be_made()
+  }
 }
 
 test "hints finish a pot, whatever safe presses came first" (pick: u8, tries: [(u8, u8); 3]) {

@@ -22,6 +22,8 @@ pub fn Order.par(self) -> Int { @recipe.size }
 
 // A blank is a lumpy barrel that's wider than the widest part of the outline.
 pub fn Order.blank(self) -> Pot {
+  claim result.outline == @outline and result.presses == 0
+
   widest = to_mm(@outline.max() else 0)
   radii: List<Radius> = List.filled_by(@outline.size, row => {
     from_middle = 2.0 * F64(row) / F64(@outline.size) - 1.0
@@ -32,7 +34,11 @@ pub fn Order.blank(self) -> Pot {
   Pot(@outline, radii)
 }
 
-pub fn Order.recipe_edges(self) -> List<Edge> { @recipe.map(pose => pose.edge()) }
+pub fn Order.recipe_edges(self) -> List<Edge> {
+  claim result.size == @par() and every index, pose in @recipe { result[index] == pose.edge() }
+
+  @recipe.map(pose => pose.edge())
+}
 
 pub fn Order.can_be_made(self) -> Bool {
   claim if result {
@@ -41,9 +47,18 @@ pub fn Order.can_be_made(self) -> Bool {
       and @blank().pressed_with_all(@recipe_edges()).matches_order()
   }
 
+  // A player can hold each of those poses. It also rests on the outline, where a drag or To the
+  // line stops, so it doesn't have to be hit to a tenth of a millimeter.
+  claim if result {
+    every pose in @recipe {
+      aim.can_be_held(pose, @blank()) and @blank().clearance(pose.edge()) == 0
+    }
+  }
+
   blank = @blank()
   edges = @recipe_edges()
-  @recipe.all(pose => @ribs.has(pose.rib) and aim.within_reach(pose, blank) == pose)
+  @recipe.all(pose => @ribs.has(pose.rib) and aim.is_in_reach(pose, blank))
+    and @recipe.all(pose => blank.clearance(pose.edge()) == 0)
     and is_recipe(edges, @outline)
     and blank.pressed_with_all(edges).matches_order()
 }

@@ -88,6 +88,16 @@ pub fn Pot.would_gouge(self, edge: Edge) -> Bool {
 // Returns how far the edge could move in before it crossed the outline, which is negative if it
 // has already. It's none if the edge is wholly above or below the pot.
 pub fn Pot.clearance(self, edge: Edge) -> Int? {
+  claim every index, distance in edge.distances {
+    if 0 <= edge.bottom + index < @height() {
+      result is some(gap) and gap <= distance - @outline[edge.bottom + index]
+    }
+  }
+
+  claim result is none or any index, distance in edge.distances {
+    0 <= edge.bottom + index < @height() and result == distance - @outline[edge.bottom + index]
+  }
+
   var least: Int? = none
   for index, distance in edge.distances {
     outline = @outline.get(edge.bottom + index) else continue
@@ -110,6 +120,10 @@ pub fn is_recipe(edges: [Edge], outline: [Radius]) -> Bool {
 }
 
 fn is_recipe_for_row(edges: [Edge], row: Size, outline: Radius) -> Bool {
+  spec is_trimmed = any edge in edges { edge.reach(row) is some(reach) and reach - outline <= 20 }
+  spec is_gouged = any edge in edges { edge.reach(row) is some(reach) and reach < outline }
+  claim result == (is_trimmed and not is_gouged)
+
   edges.any(edge => leaves(edge, row, outline) == :right)
     and edges.all(edge => leaves(edge, row, outline) != :gouged)
 }
@@ -124,6 +138,13 @@ pub fn leaves(edge: Edge, row: Size, outline: Radius) -> Fit {
 pub fn Pot.pressed_with_all(self, edges: [Edge]) -> Pot {
   claim if is_recipe(edges, @outline) and not @is_gouged() { result.matches_order() }
 
+  // It gets there by those edges alone.
+  claim result.outline == @outline
+  claim every row in 0..@height() {
+    result.clay.radii[row] == @clay.radii[row]
+      or any edge in edges { edge.reach(row) == result.clay.radii[row] }
+  }
+
   var pot = self
   for done, edge in edges {
     invariant pot.outline == @outline
@@ -137,6 +158,11 @@ pub fn Pot.pressed_with_all(self, edges: [Edge]) -> Pot {
       every earlier in 0..done {
         if edges[earlier].reach(row) is some(reach) { pot.clay.radii[row] <= reach }
       }
+    }
+
+    invariant every row in 0..@height() {
+      pot.clay.radii[row] == @clay.radii[row]
+        or any used in edges { used.reach(row) == pot.clay.radii[row] }
     }
 
     pot = pot.pressed(edge)
