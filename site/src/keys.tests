@@ -1,5 +1,8 @@
 import test_tabs { BrowserTab, css, wait }
 import ./player { advice, figures, open_workshop, wheel }
+import ./rules/book
+import ./rules/pose { Pose }
+import ./rules/pot { Pot }
 
 with test_tabs
 
@@ -21,6 +24,30 @@ test "the cup can be made at par by keys alone, for three stars" {
   wait(5s)
   expect tab.texts(css(".verdict :is(h2, .score)")) == ["A masterwork", "2 presses, and par is 2."]
   expect tab.texts(css("#tally")) == ["3 of 27 stars"]
+}
+
+fn move_by_key(edit pose: Pose, pot: Pot, key: Str, times: Int = 1) {
+  some(:move(move)) = commands.first_where(it => it.keys == key)?.id else panic("it isn't a move")
+  for _ in 0..times { pose = aim.moved(pose, move, pot) }
+}
+
+// This takes thousands of keys, which is too slow in a browser. hand.tests makes them on the page.
+test "every order can be made at par by the moves that the keys stand for" {
+  set_time_limit(2m)
+  order = book.orders[each(0..book.orders.size)]
+  var pot = order.blank(), pose = order.first_pose()
+  for wanted in order.recipe {
+    pose = aim.moved(pose, :swap(wanted.rib), pot)
+    if pose.is_flipped != wanted.is_flipped { move_by_key(edit pose, pot, "f") }
+    move_by_key(edit pose, pot, "a", (wanted.notch - pose.notch).floor_mod(120))
+    rows = wanted.row - pose.row
+    move_by_key(edit pose, pot, if rows > 0 { "up" } else { "down" }, rows.abs())
+    move_by_key(edit pose, pot, "s")
+    expect pose == wanted
+    pot = pot.pressed(pose.edge())
+  }
+
+  expect pot.matches_order() and pot.presses == order.par()
 }
 
 test "one step in from the line brings the warning, and one step out clears it" {

@@ -2,7 +2,11 @@
 import test_tabs { BrowserTab, TestColor, css, open_tab, wait }
 import ./paint/camera { Camera }
 import ./rules/book
+import ./rules/clay { to_tenths }
+import ./rules/order { Order }
 import ./rules/point { Point }
+import ./rules/pose { Pose }
+import ./rules/ribs { Rib }
 
 pub const wheel = css("#wheel")
 
@@ -13,9 +17,32 @@ pub fn open_workshop() -> BrowserTab {
   tab
 }
 
-pub fn pixel(tab: BrowserTab, x: F64, y: F64) -> Point {
+pub fn open_order(order: Order) -> BrowserTab {
+  tab = open_workshop()
+  tab.click(order.title)
+  tab
+}
+
+pub fn camera_of(tab: BrowserTab) -> Camera {
+  title = tab.texts(css(".ticket h2"))[0]
+  order = book.orders.first_where(it => it.title == title) else panic("it isn't in the book")
   box = tab.bounding_box(wheel)
-  Camera(box.width, box.height, book.orders[0].blank()).to_pixel(Point(x, y))
+  Camera(box.width, box.height, order.blank())
+}
+
+pub fn pixel(tab: BrowserTab, x: F64, y: F64) -> Point { camera_of(tab).to_pixel(Point(x, y)) }
+
+// Reads a label such as "Fin rib, flipped and turned 6°, 42 mm up and 53.9 mm out".
+pub fn held_pose(tab: BrowserTab) -> Pose {
+  label = tab.name_of(wheel).replace("°,", "")
+  numbers = label.words().list().filter_map(word => word.to_float())
+  Pose {
+    rib: Rib.all.first_where(rib => label.starts_with(rib.label)) else panic("no rib is held"),
+    is_flipped: label.contains("flipped"),
+    notch: numbers[0].to_int_clamped() / 3,
+    row: numbers[1].to_int_clamped(),
+    distance: to_tenths(numbers[2]),
+  }
 }
 
 pub fn color_at(tab: BrowserTab, x: F64, y: F64) -> TestColor {
