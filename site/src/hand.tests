@@ -1,4 +1,4 @@
-import test_tabs { BrowserTab }
+import test_tabs { BrowserTab, wait }
 import ./player {
   advice, camera_of, color_at, drag, figures, held_pose, open_order, open_workshop, pixel, point_at,
   wheel,
@@ -34,6 +34,7 @@ test "a rib that's forced through is warned of, and gouges if it's pressed anywa
   expect (red.r, red.g, red.b) == (240, 34, 43)
 
   tab.click("Press anyway")
+  wait(2s)
   expect advice(tab) == "The pot is gouged. Undo, or glaze it as it is."
   expect figures(tab) == ["1", "2", "0%"]
   tab.click("Undo")

@@ -57,6 +57,7 @@ pub fn is_clay(color: TestColor) -> Bool { color.r > color.g + 10 }
 // Returns the presses, the par and the progress.
 pub fn figures(tab: BrowserTab) -> List<Text> { tab.texts(css(".ticket dd")) }
 
+// This is empty while the advice is hidden.
 pub fn advice(tab: BrowserTab) -> Text { tab.texts(css("#advice")).join("") }
 
 pub fn click_times(tab: BrowserTab, target: Str, times: Int) {

@@ -36,6 +36,9 @@ pub live is_cool = @firing?.is_done() else false
 pub live has_work = @pot.presses > 0 and not @is_fired
 pub live can_undo = @history.can_undo()
 
+// The warning isn't shown while a cut plays out, so there must be nothing to warn of then.
+tested claim if @is_cutting { not @would_gouge }
+
 pub action take_order(next: Order) {
   skip if running
 
@@ -69,6 +72,9 @@ pub fn take_hint() {
 
 // A player who moves on isn't kept waiting for the last cut to play out.
 fn hold_at(next: Pose) {
+  claim @pose == next
+  claim if @pose != old @pose { not @is_cutting }
+
   if next == @pose { return }
   @pose = next
   if edit @stroke is some(stroke) { stroke.finish_cut() }
@@ -77,12 +83,21 @@ fn hold_at(next: Pose) {
 pub fn press() {
   if not @would_cut { return }
   sound.scrape(@would_gouge)
+  cut()
+}
+
+// The sound is left out of this, since a proof loses track of the vars at a call to the browser.
+fn cut() {
+  claim @pot == (old @pot).pressed((old @pose).edge()) and @pose == old @pose
+
   @history.record(@pot)
   @stroke = Stroke(@pot.clay, @pose)
   @pot = @pot.pressed(@edge)
 }
 
 pub fn undo_press() {
+  claim not @is_cutting
+
   @history.undo(edit @pot)
   @stroke = none
 }

@@ -62,6 +62,9 @@ pub fn Pot.pressed(self, edge: Edge) -> Pot {
   // Only a press that was warned of can spoil a pot.
   claim result.is_gouged() == (@is_gouged() or @would_gouge(edge))
 
+  // A rib that stays where it was pressed leaves nothing to warn of.
+  claim not result.would_gouge(edge)
+
   presses = if @clay.is_cut_by(edge) { @presses + 1 } else { @presses }
   Pot { outline: copy @outline, clay: @clay.pressed(edge), presses }
 }

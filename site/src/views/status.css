@@ -15,7 +15,7 @@ p {
   pointer-events: none;
 }
 
-.hushed { opacity: 0; }
+.hushed { visibility: hidden; }
 .promising { color: var(--gold); }
 .spoiled { color: #ffa89c; }
 .finished { background: var(--green); color: #0c2a1c; font-weight: 600; }

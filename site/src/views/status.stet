@@ -6,18 +6,20 @@ import ../workshop
 pub view Status() {
   live now = advise(workshop.pot, workshop.edge)
 
-  <p
-    id="advice"
-    role="status"
-    class.hushed={workshop.is_cutting}
-    class.alarm={@now is :would_gouge}
-    class.spoiled={@now is :is_gouged}
-    class.promising={@now is :gains(_) | :would_finish}
-    class.finished={@now is :is_finished}
-  >
-    if @now is :would_gouge { <Icon name={icons.triangle_alert}/> }
-    {wording(@now, workshop.pot.presses)}
-  </p>
+  // A screen reader needs the status to stay in place while its words come and go.
+  <div role="status">
+    <p
+      id="advice"
+      class.hushed={workshop.is_cutting}
+      class.alarm={@now is :would_gouge}
+      class.spoiled={@now is :is_gouged}
+      class.promising={@now is :gains(_) | :would_finish}
+      class.finished={@now is :is_finished}
+    >
+      if @now is :would_gouge { <Icon name={icons.triangle_alert}/> }
+      {wording(@now, workshop.pot.presses)}
+    </p>
+  </div>
 }
 
 fn wording(now: Advice, presses: Int) -> Text {

@@ -70,6 +70,7 @@ test "hints lead to the finished shape" {
   for step in ["Hint", "Hint", "Press", "Hint"] { tab.click(step) }
   expect advice(tab) == "This press finishes the pot!"
   tab.click("Press")
+  wait(2s)
   expect advice(tab) == "That's the shape! It's ready to glaze."
   expect figures(tab) == ["2", "2", "100%"]
   expect tab.is_disabled("Hint")

@@ -1,0 +1,76 @@
+import test_tabs { BrowserTab, TestColor, css, role, wait }
+import ../player { advice, color_at, drag, open_workshop, wheel }
+import ../rules/point { Point }
+
+with test_tabs
+
+// These tests would count transparent advice as visible, so it mustn't be hidden that way.
+const style: [u8] = embed "status.css"
+expect not style.contains("opacity")
+
+const gouge_red = TestColor { r: 240, g: 34, b: 43, a: 255 }
+
+// Says whether the banner, the Press button and the mark on the cup's belly each warn of a gouge.
+fn warnings(tab: BrowserTab) -> [Bool; 3] {
+  [
+    tab.texts(css("#advice.alarm")) == ["Gouge! The rib would cut inside the outline."],
+    tab.texts(css("button.gouging")) == ["Press anyway"],
+    color_at(tab, -39.4, 31) == gouge_red,
+  ]
+}
+
+fn open_after(keys: [Str]) -> BrowserTab {
+  tab = open_workshop()
+  for key in keys { tab.press(key) }
+  tab
+}
+
+test "the whole warning is in view for as long as the danger lasts, on a phone or a laptop" {
+  set_time_limit(2m)
+  (width, height) = each((360, 700), (1280, 800))
+  tab = open_after(["3", "s"])
+  tab.resize(width, height)
+  expect warnings(tab) == [false; 3]
+  tab.press("left")
+  expect warnings(tab) == [true; 3] and tab.has_text(role(:status), "Gouge!")
+
+  (banner, stage) = (tab.bounding_box(css("#advice")), tab.bounding_box(wheel))
+  expect banner.width >= 200.0 and banner.height >= 20.0
+  expect banner.x >= stage.x and banner.x + banner.width <= F64(width)
+  expect banner.y >= stage.y >= 0.0 and banner.y + banner.height <= stage.y + stage.height / 4.0
+
+  wait(10s)
+  expect warnings(tab) == [true; 3]
+  tab.press("right")
+  expect warnings(tab) == [false; 3]
+}
+
+test "the advice is hidden only while a cut plays" {
+  set_time_limit(2m)
+  tab = open_after(["3", "s", "p"])
+  wait(1s)
+  expect advice(tab) == ""
+  wait(1s)
+  expect advice(tab) == "Move the rib to the clay that's still shaded."
+}
+
+test "a rib that's pushed or dragged into a gouge while a cut plays is warned of at once" {
+  set_time_limit(2m)
+  tab = open_after(["3", "s", "p"])
+  expect advice(tab) == ""
+  if each(true, false) { tab.press("left") } else { drag(tab, Point(60, 42), Point(48, 42)) }
+  expect warnings(tab) == [true; 3]
+}
+
+test "undoing a gouge while it's being cut brings the warning back at once" {
+  set_time_limit(2m)
+  tab = open_after(["3", "s", "left", "p"])
+  expect warnings(tab) == [false; 3]
+  tab.press("z")
+  expect warnings(tab) == [true; 3]
+}
+
+test "a pot that's already gouged is warned of a deeper gouge" {
+  set_time_limit(2m)
+  expect warnings(open_after(["3", "s", "left", "p", "left"])) == [true; 3]
+}
