@@ -40,6 +40,14 @@ pub fn Painter.paint_studio(edit self, camera: Camera, spin: F64) {
 }
 
 pub fn Painter.paint_aiming(self, pot: Pot, pose: Pose, spin: F64) {
+  // The rib that's painted, and the cut that's forecast, are both this pose's.
+  claim steel.paint_rib.calls.size == 1 and guide.paint_forecast called
+  claim before steel.paint_rib(_, painted, is_red) {
+    painted == pose and is_red == pot.would_gouge(pose.edge())
+  }
+
+  claim before guide.paint_forecast(_, from, to) { from == pot and to == pot.pressed(pose.edge()) }
+
   edge = pose.edge()
   after = pot.pressed(edge)
   body.paint_clay(@pen, Wall(pot.clay.radii, pot.outline), @damp, spin)
@@ -51,6 +59,8 @@ pub fn Painter.paint_aiming(self, pot: Pot, pose: Pose, spin: F64) {
 }
 
 pub fn Painter.paint_cutting(self, pot: Pot, stroke: Stroke, spin: F64) {
+  claim before steel.paint_rib(_, painted, _) { painted == stroke.pose() }
+
   clay = stroke.clay()
   body.paint_clay(@pen, Wall(clay.radii, pot.outline), @damp, spin)
   guide.paint_excess(@pen, clay, pot.outline)

@@ -36,6 +36,10 @@ pub fn Stroke.seconds_falling(self) -> F64 { max(@seconds - cut_ends, 0.0) }
 pub fn Stroke.progress(self) -> F64 { eased(@seconds, cut_begins, cut_ends) }
 
 pub fn Stroke.pose(self) -> Pose {
+  // The rib moves straight out and in, and never deeper than it was pressed.
+  claim result == Pose { ..@target, distance: result.distance }
+  claim result.distance >= @target.distance
+
   drawn_back = eased(@seconds, 0.0, cut_begins) - @progress()
   gap = (F64(@depths.max() else 0) * drawn_back).to_int_clamped(0)
   Pose { ..@target, distance: @target.distance + gap }

@@ -1,0 +1,61 @@
+import test_tabs { BrowserTab, wait }
+import ../player { camera_of, color_at, held_pose, is_clay, open_order, wheel }
+import ../rules/book
+import ../rules/clay { to_mm }
+import ../rules/point { Point }
+import ../rules/ribs { Rib }
+
+with test_tabs
+
+const cup = book.orders[0]
+
+// Steel is a pale, cool gray, whatever is behind it.
+fn shows_steel(tab: BrowserTab, at: Point) -> Bool {
+  color = tab.color_at(wheel, at.x, at.y)
+  color.b > 120 and color.b > max(color.r, color.g) - 10
+}
+
+// Looks a millimeter to each side of the edge that cuts, in five rows.
+fn expect_steel_along_edge(tab: BrowserTab, pose: Pose) {
+  (camera, edge) = (camera_of(tab), pose.edge())
+  for sixth in 1..=5 {
+    index = edge.distances.size * sixth / 6
+    place = Point(to_mm(edge.distances[index]), F64(edge.bottom + index))
+    expect shows_steel(tab, camera.to_pixel(place.plus(Point(1, 0))))
+    expect not shows_steel(tab, camera.to_pixel(place.minus(Point(1, 0))))
+  }
+}
+
+test "each rib is drawn where its edge cuts, when it's turned and when it's flipped" {
+  set_time_limit(5m)
+  rib = each(Rib.all)
+  tab = open_order(book.orders.first_where(it => it.ribs.has(rib)) else panic("no order has it"))
+
+  // The rib stays off the line, where the forecast's glow would tint it.
+  for step in [rib.label, "Turn left", "Turn left"] { tab.click(step) }
+  wait(400ms)
+  expect_steel_along_edge(tab, held_pose(tab))
+
+  tab.click("Flip")
+  wait(400ms)
+  expect_steel_along_edge(tab, held_pose(tab))
+}
+
+test "a flipped rib is drawn flipped as it cuts, and leaves that edge in the clay" {
+  set_time_limit(2m)
+  tab = open_order(cup)
+  for step in ["Wave", "Flip", "To the line", "Press"] { tab.click(step) }
+  pose = held_pose(tab)
+  var stroke = Stroke(cup.blank().clay, pose)
+  stroke.advance(0.4)
+  wait(400ms)
+  expect_steel_along_edge(tab, stroke.pose())
+
+  // The far side of the pot is clear of the rib.
+  wait(3s)
+  for row in [14, 26, 56, 70] {
+    radius = to_mm(pose.edge().reach(row) else panic("the rib covers that row"))
+    expect is_clay(color_at(tab, 1.0 - radius, F64(row)))
+    expect not is_clay(color_at(tab, -1.0 - radius, F64(row)))
+  }
+}
