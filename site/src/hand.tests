@@ -1,7 +1,6 @@
 import test_tabs { BrowserTab, wait }
 import ./player {
-  advice, camera_of, color_at, drag, figures, held_pose, open_order, open_workshop, pixel, point_at,
-  wheel,
+  advice, color_at, drag, figures, hold_by_mouse, open_order, open_workshop, pixel, point_at, wheel,
 }
 import ./rules/book
 
@@ -84,23 +83,12 @@ test "a drag that's interrupted by a question doesn't leave the rib stuck to the
   expect tab.name_of(wheel) == "Fin rib, turned 0°, 42 mm up and 53.9 mm out"
 }
 
-fn turn_by_knob(tab: BrowserTab, notch: Int) {
-  held = held_pose(tab)
-  start = knob.place(held, knob.resting_bearing, camera_of(tab))
-  arm = start.minus(held.middle()).turned(F64(3 * (notch - held.notch)))
-  drag(tab, start, held.middle().plus(arm))
-}
-
 test "every order can be made at par with a mouse, by a hand that overshoots the line" {
   set_time_limit(5m)
   order = book.orders[each(0..book.orders.size)]
   tab = open_order(order)
   for wanted in order.recipe {
-    tab.click(wanted.rib.label)
-    if held_pose(tab).is_flipped != wanted.is_flipped { tab.click("Flip") }
-    turn_by_knob(tab, wanted.notch)
-    drag(tab, held_pose(tab).middle(), wanted.middle().minus(Point(4, 0)))
-    expect held_pose(tab) == wanted
+    hold_by_mouse(tab, wanted)
     tab.click("Press")
   }
 

@@ -1,6 +1,7 @@
 // What the page tests share. Places on the wheel are in millimeters from the middle of the foot.
 import test_tabs { BrowserTab, TestColor, css, open_tab, wait }
 import ./paint/camera { Camera }
+import ./paint/knob
 import ./rules/book
 import ./rules/clay { to_tenths }
 import ./rules/order { Order }
@@ -74,4 +75,20 @@ pub fn drag(tab: BrowserTab, from: Point, to: Point) {
   tab.pointer_down()
   point_at(tab, to)
   tab.pointer_up()
+}
+
+fn turn_by_knob(tab: BrowserTab, notch: Int) {
+  held = held_pose(tab)
+  start = knob.place(held, knob.resting_bearing, camera_of(tab))
+  arm = start.minus(held.middle()).turned(F64(3 * (notch - held.notch)))
+  drag(tab, start, held.middle().plus(arm))
+}
+
+// Takes a rib to a pose that rests on the outline, with a drag that goes 4 mm too far.
+pub fn hold_by_mouse(tab: BrowserTab, wanted: Pose) {
+  tab.click(wanted.rib.label)
+  if held_pose(tab).is_flipped != wanted.is_flipped { tab.click("Flip") }
+  turn_by_knob(tab, wanted.notch)
+  drag(tab, held_pose(tab).middle(), wanted.middle().minus(Point(4, 0)))
+  expect held_pose(tab) == wanted
 }

@@ -66,13 +66,15 @@ pub fn move_rib(move: Move) { hold_at(aim.moved(@pose, move, @pot)) }
 pub fn drag_rib(middle: Point) { hold_at(aim.dragged(@pose.centered_on(middle), @pot)) }
 
 pub fn take_hint() {
+  claim if @pose != old @pose or old @had_hint { @had_hint }
+
   hold_at(@hint else return)
   @had_hint = true
 }
 
 // A player who moves on isn't kept waiting for the last cut to play out.
 fn hold_at(next: Pose) {
-  claim @pose == next
+  claim @pose == next and @pot == old @pot and @had_hint == old @had_hint
   claim if @pose != old @pose { not @is_cutting }
 
   if next == @pose { return }
@@ -88,7 +90,8 @@ pub fn press() {
 
 // The sound is left out of this, since a proof loses track of the vars at a call to the browser.
 fn cut() {
-  claim @pot == (old @pot).pressed((old @pose).edge()) and @pose == old @pose
+  claim @pot == (old @pot).pressed((old @pose).edge())
+  claim @pose == old @pose and @had_hint == old @had_hint
 
   @history.record(@pot)
   @stroke = Stroke(@pot.clay, @pose)
@@ -97,6 +100,9 @@ fn cut() {
 
 pub fn undo_press() {
   claim not @is_cutting
+
+  // Undo can't make a player forget a hint.
+  claim @had_hint == old @had_hint
 
   @history.undo(edit @pot)
   @stroke = none
@@ -111,9 +117,17 @@ pub action glaze() {
     if not await is_sure("Glaze it unfinished?", detail, "Glaze it anyway") { return }
   }
 
+  fire()
+  shelve()
+}
+
+fn fire() {
+  claim @firing is some(firing) and firing.piece.radii == @pot.clay.radii
+  claim @firing?.piece.grade == judge(@pot, @order.par(), @had_hint)
+  claim @pot == old @pot and @had_hint == old @had_hint
+
   @stroke = none
   @firing = Firing { piece: Piece(@pot, @order.glaze, judge(@pot, @order.par(), @had_hint)) }
-  shelve()
 }
 
 task ring_when_cool {
@@ -137,6 +151,8 @@ fn is_sure(question: Str, detail: Str, accept: Str) -> Bool {
 }
 
 pub fn advance(seconds: F64) {
+  claim @pot == old @pot and @pose == old @pose and @had_hint == old @had_hint
+
   if not @is_cool and edit @firing is some(firing) { firing.seconds += seconds }
   if edit @stroke is some(stroke) { stroke.advance(seconds) }
   if @stroke?.is_over() == true { @stroke = none }

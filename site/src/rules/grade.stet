@@ -17,7 +17,9 @@ Grade is Json
 
 pub fn judge(pot: Pot, par: Int, had_hint: Bool) -> Grade {
   claim (result.stars > 0) == pot.matches_order()
+  claim (result.stars >= 2) == (pot.matches_order() and pot.presses <= par + 2)
   claim (result.stars == 3) == (pot.matches_order() and pot.presses <= par and not had_hint)
+  claim (result == :gouged) == pot.is_gouged()
 
   if pot.is_gouged() { return :gouged }
   if not pot.matches_order() { return :unfinished }

@@ -1,5 +1,6 @@
 import test_tabs { css, wait }
-import ../player { color_at, drag, figures, open_workshop }
+import ../player { color_at, drag, figures, hold_by_mouse, open_workshop }
+import ../rules/book
 import ../rules/point { Point }
 
 with test_tabs
@@ -22,6 +23,30 @@ test "a finished pot is fired and judged, and the next order follows" {
   tab.click("Next order")
   expect tab.texts(css(".ticket h2")) == ["Noodle bowl"]
   expect figures(tab) == ["0", "3", "0%"]
+}
+
+test "a hint costs the third star, whatever is done to that blank afterward" {
+  set_time_limit(2m)
+  tab = open_workshop()
+  for step in ["Hint", "Press", "New blank", "Keep trimming", "Glaze", "Keep trimming"] {
+    tab.click(step)
+  }
+
+  for step in ["Tea cup", "Hint", "Press", "Undo", "Turn left", "Turn right"] { tab.click(step) }
+  drag(tab, Point(60, 42), Point(58, 42))
+  for step in ["Press", "Glaze", "Cobalt"] { tab.click(step) }
+  wait(5s)
+  expect tab.texts(css(".verdict .score")) == ["2 presses, and par is 2. The hint cost a star."]
+  expect tab.is_visible("Tea cup, 2 of 3 stars")
+}
+
+test "undoing all the way back to the blank doesn't forgive a hint" {
+  set_time_limit(3m)
+  tab = open_workshop()
+  for key in ["h", "p", "z", "z", "p"] { tab.press(key) }
+  hold_by_mouse(tab, book.orders[0].recipe[1])
+  for step in ["Press", "Glaze"] { tab.click(step) }
+  expect figures(tab) == ["2", "2", "100%"] and tab.is_visible("Tea cup, 2 of 3 stars")
 }
 
 // The fin leaves a wall of 39.9 mm from row 16 up. Below it is the blank, where the outline is
