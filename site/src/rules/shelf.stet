@@ -11,21 +11,42 @@ pub fn Shelf.new() -> Shelf { Shelf {} }
 
 // A saved piece of the wrong height was made for some other outline, and is passed over.
 pub fn Shelf.piece_for(self, order: Order) -> Piece? {
+  claim result is none or result == @pieces.get(order.id)
+  claim (result is not none) == (@pieces.get(order.id)?.radii.size == order.outline.size)
+
   piece = try @pieces.get(order.id)
   if piece.radii.size == order.outline.size { piece } else { none }
 }
 
-pub fn Shelf.stars_for(self, order: Order) -> Int { @piece_for(order)?.grade.stars else 0 }
+pub fn Shelf.stars_for(self, order: Order) -> Int {
+  claim result == if @piece_for(order) is some(piece) { piece.grade.stars } else { 0 }
+
+  @piece_for(order)?.grade.stars else 0
+}
 
 pub fn Shelf.stars(self) -> Int { book.orders.sum(order => @stars_for(order)) }
 
 // The newer piece wins a tie, which is how a change of glaze is kept.
 pub fn Shelf.offer(edit self, order: Order, piece: Piece) {
-  // Trying an order again never loses stars.
+  // Trying an order again never loses stars, and the other orders' pots stay as they were.
+  claim @stars_for(order) >= (old self).stars_for(order)
+  claim every id: Text { id == order.id or @pieces.get(id) == (old @pieces).get(id) }
+
+  // This order keeps whichever pot has more stars, or else fewer presses.
+  spec is_beaten = (old self).piece_for(order) is some(kept)
+    and (kept.grade.stars > piece.grade.stars
+      or (kept.grade.stars == piece.grade.stars and kept.presses < piece.presses))
+  claim if piece.radii.size == order.outline.size and not is_beaten {
+    @piece_for(order) == piece
+  } else {
+    identical(self, old self)
+  }
+
   claim if piece.radii.size == order.outline.size {
     @stars_for(order) == max((old self).stars_for(order), piece.grade.stars)
   }
 
+  if piece.radii.size != order.outline.size { return }
   if @piece_for(order) is some(kept) and merit(kept) > merit(piece) { return }
   @pieces[order.id] = piece
 }

@@ -30,3 +30,34 @@ test "a piece of the wrong height counts for nothing" {
   shelf.offer(cup, Piece { ..made(:masterwork, 2), radii: [] })
   expect shelf.piece_for(cup) is none and shelf.stars() == 0
 }
+
+test "a piece of the wrong height doesn't push a good one off, and a saved one gives way" {
+  misfit = Piece { ..made(:masterwork, 2), radii: [] }
+  var shelf = Shelf()
+  shelf.pieces[cup.id] = misfit
+  expect shelf.piece_for(cup) is none and shelf.stars() == 0
+  shelf.offer(cup, made(:sound, 9))
+  shelf.offer(cup, misfit)
+  expect shelf.piece_for(cup) == made(:sound, 9)
+}
+
+test "each order keeps its own best pot, through every save" (tries: List<(u8, Grade, u8)>) {
+  var shelf = Shelf(), offered = List<(Text, Piece)>()
+  for (pick, grade, presses) in tries {
+    order = book.orders[pick % book.orders.size]
+    piece = Piece { ..made(grade, presses), radii: order.outline }
+    shelf.offer(order, piece)
+    shelf = json.decode<Shelf>(json.encode(shelf))
+    offered.push((order.id, piece))
+  }
+
+  var stars = 0
+  for order in book.orders {
+    pieces = offered.filter(it => it.0 == order.id).map(it => it.1)
+    best = pieces.sorted_by(it => 1000 * it.grade.stars - it.presses).last()
+    expect shelf.piece_for(order) == best
+    stars += best?.grade.stars else 0
+  }
+
+  expect shelf.stars() == stars
+}
