@@ -39,6 +39,13 @@ pub live can_undo = @history.can_undo()
 // The warning isn't shown while a cut plays out, so there must be nothing to warn of then.
 tested claim if @is_cutting { not @would_gouge }
 
+// The pot and the rib are this order's, and the rib is where the search for par would have looked.
+tested claim @pot.outline == @order.outline
+tested claim @order.ribs.has(@pose.rib) and aim.is_in_reach(@pose, @pot)
+
+// What's in the kiln is what was on the wheel.
+tested claim if @firing is some(firing) { firing.piece.radii == @pot.clay.radii }
+
 pub action take_order(next: Order) {
   skip if running
 
@@ -61,12 +68,24 @@ pub fn start_over() { take_order(@order) }
 
 pub fn next_order() { take_order(book.after(@order)) }
 
-pub fn move_rib(move: Move) { hold_at(aim.moved(@pose, move, @pot)) }
+pub fn move_rib(move: Move) {
+  claim @pot == old @pot and @had_hint == old @had_hint
+  claim if @pose != old @pose { not @is_cutting }
 
-pub fn drag_rib(middle: Point) { hold_at(aim.dragged(@pose.centered_on(middle), @pot)) }
+  hold_at(aim.moved(@pose, move, @pot))
+}
+
+pub fn drag_rib(middle: Point) {
+  claim @pot == old @pot and @had_hint == old @had_hint
+  claim if @pose != old @pose { not @is_cutting }
+
+  hold_at(aim.dragged(@pose.centered_on(middle), @pot))
+}
 
 pub fn take_hint() {
   claim if @pose != old @pose or old @had_hint { @had_hint }
+  claim if @pose != old @pose { not @is_cutting }
+  claim @pot == old @pot
 
   hold_at(@hint else return)
   @had_hint = true

@@ -15,6 +15,11 @@ pub fn advise(pot: Pot, edge: Edge) -> Advice {
   // No other advice ever takes the warning's place.
   claim (result == :would_gouge) == pot.would_gouge(edge)
 
+  // It never calls a pot finished, or a press the last one, unless it is.
+  claim if result == :is_finished { pot.matches_order() }
+  claim if result == :would_finish { pot.pressed(edge).matches_order() }
+  claim if result is :gains(percent) { percent == pot.pressed(edge).percent_right() }
+
   if pot.would_gouge(edge) { return :would_gouge }
   if pot.is_gouged() { return :is_gouged }
   if pot.matches_order() { return :is_finished }

@@ -42,3 +42,22 @@ test "a snug rib never gouges, and stays in reach" (rib: Rib, notch: u8, row: i1
   expect pose.edge().bottom >= -24 and pose.row <= 124 and pose.distance <= 1250
   expect pose.edge().distances.all(it => it >= core_radius)
 }
+
+type Step = slide(i8) | push(i16) | turn(i8) | flip | swap(Rib) | snug | drag(row: i16, out: i16)
+
+test "no moves or drags take a rib out of reach" (steps: List<Step>) {
+  var pose = at_rest(:fin, cone)
+  for step in steps {
+    pose = match step {
+      :slide(rows) => moved(pose, :slide(rows), cone)
+      :push(tenths) => moved(pose, :push(tenths), cone)
+      :turn(notches) => moved(pose, :turn(notches), cone)
+      :flip => moved(pose, :flip, cone)
+      :swap(rib) => moved(pose, :swap(rib), cone)
+      :snug => moved(pose, :snug, cone)
+      :drag(row, distance) => dragged(Pose { ..pose, row, distance }, cone)
+    }
+
+    expect is_in_reach(pose, cone)
+  }
+}

@@ -12,10 +12,10 @@ test "each order has three different ribs, and a blank that's too thick everywhe
   expect not order.blank().clay.is_cut_by(order.first_pose().edge())
 }
 
-test "no par can be beaten" {
+test "the search finds each par, and can't beat it" {
   set_time_limit(5m)
   order = orders[each(0..orders.size)]
-  expect search.shortest_recipe(order.blank(), order.ribs, order.par() - 1) is none
+  expect search.shortest_recipe(order.blank(), order.ribs, order.par())?.size == order.par()
 }
 
 test "an order can't be made if its recipe stops short, gouges or borrows a rib" {

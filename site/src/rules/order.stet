@@ -67,6 +67,10 @@ pub fn Order.first_pose(self) -> Pose { aim.at_rest(@ribs[0], @blank()) }
 
 // Returns the press of the recipe that would do this pot the most good, if any would.
 pub fn Order.hint(self, pot: Pot) -> Pose? {
+  claim if result is some(pose) {
+    @recipe.has(pose) and pot.pressed(pose.edge()).thick_rows() < pot.thick_rows()
+  }
+
   best = try @recipe.min_by(pose => pot.pressed(pose.edge()).thick_rows())
   if pot.pressed(best.edge()).thick_rows() < pot.thick_rows() { best } else { none }
 }

@@ -7,6 +7,8 @@ pub const allowance = 20
 pub type Fit = thick | right | gouged
 
 pub fn fit(radius: Radius, outline: Radius) -> Fit {
+  claim (result == :gouged) == (radius < outline) and (result == :thick) == (radius > outline + 20)
+
   if radius < outline { :gouged } else if radius - outline <= allowance { :right } else { :thick }
 }
 
@@ -26,6 +28,9 @@ pub fn Pot.new(take outline: List<Radius>, take blank: List<Radius>) -> Pot {
 pub fn Pot.height(self) -> Int { @outline.size }
 
 pub fn Pot.fits(self) -> List<Fit> {
+  claim result.size == @height()
+  claim every row, it in result { it == fit(@clay.radii[row], @outline[row]) }
+
   List.filled_by(@height(), row => fit(@clay.radii[row], @outline[row]))
 }
 

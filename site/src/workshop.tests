@@ -1,0 +1,62 @@
+import json
+import random
+import test_tabs { css, wait }
+import ./player { advice, figures, held_pose, open_order }
+
+with test_tabs
+
+// A plain model of a press, which shares only the rib's edge with the page.
+fn trimmed(take radii: List<Int>, held: Pose) -> List<Int> {
+  steel = held.edge()
+  for index, distance in steel.distances {
+    row = steel.bottom + index
+    if 0 <= row < radii.size { radii[row] = min(radii[row], distance) }
+  }
+
+  radii
+}
+
+const busy_keys = [
+  "p", "p", "p", "z", "z", "left", "left", "right", "s", "h", "f", "a", "up", "2", "3",
+]
+
+test "the warning, the figures and the saved pot follow a plain model through random keys" {
+  set_time_limit(5m)
+  pick = each(0, 4)
+  ordered = book.orders[pick]
+  (tab, rows) = (open_order(ordered), List.filled_by(ordered.outline.size, row => row))
+  var generator = random.new(u64(pick)), earlier = List<List<Int>>(), warnings = 0, undos = 0
+  var radii = ordered.blank().clay.radii.map(it => Int(it))
+
+  // The last three keys make sure that there's something to glaze.
+  keys = List.filled_by(60, _ => busy_keys[generator.below(busy_keys.size)]) + ["s", "left", "p"]
+  for key in keys {
+    tab.press(key)
+    if generator.below(8) == 0 { wait(1s) }
+
+    held = held_pose(tab)
+    if key == "p" and trimmed(radii, held) != radii {
+      earlier.push(radii)
+      radii = trimmed(radii, held)
+    } else if key == "z" and earlier.pop() is some(previous) {
+      radii = previous
+      undos += 1
+    }
+
+    after = trimmed(radii, held)
+    is_gouge = rows.any(row => after[row] < radii[row] and after[row] < ordered.outline[row])
+    expect advice(tab).starts_with("Gouge!") == is_gouge
+    expect tab.texts(css(".finish .primary")) == [if is_gouge { "Press anyway" } else { "Press" }]
+    if is_gouge { warnings += 1 }
+
+    right = rows.count(row => 0 <= radii[row] - ordered.outline[row] <= 20)
+    expect figures(tab) == ["{earlier.size}", "{ordered.par()}", "{100 * right / rows.size}%"]
+  }
+
+  expect 5 <= warnings <= 55 and undos >= 2
+
+  tab.click("Glaze")
+  if tab.is_visible("Glaze it anyway") { tab.click("Glaze it anyway") }
+  kept = json.decode<Shelf>(tab.stored(:local, "shelf") else "").piece_for(ordered)
+  expect kept is some(made) and made.radii.map(it => Int(it)) == radii
+}
