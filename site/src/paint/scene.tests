@@ -1,5 +1,5 @@
 import test_tabs { BrowserTab, wait }
-import ../player { camera_of, color_at, held_pose, is_clay, open_order, wheel }
+import ../player { advice, camera_of, color_at, held_pose, is_clay, open_order, wheel }
 import ../rules/book
 import ../rules/clay { to_mm }
 import ../rules/point { Point }
@@ -58,4 +58,25 @@ test "a flipped rib is drawn flipped as it cuts, and leaves that edge in the cla
     expect is_clay(color_at(tab, 1.0 - radius, F64(row)))
     expect not is_clay(color_at(tab, -1.0 - radius, F64(row)))
   }
+}
+
+// The fin leaves a wall of 39.9 mm from row 16 up. The outline is at 34 mm in row 65, and at 33 mm
+// in row 10.
+test "after a press, the shading covers the excess that's left, and no more" {
+  set_time_limit(2m)
+  tab = open_order(cup)
+  for step in ["Fin", "To the line", "Press"] { tab.click(step) }
+  wait(3s)
+  expect color_at(tab, -36, 65).r < color_at(tab, -32, 65).r - 30
+  expect color_at(tab, -35, 10).r < color_at(tab, -31, 10).r - 30
+
+  (trimmed_away, bare_wall) = (color_at(tab, -46, 65), color_at(tab, -54, 65))
+  expect (trimmed_away.g - bare_wall.g).abs() <= 4
+}
+
+test "taking another order in the middle of a cut shows the new blank at once" {
+  set_time_limit(2m)
+  tab = open_order(cup)
+  for step in ["Fin", "To the line", "Press", "Noodle bowl", "Scrap it"] { tab.click(step) }
+  expect is_clay(color_at(tab, -70, 40)) and advice(tab).starts_with("Drag the rib")
 }
