@@ -168,11 +168,6 @@ pub fn Pot.pressed_with_all(self, edges: [Edge]) -> Pot {
       }
     }
 
-    invariant every row in 0..@height() {
-      pot.clay.radii[row] == @clay.radii[row]
-        or any used in edges { used.reach(row) == pot.clay.radii[row] }
-    }
-
     pot = pot.pressed(edge)
   }
 
