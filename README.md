@@ -19,6 +19,7 @@ It's written in Stet, whose pages are experimental. It has only been tried in Ch
   stays shaded. Undo takes a press back.
 - **Glaze.** A pot that's green all over earns one star, or two if it's within two presses of par.
   Par without a hint earns three. A gouged or unfinished pot can be glazed too, and earns none.
+  A hint counts until you take a new blank, even if you undo its press.
 
 The ? button lists the keys. The shelf is saved in the browser, but a half-trimmed pot isn't.
 
@@ -29,28 +30,59 @@ a millimeter. A rib meets it as an *edge*, which gives a radius for each row tha
 
 **Proved, for any clay and any edge:**
 
+- An edge covers one row for each of its distances, and no others. It cuts each to that distance,
+  but stops 5 mm short of the axis. It slides with its rib, and keeps its curve.
 - A press never increases a radius, and never cuts the pot in two. It leaves the edge's curve
   where that meets clay, and changes nothing else. One that takes no clay isn't counted.
 - The advice is a gouge warning exactly when the press would cut some row to inside the outline,
-  and only such a press can gouge a pot.
-- A pot earns stars exactly when every row is from 0 to 2 mm outside the outline, and three exactly
-  when it's also within par and had no hint.
-- The piece that's glazed has the radii of the clay that was trimmed.
-- Trying an order again never lowers its stars on the shelf.
+  and only such a press can gouge a pot. The advice never calls an unfinished pot finished.
+- A pot earns stars exactly when every row is from 0 to 2 mm outside the outline. It earns at least
+  two exactly when it's also within two presses of par, and three when it's within par with no hint.
+- The shelf keeps an order's pot with the most stars, then the fewest presses, then the newest.
+  Offering it one leaves the other orders' pots as they were.
 
 **Proved, for the nine orders:**
 
 - Each can be made with its own three ribs. The book has a recipe for each, which the build plays out.
+- A player can hold the rib as each recipe says: at a notch, above the wheel, out of the core, near
+  the pot, and resting on the outline. Nothing stops a swap, a flip or a turn, or a drag to that place.
 - There are no dead ends: that recipe also finishes any pot of the order that hasn't been gouged.
+
+**Proved, for each of these steps in workshop.stet and paint/scene.stet:**
+
+- The cut is made with the rib that's in hand. Moving the rib, a hint and waiting don't change the pot.
+- The advice is hidden while a cut plays, so moving the rib or undoing ends that cut at once.
+- A hint that moves the rib is counted, and no move, cut, wait or Undo forgives it.
+- The piece that's fired has the radii of the clay that was trimmed, and is judged with that hint.
+- While you aim, the painter of the rib is given the very pose whose cut is forecast.
+
+**Where the proofs stop:**
+
+- They begin from a rib's edge. Working that out from its shape and angle is only tested, against a
+  plain model, for every rib, flip and angle.
+- They end at values, and say nothing of what the page shows or the canvas paints.
+- The last list doesn't cover which control calls which step, or a step that's added later. It
+  relies on Stet's experimental model of a page.
+- They're about calls that return. That the page never panics is only tested.
 
 **Only tested:**
 
-- Working out the edge from a rib's shape, angle and place, and which rows it covers. All of the
-  proofs begin from that edge.
-- That no par can be beaten. A test searches every rib, flip, angle and height.
-- How a rib rests on the outline, the hints, and the line between one star and two.
-- The page: its controls, figures and saving, and that it shows the warning. The drawing is checked
-  at a few pixels, and the ribbons and the kiln only by eye. Nobody has listened to the sounds.
+- After every event of every page test, there's no gouge to warn of while a cut plays, the rib is
+  one of the order's and in reach, the pot has the order's outline, and the kiln holds that pot.
+- The banner, the Press button and the red mark all warn of a gouge, and the banner is in view on a
+  phone and a laptop. The warning, the figures and the saved pot follow a plain model through
+  random keys.
+- Every order is made at par on the page with a mouse, and no hint. By keys, only the tea cup is made
+  on the page, and the rest against the rules.
+- No par can be beaten. A test searches every rib, flip, angle and height.
+- How a rib rests on the outline, that hints finish a pot, what Undo restores, and that no two
+  orders share a place on the shelf.
+- The page's other controls, and its saving.
+- The drawing, at sample pixels: each rib along the edge that cuts, the shaded excess, and the
+  glazed pot's shape.
+
+**Only checked by eye** are the ribbons, the kiln, the banner's colors, and that nothing covers the
+banner. Nobody has listened to the sounds.
 
 ## The code
 
