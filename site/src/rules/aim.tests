@@ -22,6 +22,20 @@ test "a resting rib follows the outline as it slides, and a free one doesn't" {
   expect moved(fin_at(900), :slide(-10), cone).distance == 900
 }
 
+test "a rib that comes down from above the rim stops at the outline" {
+  // The kidney lies on its side over the mouth, level with none of the pot.
+  var pose = Pose { rib: :kidney, notch: 30, row: 120, distance: 400 }
+  expect tube.clearance(pose.edge()) is none
+
+  move = each(Move.slide(-1), Move.turn(1))
+  for _ in 0..30 {
+    pose = moved(pose, move, tube)
+    expect not tube.would_gouge(pose.edge())
+  }
+
+  expect tube.clearance(pose.edge()) == 0
+}
+
 test "a flip shows the clay the same edge upside down" {
   rib = each(Rib.all)
   for notch in 0..120 {
