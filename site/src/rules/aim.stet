@@ -1,7 +1,7 @@
 // How a rib follows the player's hand. The outline acts as a soft stop that a rib can rest on and
 // roll along, so the game is about finding a matching curve and not about a steady hand.
 import ./clay { Edge, core_radius }
-import ./pose { Pose, notches_per_turn }
+import ./pose { Pose, edge_follows_rib, notches_per_turn }
 import ./pot { Pot }
 import ./ribs { Rib }
 
@@ -25,6 +25,14 @@ pub fn moved(pose: Pose, move: Move, pot: Pot) -> Pose {
     :turn(notches) => (pose.notch + notches).floor_mod(120)
     :flip => (60 - pose.notch).floor_mod(120)
     else => pose.notch
+  }
+
+  // Only a push on a rib that's already resting takes it across the outline. This leaves out a rib
+  // at 125 mm, which can't back off.
+  claim if pot.clearance(pose.edge()) returns was and pot.clearance(result.edge()) returns now {
+    if (now else 0) < 0 and result.distance < 1250 {
+      (was == 0 and move is :push(_)) or ((was else 0) < 0 and move is not :snug)
+    }
   }
 
   next = within_reach(moved_freely(pose, move), pot)
@@ -62,6 +70,11 @@ pub fn dragged(wanted: Pose, pot: Pot) -> Pose {
     result == wanted
   }
 
+  // It never leaves a rib just across the outline: that takes more than 9 mm of force.
+  claim if pot.clearance(result.edge()) returns gap {
+    not (-90 <= (gap else 0) < 0) or result.distance == 1250
+  }
+
   pose = within_reach(wanted, pot)
   clearance = pot.clearance(pose.edge()) else return pose
   if -stop_depth <= clearance < 0 { snug(pose, pot) } else { pose }
@@ -69,8 +82,18 @@ pub fn dragged(wanted: Pose, pot: Pot) -> Pose {
 
 // Moves a rib straight in or out, until it just touches the outline.
 fn snug(pose: Pose, pot: Pot) -> Pose {
+  claim if pose.edge() returns edge and pot.clearance(result.edge()) returns gap {
+    if pose.row == pot.height() + 24 or (pose.row < pot.height() + 24 and edge.bottom >= -24) {
+      (gap else 0) >= 0 or result.distance == 1250
+    }
+  }
+
   clearance = pot.clearance(pose.edge()) else return pose
-  within_reach(Pose { ..pose, distance: pose.distance - clearance }, pot)
+  touching = Pose { ..pose, distance: pose.distance - clearance }
+  held = within_reach(touching, pot)
+  proof edge_follows_rib(pose, touching)
+  proof edge_follows_rib(pose, held)
+  held
 }
 
 // A player can hold a rib at any notch, if it's above the wheel and out of the core, and its middle
@@ -96,6 +119,8 @@ pub fn is_in_reach(pose: Pose, pot: Pot) -> Bool {
 // Keeps a rib above the wheel, out of the core, and near enough to the pot to be seen.
 pub fn within_reach(pose: Pose, pot: Pot) -> Pose {
   claim if can_be_held(pose, pot) { result == pose }
+  claim result.row <= pot.height() + 24 and result.distance <= 1250
+  claim if result.edge() returns steel { steel.bottom >= -24 or result.row == pot.height() + 24 }
 
   edge = pose.edge()
   lifted = pose.row + max(wheel_row - edge.bottom, 0)

@@ -4,6 +4,9 @@ import ./search
 expect Set.of(orders.map(order => order.id)).size == orders.size
 expect after(orders[0]).id == "bowl" and after(orders[8]).id == "cup"
 
+// No steel is more than 42 mm from its rib's middle, so a rib at 125 mm is clear of every outline.
+expect orders.all(order => order.outline.all(radius => radius + 420 < 1250))
+
 test "each order has three different ribs, and a blank that's too thick everywhere" {
   order = orders[each(0..orders.size)]
   expect Set.of(order.ribs).size == 3
