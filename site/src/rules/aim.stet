@@ -38,10 +38,11 @@ pub fn moved(pose: Pose, move: Move, pot: Pot) -> Pose {
   next = within_reach(moved_freely(pose, move), pot)
   if move is :snug { return snug(next, pot) }
 
-  before = pot.clearance(pose.edge()) else return next
+  before = pot.clearance(pose.edge())
   after = pot.clearance(next.edge()) else return next
   keeps_resting = before == 0 and move is not :push(_)
-  if keeps_resting or after < 0 < before { snug(next, pot) } else { next }
+  was_clear = if before is some(gap) { gap > 0 } else { true }
+  if keeps_resting or (was_clear and after < 0) { snug(next, pot) } else { next }
 }
 
 fn moved_freely(pose: Pose, move: Move) -> Pose {
