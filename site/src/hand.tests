@@ -52,6 +52,19 @@ test "the knob and the mouse wheel turn the rib" {
   expect advice(tab).starts_with("Press here")
 }
 
+test "a rib that's turned in the middle of a drag goes on resting on the outline" {
+  set_time_limit(2m)
+  tab = open_with_fin_on_line()
+  point_at(tab, Point(60, 42))
+  tab.pointer_down()
+  point_at(tab, Point(58, 42))
+  for _ in 0..8 { tab.press("a") }
+  expect tab.name_of(wheel) == "Fin rib, turned 24°, 42 mm up and 63.5 mm out"
+
+  point_at(tab, Point(57.7, 42))
+  expect tab.name_of(wheel) == "Fin rib, turned 24°, 42 mm up and 63.5 mm out"
+}
+
 test "a second finger is ignored, and an interrupted touch lets go" {
   set_time_limit(2m)
   tab = open_with_fin_on_line()
