@@ -1,8 +1,11 @@
 import test_tabs { BrowserTab, wait }
+import ./keys
 import ./player {
-  advice, color_at, drag, figures, hold_by_mouse, open_order, open_workshop, pixel, point_at, wheel,
+  advice, color_at, drag, figures, held_pose, hold_by_mouse, open_order, open_workshop, pixel,
+  point_at, wheel,
 }
 import ./rules/book
+import ./rules/pose { Pose }
 
 with test_tabs
 
@@ -63,6 +66,21 @@ test "a rib that's turned in the middle of a drag goes on resting on the outline
 
   point_at(tab, Point(57.7, 42))
   expect tab.name_of(wheel) == "Fin rib, turned 24°, 42 mm up and 63.5 mm out"
+}
+
+test "a drag goes on from wherever any key has put the rib" {
+  set_time_limit(3m)
+  tab = open_with_fin_on_line()
+  var hand = Point(40, 42)
+  point_at(tab, hand)
+  tab.pointer_down()
+  for command in keys.commands.filter(it => it.id != :glaze) {
+    tab.press(command.keys)
+    held = held_pose(tab)
+    hand.x += 2.0
+    point_at(tab, hand)
+    expect held_pose(tab) == Pose { ..held, distance: held.distance + 20 }
+  }
 }
 
 test "a second finger is ignored, and an interrupted touch lets go" {
