@@ -6,8 +6,14 @@ import ./rules/point { Point }
 import ./rules/pose { degrees_per_notch }
 import ./workshop
 
+type Slide {
+  offset: Point,  // From the pointer to where it wants the rib's middle.
+  pixel: Point,   // Where the pointer last was.
+  middle: Point,  // Where that left the rib's middle.
+}
+
 type Hold =
-  | sliding(offset: Point)               // From the pointer to the rib's middle.
+  | sliding(Slide)
   | turning(pivot: Point, degrees: F64)  // The bearing of the pointer at the latest notch.
 
 type Grip { pointer: Int, hold: Hold }
@@ -42,7 +48,7 @@ pub fn take_hold(event: PointerEvent) {
   hold: Hold = if is_on_knob(event) {
     :turning(pivot, at.minus(pivot).bearing())
   } else {
-    :sliding(pivot.minus(at))
+    :sliding(Slide { offset: pivot.minus(at), pixel: Point(event.x, event.y), middle: pivot })
   }
 
   @grip = Grip { pointer: event.id, hold }
@@ -55,16 +61,30 @@ pub fn follow(event: PointerEvent) {
   }
 
   if held.pointer != event.id { return }
-  at = camera_for(event).to_world(event.x, event.y)
   match held.hold {
-    :sliding(offset) => workshop.drag_rib(at.plus(offset))
+    :sliding(slide) => @grip = Grip { ..held, hold: :sliding(slide_on(slide, event)) }
     :turning(pivot, degrees) => {
+      at = camera_for(event).to_world(event.x, event.y)
       swing = (at.minus(pivot).bearing() - degrees + 180.0).floor_mod(360.0) - 180.0
       notches = (swing / F64(degrees_per_notch)).round().to_int_clamped()
       workshop.move_rib(:turn(notches))
       @grip = Grip { ..held, hold: :turning(pivot, degrees + F64(notches * degrees_per_notch)) }
     }
   }
+}
+
+// A key, a button or the mouse wheel may move a rib that's being held. The drag then goes on from
+// there, as if the hand had just taken hold.
+fn slide_on(last: Slide, event: PointerEvent) -> Slide {
+  camera = camera_for(event)
+  offset = if workshop.pose.middle() == last.middle {
+    last.offset
+  } else {
+    workshop.pose.middle().minus(camera.to_world(last.pixel.x, last.pixel.y))
+  }
+
+  workshop.drag_rib(camera.to_world(event.x, event.y).plus(offset))
+  Slide { offset, pixel: Point(event.x, event.y), middle: workshop.pose.middle() }
 }
 
 pub fn let_go(event: PointerEvent) {
