@@ -60,3 +60,11 @@ test "the warning, the figures and the saved pot follow a plain model through ra
   kept = json.decode<Shelf>(tab.stored(:local, "shelf") else "").piece_for(ordered)
   expect kept is some(made) and made.radii.map(it => Int(it)) == radii
 }
+
+test "the browser asks before a reload scraps a finished pot that isn't glazed" {
+  set_time_limit(2m)
+  tab = open_order(book.orders[0])
+  for key in ["h", "p", "h", "p"] { tab.press(key) }
+  tab.reload()
+  expect tab.browser_messages() == ["Leave site?"]
+}
