@@ -1,7 +1,7 @@
 import json
 import random
-import test_tabs { css, wait }
-import ./player { advice, figures, held_pose, open_order }
+import test_tabs { BrowserTab, css, wait }
+import ./player { advice, figures, held_pose, open_order, wheel }
 
 with test_tabs
 
@@ -67,4 +67,22 @@ test "the browser asks before a reload scraps a finished pot that isn't glazed" 
   for key in ["h", "p", "h", "p"] { tab.press(key) }
   tab.reload()
   expect tab.browser_messages() == ["Leave site?"]
+}
+
+// The presses on the wheel, and what each place on the shelf holds.
+fn things_made(tab: BrowserTab) -> List<Text> {
+  presses: Text = if tab.name_of(wheel) == "The glazed pot" { "0" } else { figures(tab)[0] }
+  [presses] + List.filled_by(9, index => tab.name_of(css(".niches > :nth-child({index + 1})")))
+}
+
+test "at each stage of a pot, a reload asks first exactly when it would lose something" {
+  set_time_limit(5m)
+  keys = ["h", "p", "z", "p", "h", "p", "g"]
+  tab = open_order(book.orders[0])
+  tab.set_storage_full(each(false, true))
+  for key in keys[..each(1..=keys.size)] { tab.press(key) }
+
+  before = things_made(tab)
+  tab.reload()
+  expect tab.browser_messages().has("Leave site?") == (things_made(tab) != before)
 }
