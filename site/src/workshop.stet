@@ -1,4 +1,5 @@
 // What's on the wheel, and everything that the player can do to it.
+import router
 import storage
 import extra/undo { History }
 import widgets/dialog
@@ -62,6 +63,13 @@ pub action take_order(next: Order) {
 
   // On a phone, the shelf that the order was chosen from is below the wheel.
   Window.scroll_into_view("top")
+}
+
+// The pot on the wheel isn't saved, and nor is a shelf that the browser had no room for.
+task ask_before_leaving {
+  run while @has_work or @saved.has_failed
+
+  await router.ask_before_leaving("Leave, and lose your pot?")
 }
 
 pub fn start_over() { take_order(@order) }
