@@ -25,6 +25,16 @@ test "a finished pot is fired and judged, and the next order follows" {
   expect figures(tab) == ["0", "3", "0%"]
 }
 
+test "Enter chooses the glaze that was tabbed to, even if the kiln has cooled since" {
+  set_time_limit(2m)
+  tab = open_workshop()
+  for key in ["h", "p", "h", "p", "g"] { tab.press(key) }
+  tab.focus("Cobalt")
+  wait(5s)
+  tab.press("enter")
+  expect tab.texts(css(".ticket h2, .glazes [aria-pressed=true]")) == ["Tea cup", "Cobalt"]
+}
+
 test "a hint costs the third star, whatever is done to that blank afterward" {
   set_time_limit(2m)
   tab = open_workshop()
