@@ -1,5 +1,5 @@
 import test_tabs { css, wait }
-import ../player { color_at, drag, figures, hold_by_mouse, open_workshop }
+import ../player { color_at, drag, figures, hold_by_mouse, open_workshop, wheel }
 import ../rules/book
 import ../rules/point { Point }
 
@@ -20,6 +20,7 @@ test "a finished pot is fired and judged, and the next order follows" {
     "2 presses, and par is 2. The hint cost a star.",
   ]
 
+  expect tab.is_focused("Next order")
   tab.click("Next order")
   expect tab.texts(css(".ticket h2")) == ["Noodle bowl"]
   expect figures(tab) == ["0", "3", "0%"]
@@ -33,6 +34,21 @@ test "Enter chooses the glaze that was tabbed to, even if the kiln has cooled si
   wait(5s)
   tab.press("enter")
   expect tab.texts(css(".ticket h2, .glazes [aria-pressed=true]")) == ["Tea cup", "Cobalt"]
+}
+
+test "a firing never scrolls the page, and gives Next order the focus unless the player moved it" {
+  set_time_limit(5m)
+  control = each("", "How to play", "Snow", "Prize urn")
+  tab = open_workshop()
+  tab.resize(320, 480)
+  tab.focus("Turn sound off")
+  for key in ["h", "p", "h", "p", "g"] { tab.press(key) }
+  if control != "" { tab.focus(control) }
+
+  before = tab.bounding_box(wheel)
+  wait(10s)
+  expect tab.bounding_box(wheel) == before
+  expect tab.is_focused(if control == "" { "Next order" } else { control })
 }
 
 test "a hint costs the third star, whatever is done to that blank afterward" {
