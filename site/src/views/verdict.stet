@@ -1,4 +1,5 @@
 // What's shown once a pot is fired: the customer's verdict, and a choice of glazes.
+import browser
 import ../rules/order { Order }
 import ../rules/piece { Glaze, Piece }
 import ../workshop
@@ -31,6 +32,18 @@ fn score(piece: Piece, par: Int) -> Text {
 }
 
 pub view GlazeTools(piece: Piece) {
+  var focus_at_start = focused_button()
+
+  // The kiln takes a while, so this leaves alone a player who has scrolled or moved the focus.
+  task offer_next_order {
+    run while workshop.is_cool
+
+    await next_draw()
+    if focused_button() is none or focused_button() == @focus_at_start {
+      document.element("button#next-order").focus(prevent_scroll: true)
+    }
+  }
+
   <div class="tools">
     <div class="glazes" role="group" aria-label="Glazes">
       for glaze in Glaze.all {
@@ -51,9 +64,9 @@ pub view GlazeTools(piece: Piece) {
         "Try again"
       </button>
       <button
+        id="next-order"
         class="large primary"
         disabled={not workshop.is_cool}
-        autofocus={workshop.is_cool}
         on.click={workshop.next_order()}
       >
         "Next order"
@@ -61,3 +74,5 @@ pub view GlazeTools(piece: Piece) {
     </div>
   </div>
 }
+
+fn focused_button() -> HTMLButtonElement? { document.query_selector("button:focus") }

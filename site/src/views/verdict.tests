@@ -1,4 +1,4 @@
-import test_tabs { css, wait }
+import test_tabs { css, role, wait }
 import ../player { color_at, drag, figures, hold_by_mouse, open_workshop, wheel }
 import ../rules/book
 import ../rules/point { Point }
@@ -48,7 +48,7 @@ test "a firing never scrolls the page, and gives Next order the focus unless the
   before = tab.bounding_box(wheel)
   wait(10s)
   expect tab.bounding_box(wheel) == before
-  expect tab.is_focused(if control == "" { "Next order" } else { control })
+  expect tab.is_focused(role(:button, if control == "" { "Next order" } else { control }))
 }
 
 test "a hint costs the third star, whatever is done to that blank afterward" {
