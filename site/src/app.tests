@@ -1,7 +1,15 @@
-import test_tabs { css, wait }
+import test_tabs { BrowserTab, css, wait }
 import ./player { color_at, figures, is_clay, open_workshop, wheel }
 
 with test_tabs
+
+fn is_in_view(tab: BrowserTab, target: Str, width: Int, height: Int) -> Bool {
+  tab.bounding_boxes(target).all(box => {
+    min(box.x, box.y) >= 0.0
+      and box.x + box.width <= F64(width)
+      and box.y + box.height <= F64(height)
+  })
+}
 
 test "the page opens at the first order" {
   set_time_limit(2m)
@@ -28,6 +36,15 @@ test "the wheel and Press are in view together, on a phone or a small laptop" {
   press = tab.bounding_box("Press")
   expect tab.bounding_box(wheel).y >= 0.0 and press.y + press.height <= F64(height)
   expect not tab.overflows_horizontally(css("html"))
+}
+
+test "a phone that's on its side shows the gouge warning and Press together" {
+  set_time_limit(2m)
+  tab = open_workshop()
+  tab.resize(740, 300)
+  for key in ["s", "left"] { tab.press(key) }
+  tab.focus("Press anyway")
+  expect is_in_view(tab, css("#advice.alarm"), 740, 300)
 }
 
 test "nothing that's done at random breaks the page" {
