@@ -47,6 +47,35 @@ test "a phone that's on its side shows the gouge warning and Press together" {
   expect is_in_view(tab, css("#advice.alarm"), 740, 300)
 }
 
+fn expect_playable(tab: BrowserTab, width: Int, height: Int) {
+  tab.resize(width, height)
+  tab.focus("How to play")
+  (stage, tools) = (tab.bounding_box(wheel), tab.bounding_box(css(".tools")))
+  expect max(stage.y + stage.height, tools.y + tools.height) - stage.y <= F64(height)
+  expect not stage.overlaps(tools) and not tab.overflows_horizontally(css("html"))
+
+  // A finger on the wheel drags the rib, so it needs somewhere else to scroll by.
+  expect max(F64(width) - stage.width, F64(height) - stage.height) >= 100.0
+
+  // The banner lets the pointer through to the wheel, so this fails if anything else is there.
+  banner = tab.bounding_box(css("#advice.alarm"))
+  tab.point_at(wheel, banner.x - stage.x + banner.width / 2.0, banner.y - stage.y + 10.0)
+  expect is_in_view(tab, css("#advice.alarm"), width, height)
+}
+
+test "the wheel, its warning and the tools fit in the window, whichever way it's turned" {
+  set_time_limit(5m)
+  tab = open_workshop()
+  tab.click("Candlestick")
+  for key in ["s", "left"] { tab.press(key) }
+  for long in [568, 667, 900, 932, 1280] {
+    for short in [320, 375, 430, 544, 545, 800] {
+      expect_playable(tab, long, short)
+      expect_playable(tab, short, long)
+    }
+  }
+}
+
 test "nothing that's done at random breaks the page" {
   set_time_limit(5m)
   tab = open_workshop()
