@@ -59,7 +59,7 @@ button.large { height: 3rem; padding-inline: 1rem; font-size: 1rem; font-weight:
   .workshop { grid-template-areas: "header stage" "ticket stage" "shelf stage" "tools tools"; }
 }
 
-@media (max-width: 900px) {
+@media (max-width: 900px), (max-height: 34rem) {
   .workshop {
     grid-template:
       "header" auto
@@ -74,4 +74,18 @@ button.large { height: 3rem; padding-inline: 1rem; font-size: 1rem; font-weight:
   .workshop > header { padding: 0.15rem 0.3rem 0.15rem 0.8rem; }
   .tools { gap: 0.3rem; padding: 0.5rem; }
   h1, h1 em { display: inline; font-size: 1.15rem; }
+}
+
+/* A phone on its side has no room under the wheel, so the rest scrolls beside it. */
+@media (max-height: 34rem) and (min-width: 35rem) {
+  .workshop {
+    grid-template:
+      "stage header" auto
+      "stage ticket" auto
+      "stage tools" auto
+      "stage shelf" auto
+      / minmax(0, 1fr) 22.5rem;
+  }
+
+  .stage { position: sticky; top: 0; height: 100dvh; }
 }

@@ -1,4 +1,4 @@
-import test_tabs { BrowserTab, css, wait }
+import test_tabs { BrowserTab, css, role, wait }
 import ./player { color_at, figures, is_clay, open_workshop, wheel }
 
 with test_tabs
@@ -49,7 +49,7 @@ test "a phone that's on its side shows the gouge warning and Press together" {
 
 fn expect_playable(tab: BrowserTab, width: Int, height: Int) {
   tab.resize(width, height)
-  tab.focus("How to play")
+  tab.focus(role(:button, "How to play"))  // This scrolls to the top.
   (stage, tools) = (tab.bounding_box(wheel), tab.bounding_box(css(".tools")))
   expect max(stage.y + stage.height, tools.y + tools.height) - stage.y <= F64(height)
   expect not stage.overlaps(tools) and not tab.overflows_horizontally(css("html"))

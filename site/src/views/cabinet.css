@@ -21,6 +21,6 @@ canvas { position: absolute; left: 0; bottom: 1.15rem; width: 100%; height: calc
 .name { position: absolute; inset: auto 0 0; background: #523a27; color: var(--paper); font-size: 0.72rem; line-height: 1.2rem; text-align: center; }
 [aria-current="true"] .name { background: var(--gold); color: var(--ink); }
 
-@media (max-width: 900px) {
+@media (max-width: 900px), (max-height: 34rem) {
   .niches { flex: none; height: 23rem; }
 }

@@ -21,6 +21,6 @@ p {
 .finished { background: var(--green); color: #0c2a1c; font-weight: 600; }
 .alarm { background: #d8232a; color: white; font-weight: 600; }
 
-@media (max-width: 900px) {
+@media (max-width: 900px), (max-height: 34rem) {
   p { top: 0.4rem; padding: 0.3rem 0.7rem; font-size: 0.85rem; line-height: 1.25; }
 }

@@ -25,7 +25,7 @@ dl {
 dd { margin: 0; font: 700 1.6rem/1.15 var(--font-heading); font-variant-numeric: lining-nums; }
 dl div:last-child { text-align: right; }
 
-@media (max-width: 900px) {
+@media (max-width: 900px), (max-height: 34rem) {
   .ticket {
     display: grid;
     grid-template-columns: 1fr auto;

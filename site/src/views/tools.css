@@ -22,7 +22,7 @@
 .ready { background: var(--green); color: #0c2a1c; }
 .gouging { background: #d8232a; color: white; }
 
-@media (max-width: 900px) {
+@media (max-width: 900px), (max-height: 34rem) {
   .group:not(.finish) { gap: 0; }
   .tool { min-width: 2.3rem; padding: 0.45rem 0.15rem; font-size: 0.66rem; }
   .rib { width: 2.8rem; padding: 0.2rem; }

@@ -25,8 +25,8 @@ p { margin: 0; }
 .glazes [aria-pressed="true"] { background: #3a2d22; box-shadow: inset 0 0 0 1.5px var(--gold); }
 .glazes span { width: 2.1rem; height: 2.1rem; border-radius: 50%; box-shadow: inset 0 0.8rem 0.4rem -0.2rem; }
 
-@media (max-width: 900px) {
-  .verdict { top: 12%; width: min(13rem, 32%); padding: 0.6rem; font-size: 1.3rem; }
+@media (max-width: 900px), (max-height: 34rem) {
+  .verdict { top: 12%; width: clamp(6.25rem, 32%, 13rem); padding: 0.6rem; font-size: 1.3rem; }
   h2 { font-size: 1.05rem; }
   .remark { font-size: 0.9rem; }
   .score { font-size: 0.75rem; }
