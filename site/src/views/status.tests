@@ -74,3 +74,9 @@ test "a pot that's already gouged is warned of a deeper gouge" {
   set_time_limit(2m)
   expect warnings(open_after(["3", "s", "left", "p", "left"])) == [true; 3]
 }
+
+test "a rib that rests on a finished part of the line isn't said to stop short of it" {
+  set_time_limit(2m)
+  tab = open_after(["3", "s", "p", "f"])
+  expect advice(tab) == "This takes clay, but meets the line only where it's green."
+}
