@@ -15,8 +15,13 @@ pub fn advise(pot: Pot, edge: Edge) -> Advice {
   // No other advice ever takes the warning's place.
   claim (result == :would_gouge) == pot.would_gouge(edge)
 
-  // It never calls a pot finished, or a press the last one, unless it is.
-  claim if result == :is_finished { pot.matches_order() }
+  // Otherwise it calls a pot gouged or finished exactly when it is.
+  claim (result == :is_gouged) == (pot.is_gouged() and not pot.would_gouge(edge))
+  claim (result == :is_finished) == (pot.matches_order() and not pot.would_gouge(edge))
+
+  // What it says of the next press is true. A rib that stops short of the line has room to go in.
+  claim if result == :misses_clay { pot.pressed(edge).clay == pot.clay }
+  claim if result == :roughs_out { pot.clay.is_cut_by(edge) and (pot.clearance(edge) else 0) > 0 }
   claim if result == :would_finish { pot.pressed(edge).matches_order() }
   claim if result is :gains(percent) { percent == pot.pressed(edge).percent_right() }
 
