@@ -8,6 +8,7 @@ pub type Advice =
   | is_finished
   | misses_clay
   | roughs_out           // The press would take clay, but bring none of it to the outline.
+  | retraces            // The same, but the rib is already on the outline, where the clay is right.
   | gains(percent: Int)  // This is the progress that the pot would then have.
   | would_finish
 
@@ -22,6 +23,7 @@ pub fn advise(pot: Pot, edge: Edge) -> Advice {
   // What it says of the next press is true. A rib that stops short of the line has room to go in.
   claim if result == :misses_clay { pot.pressed(edge).clay == pot.clay }
   claim if result == :roughs_out { pot.clay.is_cut_by(edge) and (pot.clearance(edge) else 0) > 0 }
+  claim if result == :retraces { pot.clay.is_cut_by(edge) and (pot.clearance(edge) else 1) <= 0 }
   claim if result == :would_finish { pot.pressed(edge).matches_order() }
   claim if result is :gains(percent) { percent == pot.pressed(edge).percent_right() }
 
@@ -32,5 +34,6 @@ pub fn advise(pot: Pot, edge: Edge) -> Advice {
 
   after = pot.pressed(edge)
   if after.matches_order() { return :would_finish }
-  if after.thick_rows() == pot.thick_rows() { :roughs_out } else { :gains(after.percent_right()) }
+  if after.thick_rows() != pot.thick_rows() { return :gains(after.percent_right()) }
+  if pot.clearance(edge) is some(gap) and gap > 0 { :roughs_out } else { :retraces }
 }
