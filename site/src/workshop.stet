@@ -44,8 +44,12 @@ tested claim if @is_cutting { not @would_gouge }
 tested claim @pot.outline == @order.outline
 tested claim @order.ribs.has(@pose.rib) and aim.is_in_reach(@pose, @pot)
 
-// What's in the kiln is what was on the wheel.
+// What's in the kiln is what was on the wheel, and no choice of glaze changes its grade.
 tested claim if @firing is some(firing) { firing.piece.radii == @pot.clay.radii }
+
+tested claim if @firing is some(firing) {
+  firing.piece.grade == judge(@pot, @order.par(), @had_hint)
+}
 
 pub action take_order(next: Order) {
   skip if running

@@ -74,6 +74,13 @@ pub fn Painter.paint_ribbons(self, presses: Int, stroke: Stroke?) {
 }
 
 pub fn Painter.paint_firing(self, firing: Firing, outline: [Radius], camera: Camera, spin: F64) {
+  // Each stage of the firing shows the pot that was made.
+  spec made = Wall(firing.piece.radii, outline)
+  claim before body.paint_clay(_, shown, _, _) { identical(shown, made) }
+  claim before glazing.paint_raw_glaze(_, shown, _, _, _) { identical(shown, made) }
+  claim before glazing.paint_heat(_, shown, _, _) { identical(shown, made) }
+  claim before glazing.paint_glazed(_, shown, _, _, _) { identical(shown, made) }
+
   wall = Wall(firing.piece.radii, outline)
   if firing.has_melted() {
     glazing.paint_glazed(@pen, wall, @glossy, firing.piece.glaze, spin)

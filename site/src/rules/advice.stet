@@ -7,8 +7,8 @@ pub type Advice =
   | is_gouged
   | is_finished
   | misses_clay
-  | roughs_out           // The press would take clay, but bring none of it to the outline.
-  | retraces            // The same, but the rib is already on the outline, where the clay is right.
+  | roughs_out  // The press would take clay, but bring none of it to the outline.
+  | retraces  // The same, but the rib is already on the outline, where the clay is right.
   | gains(percent: Int)  // This is the progress that the pot would then have.
   | would_finish
 
@@ -22,8 +22,14 @@ pub fn advise(pot: Pot, edge: Edge) -> Advice {
 
   // What it says of the next press is true. A rib that stops short of the line has room to go in.
   claim if result == :misses_clay { pot.pressed(edge).clay == pot.clay }
-  claim if result == :roughs_out { pot.clay.is_cut_by(edge) and (pot.clearance(edge) else 0) > 0 }
-  claim if result == :retraces { pot.clay.is_cut_by(edge) and (pot.clearance(edge) else 1) <= 0 }
+  claim if result == :roughs_out {
+    pot.clay.is_cut_by(edge) and (pot.clearance(edge) else 0) > 0
+  }
+
+  claim if result == :retraces {
+    pot.clay.is_cut_by(edge) and (pot.clearance(edge) else 1) <= 0
+  }
+
   claim if result == :would_finish { pot.pressed(edge).matches_order() }
   claim if result is :gains(percent) { percent == pot.pressed(edge).percent_right() }
 

@@ -71,6 +71,10 @@ pub fn Order.hint(self, pot: Pot) -> Pose? {
     @recipe.has(pose) and pot.pressed(pose.edge()).thick_rows() < pot.thick_rows()
   }
 
+  claim every pose in @recipe {
+    if pot.pressed(pose.edge()).thick_rows() < pot.thick_rows() { result is not none }
+  }
+
   best = try @recipe.min_by(pose => pot.pressed(pose.edge()).thick_rows())
   if pot.pressed(best.edge()).thick_rows() < pot.thick_rows() { best } else { none }
 }

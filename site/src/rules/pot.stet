@@ -54,10 +54,18 @@ pub fn Pot.matches_order(self) -> Bool {
   true
 }
 
-pub fn Pot.thick_rows(self) -> Int { @fits().count(it => it == :thick) }
+pub fn Pot.thick_rows(self) -> Int {
+  claim (result > 0) == any row in 0..@height() { @clay.radii[row] > @outline[row] + 20 }
 
-// This rounds down, so only a pot that matches its order gets to 100.
-pub fn Pot.percent_right(self) -> Int { @fits().count(it => it == :right) * 100 / @height() }
+  @fits().count(it => it == :thick)
+}
+
+pub fn Pot.percent_right(self) -> Int {
+  // This rounds down, so only a pot that matches its order gets to 100.
+  claim 0 <= result <= 100 and (result == 100) == @matches_order()
+
+  @fits().count(it => it == :right) * 100 / @height()
+}
 
 // A press that would take no clay isn't counted.
 pub fn Pot.pressed(self, edge: Edge) -> Pot {
