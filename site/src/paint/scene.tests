@@ -74,6 +74,27 @@ test "after a press, the shading covers the excess that's left, and no more" {
   expect (trimmed_away.g - bare_wall.g).abs() <= 4
 }
 
+// Looks up a line that's 10 mm outside the cup's blank.
+fn shows_ribbon(tab: BrowserTab) -> Bool {
+  camera = camera_of(tab)
+  List
+    .filled_by(25, step => camera.to_pixel(Point(60, F64(10 + 4 * step))))
+    .any(at => is_clay(tab.color_at(wheel, at.x, at.y)))
+}
+
+test "a ribbon curls away from a press, and then falls" {
+  set_time_limit(2m)
+  tab = open_order(cup)
+  for step in ["Fin", "To the line"] { tab.click(step) }
+  wait(400ms)
+  expect not shows_ribbon(tab)
+  tab.click("Press")
+  wait(1400ms)
+  expect shows_ribbon(tab)
+  wait(2s)
+  expect not shows_ribbon(tab)
+}
+
 test "taking another order in the middle of a cut shows the new blank at once" {
   set_time_limit(2m)
   tab = open_order(cup)

@@ -39,6 +39,9 @@ test "the whole warning is in view for as long as the danger lasts, on a phone o
   expect banner.x >= stage.x and banner.x + banner.width <= F64(width)
   expect banner.y >= stage.y >= 0.0 and banner.y + banner.height <= stage.y + stage.height / 4.0
 
+  // The wheel would be painted over a banner that came before it.
+  expect tab.count(css("#wheel ~ * #advice")) == 1
+
   wait(10s)
   expect warnings(tab) == [true; 3]
   tab.press("right")
