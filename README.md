@@ -2,13 +2,29 @@
 
 A puzzle at a potter's wheel. Each of nine customers brings an outline, and you get a thick blank
 and three oddly shaped steel ribs. Trim the clay to the outline in as few presses as you can. The
-pot that you really made is then glazed, fired and put on your shelf.
+pot that you really made is then glazed and fired, and your shelf keeps your best for each order.
 
     stet run --watch    # serves it at http://127.0.0.1:8080
     stet test           # needs Node 22.15 or later, and Chromium
     stet prove
 
 It's written in Stet, whose pages are experimental. It has only been tried in Chromium.
+
+## Questions for the owner
+
+The spec doesn't settle these. Each lets a player gain or lose something, so decide before a release.
+
+1. **Should a new blank forgive a hint?** It does, so a player can read every hint, start over and
+   copy them for three stars. A hint could be saved with its order instead, but then one stray H
+   would cost that star for good.
+2. **Which of two starless pots should the shelf keep?** It keeps the one with fewer presses, so a
+   bowl that's gouged in one press replaces one that was 86% done in two. It could keep the newest.
+3. **Should a player be told when the shelf doesn't keep their pot?** A worse try is fired, offered
+   a choice of glazes, and then dropped without a word. The verdict could say so, or offer a swap.
+4. **Should a half-trimmed pot be saved?** The browser asks before it leaves one, but a crash, or a
+   phone that discards the tab, still loses it.
+5. **What should happen to a saved shelf that can't be read?** One bad pot, from a hand edit or a
+   newer version, makes the whole shelf look empty, with no notice. The others could be shown.
 
 ## How to play
 
@@ -21,7 +37,8 @@ It's written in Stet, whose pages are experimental. It has only been tried in Ch
   Par without a hint earns three. A gouged or unfinished pot can be glazed too, and earns none.
   A hint counts until you take a new blank, even if you undo its press.
 
-The ? button lists the keys. The shelf is saved in the browser, but a half-trimmed pot isn't.
+The ? button lists the keys. The shelf is saved in the browser, but a half-trimmed pot isn't, so
+the browser asks before you leave one. In a short window, the tools are beside the wheel.
 
 ## The rules
 
@@ -35,11 +52,18 @@ a millimeter. A rib meets it as an *edge*, which gives a radius for each row tha
 - A press never increases a radius, and never cuts the pot in two. It leaves the edge's curve
   where that meets clay, and changes nothing else. One that takes no clay isn't counted.
 - The advice is a gouge warning exactly when the press would cut some row to inside the outline,
-  and only such a press can gouge a pot. The advice never calls an unfinished pot finished.
+  and only such a press can gouge a pot. With no warning to give, the advice calls a pot gouged or
+  finished exactly when it is. It says that a rib stops short only if there's room to move it in.
+- The progress is 100% exactly when the pot is finished.
 - A pot earns stars exactly when every row is from 0 to 2 mm outside the outline. It earns at least
   two exactly when it's also within two presses of par, and three when it's within par with no hint.
 - The shelf keeps an order's pot with the most stars, then the fewest presses, then the newest.
   Offering it one leaves the other orders' pots as they were.
+
+**Proved, for a rib that ends up less than 125 mm from the axis,** which is as far as it goes:
+
+- No slide, turn, flip or swap takes it across the outline. A push does only if it was resting there.
+- A drag never leaves it across the outline by 9 mm or less.
 
 **Proved, for the nine orders:**
 
@@ -51,10 +75,11 @@ a millimeter. A rib meets it as an *edge*, which gives a radius for each row tha
 **Proved, for each of these steps in workshop.stet and paint/scene.stet:**
 
 - The cut is made with the rib that's in hand. Moving the rib, a hint and waiting don't change the pot.
-- The advice is hidden while a cut plays, so moving the rib or undoing ends that cut at once.
+- Moving the rib or undoing ends a cut that's playing.
 - A hint that moves the rib is counted, and no move, cut, wait or Undo forgives it.
 - The piece that's fired has the radii of the clay that was trimmed, and is judged with that hint.
 - While you aim, the painter of the rib is given the very pose whose cut is forecast.
+- During a firing, the pot's painters are given no shape but that piece's.
 
 **Where the proofs stop:**
 
@@ -68,21 +93,25 @@ a millimeter. A rib meets it as an *edge*, which gives a radius for each row tha
 **Only tested:**
 
 - After every event of every page test, there's no gouge to warn of while a cut plays, the rib is
-  one of the order's and in reach, the pot has the order's outline, and the kiln holds that pot.
+  one of the order's and in reach, the pot has the order's outline, and the kiln holds that pot
+  with its grade.
 - The banner, the Press button and the red mark all warn of a gouge, and the banner is in view on a
   phone and a laptop. The warning, the figures and the saved pot follow a plain model through
-  random keys.
+  random keys. The advice is hidden only while a cut plays.
+- The wheel, the banner and the tools fit in sixty sizes of window, with no control over the banner.
 - Every order is made at par on the page with a mouse, and no hint. By keys, only the tea cup is made
   on the page, and the rest against the rules.
 - No par can be beaten. A test searches every rib, flip, angle and height.
-- How a rib rests on the outline, that hints finish a pot, what Undo restores, and that no two
-  orders share a place on the shelf.
-- The page's other controls, and its saving.
-- The drawing, at sample pixels: each rib along the edge that cuts, the shaded excess, and the
-  glazed pot's shape.
+- That a rib stops on the outline and not short of it, that one at 125 mm is clear of every outline,
+  and that a drag goes on from where a key has put the rib.
+- That hints finish a pot, the progress below 100%, what Undo restores, and that no two orders share
+  a place on the shelf.
+- The page's other controls, its saving, its asking before a reload, and the focus after a firing.
+- The drawing, at sample pixels: each rib along the edge that cuts, the shaded excess, a ribbon, and
+  the glazed pot's shape.
 
-**Only checked by eye** are the ribbons, the kiln, the banner's colors, and that nothing covers the
-banner. Nobody has listened to the sounds.
+**Only checked by eye** are the ribbons' shapes, the kiln and the banner's colors. Nobody has
+listened to the sounds.
 
 ## The code
 
