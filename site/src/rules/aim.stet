@@ -90,9 +90,7 @@ fn snug(pose: Pose, pot: Pot) -> Pose {
   }
 
   clearance = pot.clearance(pose.edge()) else return pose
-  touching = Pose { ..pose, distance: pose.distance - clearance }
-  held = within_reach(touching, pot)
-  proof edge_follows_rib(pose, touching)
+  held = within_reach(Pose { ..pose, distance: pose.distance - clearance }, pot)
   proof edge_follows_rib(pose, held)
   held
 }
