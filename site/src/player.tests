@@ -92,3 +92,8 @@ pub fn hold_by_mouse(tab: BrowserTab, wanted: Pose) {
   drag(tab, held_pose(tab).middle(), wanted.middle().minus(Point(4, 0)))
   expect held_pose(tab) == wanted
 }
+
+// Presses keys that are written as in "s left p".
+pub fn press_keys(tab: BrowserTab, keys: Str) {
+  for key in keys.words() { tab.press(key) }
+}

@@ -1,5 +1,5 @@
 import test_tabs { BrowserTab, TestColor, css, wait }
-import ../player { figures, open_workshop }
+import ../player { figures, open_workshop, press_keys }
 
 with test_tabs
 
@@ -80,4 +80,52 @@ test "every order can be made at par on the page" {
   }
 
   expect tab.texts(css("#tally")) == ["18 of 27 stars"]
+}
+
+const notice = "Some saved pots couldn't be read."
+
+// The name of each place on the shelf that has a pot, and then the tally.
+fn shown(tab: BrowserTab) -> List<Text> {
+  List
+      .filled_by(9, index => tab.name_of(css(".niches > :nth-child({index + 1})")))
+      .filter(name => name.ends_with("stars"))
+    + tab.texts(css("#tally"))
+}
+
+fn saved_text(tab: BrowserTab) -> Text { tab.stored(:local, "shelf") else panic("none is saved") }
+
+test "a pot whose glaze is unknown is set aside, and the others stay on the shelf" {
+  set_time_limit(2m)
+  tab = open_workshop()
+  make_with_hints(tab)
+  tab.click("Noodle bowl")
+  make_with_hints(tab)
+  damaged = saved_text(tab).replace("tenmoku", "shino")
+  tab.store(:local, "shelf", damaged)
+  tab.reload()
+  expect shown(tab) == ["Tea cup, 2 of 3 stars", "2 of 27 stars"]
+  expect tab.texts(css(".cabinet p")) == [notice]
+  expect tab.texts(css(".ticket h2")) == ["Noodle bowl"]
+
+  tab.click("Honey jar")
+  press_keys(tab, "h p h p h p")
+  expect tab.is_visible(notice)
+  tab.click("Glaze")
+  tab.reload()
+  expect shown(tab) == ["Tea cup, 2 of 3 stars", "Honey jar, 2 of 3 stars", "4 of 27 stars"]
+  expect tab.stored(:local, "shelf.unread") == damaged
+}
+
+test "text that isn't a shelf gets the notice, and an empty or a sound shelf doesn't" {
+  set_time_limit(2m)
+  tab = open_workshop()
+  expect not tab.is_visible(notice)
+  tab.store(:local, "shelf", "not a shelf")
+  tab.reload()
+  expect shown(tab) == ["0 of 27 stars"] and tab.is_visible(notice)
+
+  make_with_hints(tab)
+  tab.reload()
+  expect shown(tab) == ["Tea cup, 2 of 3 stars", "2 of 27 stars"] and not tab.is_visible(notice)
+  expect tab.stored(:local, "shelf.unread") == "not a shelf"
 }
