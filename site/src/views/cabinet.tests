@@ -1,5 +1,8 @@
+import json
 import test_tabs { BrowserTab, TestColor, css, wait }
 import ../player { figures, open_workshop, press_keys }
+import ../rules/piece { Piece }
+import ../rules/shelf { Shelf }
 
 with test_tabs
 
@@ -128,4 +131,70 @@ test "text that isn't a shelf gets the notice, and an empty or a sound shelf doe
   tab.reload()
   expect shown(tab) == ["Tea cup, 2 of 3 stars", "2 of 27 stars"] and not tab.is_visible(notice)
   expect tab.stored(:local, "shelf.unread") == "not a shelf"
+}
+
+fn sound_piece(order: Order) -> Piece {
+  Piece { radii: order.outline, glaze: :snow, presses: 9, grade: :sound }
+}
+
+// Each of these turns a part of a saved pot into something that no pot can have.
+const damages: List<(Text, Text)> = [
+  (`"snow"`, `"shino"`),
+  (`"sound"`, `"superb"`),
+  (`"glaze":"snow",`, ""),
+  (`"presses":9`, `"presses":"nine"`),
+  (`"presses":9`, `"presses":9,"presses":8`),
+  ("[", "[-"),
+  ("[", "[300,"),
+  (`"radii":`, `"radii":null,"was":`),
+]
+
+// This has a pot for every order but the cup.
+fn shelf_text(spoiled: Order, damage: (Text, Text)) -> Text {
+  entries = book.orders[1..].map(order => {
+    text = json.encode(sound_piece(order))
+    "\"{order.id}\":{if order == spoiled { text.replace(damage.0, damage.1) } else { text }}"
+  })
+
+  "\{\"pieces\":\{{entries.join(",")}\}\}"
+}
+
+test "whichever pot is damaged, and however, every other one is shown and outlasts a firing" {
+  set_time_limit(3m)
+  pick = each(0..damages.size)
+  spoiled = book.orders[1 + pick]
+  text = shelf_text(spoiled, damages[pick])
+  others = book.orders[1..].filter(order => order != spoiled)
+  names = others.map(order => "{order.title}, 1 of 3 stars")
+
+  // A tab that was asleep doesn't hear of the change until it saves.
+  is_heard = pick % 3 != 2
+  tab = open_workshop()
+  tab.store(:local, "shelf", text, is_heard: is_heard)
+  if is_heard {
+    expect shown(tab) == names + ["7 of 27 stars"] and tab.is_visible(notice)
+  }
+
+  press_keys(tab, "h p h p g")
+  expect shown(tab) == ["Tea cup, 2 of 3 stars"] + names + ["9 of 27 stars"]
+  kept = json.decode<Shelf>(saved_text(tab))
+  expect others.all(order => kept.piece_for(order) == sound_piece(order))
+  expect tab.stored(:local, "shelf.unread") == text
+}
+
+test "a damaged shelf isn't written over until there's room to set it aside" {
+  set_time_limit(2m)
+  text = shelf_text(book.orders[1], damages[0])
+  tab = open_workshop()
+  tab.store(:local, "shelf", text)
+  tab.set_storage_full(true)
+  press_keys(tab, "h p h p g")
+  expect saved_text(tab) == text and tab.texts(css("#tally")) == ["9 of 27 stars"]
+
+  tab.set_storage_full(false)
+  tab.click("Noodle bowl")
+  make_with_hints(tab)
+  tab.reload()
+  expect tab.stored(:local, "shelf.unread") == text
+  expect tab.texts(css("#tally")) == ["11 of 27 stars"]
 }
