@@ -23,8 +23,6 @@ The spec doesn't settle these. Each lets a player gain or lose something, so dec
    a choice of glazes, and then dropped without a word. The verdict could say so, or offer a swap.
 4. **Should a half-trimmed pot be saved?** The browser asks before it leaves one, but a crash, or a
    phone that discards the tab, still loses it.
-5. **What should happen to a saved shelf that can't be read?** One bad pot, from a hand edit or a
-   newer version, makes the whole shelf look empty, with no notice. The others could be shown.
 
 ## How to play
 
@@ -39,6 +37,13 @@ The spec doesn't settle these. Each lets a player gain or lose something, so dec
 
 The ? button lists the keys. The shelf is saved in the browser, but a half-trimmed pot isn't, so
 the browser asks before you leave one. In a short window, the tools are beside the wheel.
+
+## The shelf
+
+- Every saved pot that can be read is shown and kept. An order whose pot can't be read, or is of the
+  wrong height, counts as not made. Saved text that isn't JSON has no pot that can be read.
+- If any of it can't be read, a line by the shelf says so until the next firing. That first sets the
+  old text aside in the browser's storage, as `shelf.unread`, then `shelf.unread.2` and so on.
 
 ## The rules
 
@@ -106,6 +111,7 @@ a millimeter. A rib meets it as an *edge*, which gives a radius for each row tha
   and that a drag goes on from where a key has put the rib.
 - That hints finish a pot, the progress below 100%, what Undo restores, and that no two orders share
   a place on the shelf.
+- Reading a damaged shelf, its notice, and setting it aside.
 - The page's other controls, its saving, its asking before a reload, and the focus after a firing.
 - The drawing, at sample pixels: each rib along the edge that cuts, the shaded excess, a ribbon, and
   the glazed pot's shape.

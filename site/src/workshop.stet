@@ -12,12 +12,16 @@ import ./rules/piece { Glaze, Piece }
 import ./rules/point { Point }
 import ./rules/pose { Pose }
 import ./rules/pot { Pot }
-import ./rules/shelf { Shelf }
+import ./rules/shelf { Shelf, read_whole, salvage }
 import ./rules/stroke { Stroke }
 import ./sound
 
-live saved = storage.slot("shelf", Shelf())
+// Only `saved` is written. If it can't read all of the shelf, it starts from the pots that can be
+// read, and sets the old text aside before it writes over that.
+live salvaged = storage.slot("shelf", Shelf(), from_text: salvage)
+live saved = storage.slot("shelf", @salvaged.value, from_text: read_whole)
 pub live shelf = @saved.value
+pub live has_unread_pots = @saved.is_unreadable
 
 pub var order = @shelf.first_open_order()
 pub var pot = @order.blank()
@@ -174,6 +178,9 @@ pub fn reglaze(choice: Glaze) {
 
 fn shelve() {
   (made_for, piece) = (@order, @firing?.piece else return)
+
+  // A tab that was asleep may have missed another's save.
+  @salvaged.read_again()
   @saved.change(it => it.offer(made_for, piece))
 }
 

@@ -9,6 +9,30 @@ pub Shelf is Json
 
 pub fn Shelf.new() -> Shelf { Shelf {} }
 
+// Reads a saved shelf a pot at a time, and leaves out those that can't be read. A pot for an order
+// that isn't in the book may be a newer version's, so it's kept.
+pub fn salvage(text: Str) -> Shelf? {
+  saved = json.parse_with(text, json.Options { allow_duplicates: true }) catch _ { return none }
+  entries = saved.at("pieces").entries() catch _ { return none }
+  var shelf = Shelf()
+  for entry in entries {
+    piece = entry.value.decode<Piece>() catch _ { continue }
+    if book.orders.first_where(order => order.id == entry.name) is some(order) {
+      shelf.offer(order, piece)
+    } else {
+      shelf.pieces[entry.name] = piece
+    }
+  }
+
+  shelf
+}
+
+// Reads a saved shelf, unless `salvage` would have to leave some of it out.
+pub fn read_whole(text: Str) -> Shelf? {
+  shelf = try json.try_decode<Shelf>(text)
+  if salvage(text) == shelf { shelf } else { none }
+}
+
 // A saved piece of the wrong height was made for some other outline, and is passed over.
 pub fn Shelf.piece_for(self, order: Order) -> Piece? {
   claim result is none or result == @pieces.get(order.id)

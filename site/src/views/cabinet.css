@@ -1,6 +1,7 @@
 .cabinet { grid-area: shelf; display: flex; flex-direction: column; padding: 1rem 1.1rem; overflow-y: auto; }
 h2 { display: flex; justify-content: space-between; align-items: baseline; margin: 0 0 0.4rem; font-size: 1.1rem; font-weight: 400; }
 small { color: #c4b299; font: 0.8rem var(--font-sans); }
+p { margin: 0 0 0.4rem; color: #ffa89c; font-size: 0.85rem; }
 
 .niches {
   flex: 1;
