@@ -1,13 +1,16 @@
 // What the page tests share. Places on the wheel are in millimeters from the middle of the foot.
+import json
 import test_tabs { BrowserTab, TestColor, css, open_tab, wait }
 import ./paint/camera { Camera }
 import ./paint/knob
 import ./rules/book
 import ./rules/clay { to_tenths }
 import ./rules/order { Order }
+import ./rules/piece { Piece }
 import ./rules/point { Point }
 import ./rules/pose { Pose }
 import ./rules/ribs { Rib }
+import ./rules/shelf { Shelf }
 
 pub const wheel = css("#wheel")
 
@@ -96,4 +99,18 @@ pub fn hold_by_mouse(tab: BrowserTab, wanted: Pose) {
 // Presses keys that are written as in "s left p".
 pub fn press_keys(tab: BrowserTab, keys: Str) {
   for key in keys.words() { tab.press(key) }
+}
+
+// Presses those keys, glazes the pot whether or not it's finished, and waits for the verdict.
+pub fn fire_after(tab: BrowserTab, keys: Str) {
+  press_keys(tab, keys)
+  tab.click("Glaze")
+  if tab.is_visible("Glaze it anyway") { tab.click("Glaze it anyway") }
+  tab.set_frame_rate(1)
+  wait(5s)
+  tab.set_frame_rate(5)
+}
+
+pub fn saved_piece(tab: BrowserTab, order: Order) -> Piece? {
+  json.decode<Shelf>(try tab.stored(:local, "shelf")).piece_for(order)
 }

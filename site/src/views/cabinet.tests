@@ -1,6 +1,6 @@
 import json
 import test_tabs { BrowserTab, TestColor, css, wait }
-import ../player { figures, open_workshop, press_keys }
+import ../player { figures, fire_after, open_order, open_workshop, press_keys, saved_piece }
 import ../rules/piece { Piece }
 import ../rules/shelf { Shelf }
 
@@ -197,4 +197,37 @@ test "a damaged shelf isn't written over until there's room to set it aside" {
   tab.reload()
   expect tab.stored(:local, "shelf.unread") == text
   expect tab.texts(css("#tally")) == ["11 of 27 stars"]
+}
+
+const bowl = book.orders[1]
+
+test "a bowl that's gouged in one press doesn't replace one that's 86% done in two" {
+  set_time_limit(2m)
+  tab = open_order(bowl)
+  fire_after(tab, "h p h p")
+  expect figures(tab) == ["2", "3", "86%"]
+
+  tab.click("Try again")
+  fire_after(tab, "s left p")
+  expect figures(tab) == ["1", "3", "17%"]
+  tab.click("Cobalt")
+  tab.reload()
+  expect saved_piece(tab, bowl)
+    is some(Piece { presses: 2, grade: :unfinished, glaze: :tenmoku, .. })
+}
+
+test "a starless bowl gives way to one with more on the line, and then to its equal" {
+  set_time_limit(2m)
+  tab = open_order(bowl)
+  fire_after(tab, "s left p")
+
+  tab.click("Try again")
+  fire_after(tab, "h p h p s left p")
+  expect figures(tab) == ["3", "3", "53%"]
+  tab.click("Oxblood")
+  expect saved_piece(tab, bowl) is some(Piece { presses: 3, grade: :gouged, glaze: :oxblood, .. })
+
+  tab.click("Try again")
+  fire_after(tab, "h p h p s left p")
+  expect saved_piece(tab, bowl) is some(Piece { presses: 3, grade: :gouged, glaze: :tenmoku, .. })
 }
