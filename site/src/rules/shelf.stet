@@ -3,6 +3,7 @@ import json { Json }
 import ./book
 import ./order { Order }
 import ./piece { Piece }
+import ./pot { Pot }
 
 pub type Shelf { pieces: Map<Text, Piece> = Map() }
 pub Shelf is Json
@@ -56,10 +57,13 @@ pub fn Shelf.offer(edit self, order: Order, piece: Piece) {
   claim @stars_for(order) >= (old self).stars_for(order)
   claim every id: Text { id == order.id or @pieces.get(id) == (old @pieces).get(id) }
 
-  // This order keeps whichever pot has more stars, or else fewer presses.
-  spec is_beaten = (old self).piece_for(order) is some(kept)
-    and (kept.grade.stars > piece.grade.stars
-      or (kept.grade.stars == piece.grade.stars and kept.presses < piece.presses))
+  // A pot is never lost, except to one that's at least as good.
+  claim if (old self).piece_for(order) is some(had) {
+    @piece_for(order) is some(has) and not is_better(had, has, order)
+  }
+
+  // This order keeps the new pot, unless its old one is better.
+  spec is_beaten = (old self).piece_for(order) is some(kept) and is_better(kept, piece, order)
   claim if piece.radii.size == order.outline.size and not is_beaten {
     @piece_for(order) == piece
   } else {
@@ -73,6 +77,14 @@ pub fn Shelf.offer(edit self, order: Order, piece: Piece) {
   if piece.radii.size != order.outline.size { return }
   if @piece_for(order) is some(kept) and merit(kept) > merit(piece) { return }
   @pieces[order.id] = piece
+}
+
+// More stars are better, and then fewer presses. With no stars, only "On the line" counts.
+spec fn is_better(one: Piece, other: Piece, order: Order) -> Bool {
+  if one.radii.size != order.outline.size or other.radii.size != order.outline.size { return false }
+  if one.grade.stars != other.grade.stars { return one.grade.stars > other.grade.stars }
+  if one.grade.stars > 0 { return one.presses < other.presses }
+  Pot(order.outline, one.radii).percent_right() > Pot(order.outline, other.radii).percent_right()
 }
 
 fn merit(piece: Piece) -> (Int, Int) { (piece.grade.stars, -piece.presses) }

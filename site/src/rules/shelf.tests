@@ -1,3 +1,4 @@
+import ./clay { Radius }
 import ./grade { Grade }
 
 const cup = book.orders[0]
@@ -41,20 +42,41 @@ test "a piece of the wrong height doesn't push a good one off, and a saved one g
   expect shelf.piece_for(cup) == made(:sound, 9)
 }
 
-test "each order keeps its own best pot, through every save" (tries: List<(u8, Grade, u8)>) {
-  var shelf = Shelf(), offered = List<(Text, Piece)>()
-  for (pick, grade, presses) in tries {
+// The lowest rows are gouged or left thick, as the grade says.
+fn off_the_line(order: Order, rows: Int, grade: Grade) -> List<Radius> {
+  error = if grade == :gouged { -1 } else { 21 }
+  List.filled_by(
+    order.outline.size,
+    row => order.outline[row] + (if row < rows { error } else { 0 }),
+  )
+}
+
+// Of the urn's 176 rows, 174 and 173 both make 98%, and 172 make 97%.
+test "starless pots are compared by the figure that was shown, and not by their rows" {
+  urn = book.orders[8]
+  pieces =
+    [2, 3, 4].map(rows => Piece { ..made(:gouged, rows), radii: off_the_line(urn, rows, :gouged) })
+  var shelf = Shelf()
+  for piece in pieces { shelf.offer(urn, piece) }
+  expect shelf.piece_for(urn) == pieces[1]
+}
+
+test "each order keeps its own best pot, through every save" (tries: List<(u8, Grade, u8, u8)>) {
+  var shelf = Shelf(), offered = List<(Text, Piece, Int)>()
+  for (pick, grade, presses, spoiled_rows) in tries {
     order = book.orders[pick % book.orders.size]
-    piece = Piece { ..made(grade, presses), radii: order.outline }
+    wrong_rows = if grade.stars > 0 { 0 } else { 1 + Int(spoiled_rows % 8) }
+    piece = Piece { ..made(grade, presses), radii: off_the_line(order, wrong_rows, grade) }
+    percent = 100 * (order.outline.size - wrong_rows) / order.outline.size
+    score = if grade.stars > 0 { 1000 * grade.stars - presses } else { percent }
     shelf.offer(order, piece)
     shelf = json.decode<Shelf>(json.encode(shelf))
-    offered.push((order.id, piece))
+    offered.push((order.id, piece, score))
   }
 
   var stars = 0
   for order in book.orders {
-    pieces = offered.filter(it => it.0 == order.id).map(it => it.1)
-    best = pieces.sorted_by(it => 1000 * it.grade.stars - it.presses).last()
+    best = offered.filter(it => it.0 == order.id).sorted_by(it => it.2).map(it => it.1).last()
     expect shelf.piece_for(order) == best
     stars += best?.grade.stars else 0
   }
