@@ -17,11 +17,9 @@ The spec doesn't settle these. Each lets a player gain or lose something, so dec
 1. **Should a new blank forgive a hint?** It does, so a player can read every hint, start over and
    copy them for three stars. A hint could be saved with its order instead, but then one stray H
    would cost that star for good.
-2. **Which of two starless pots should the shelf keep?** It keeps the one with fewer presses, so a
-   bowl that's gouged in one press replaces one that was 86% done in two. It could keep the newest.
-3. **Should a player be told when the shelf doesn't keep their pot?** A worse try is fired, offered
+2. **Should a player be told when the shelf doesn't keep their pot?** A worse try is fired, offered
    a choice of glazes, and then dropped without a word. The verdict could say so, or offer a swap.
-4. **Should a half-trimmed pot be saved?** The browser asks before it leaves one, but a crash, or a
+3. **Should a half-trimmed pot be saved?** The browser asks before it leaves one, but a crash, or a
    phone that discards the tab, still loses it.
 
 ## How to play
@@ -40,6 +38,8 @@ the browser asks before you leave one. In a short window, the tools are beside t
 
 ## The shelf
 
+- It keeps an order's pot with the most stars, and then the fewest presses. Between two with no
+  stars, only the "On the line" figure counts. The newer pot wins a tie.
 - Every saved pot that can be read is shown and kept. An order whose pot can't be read, or is of the
   wrong height, counts as not made. Saved text that isn't JSON has no pot that can be read.
 - If any of it can't be read, a line by the shelf says so until the next firing. That first sets the
@@ -62,8 +62,8 @@ a millimeter. A rib meets it as an *edge*, which gives a radius for each row tha
 - The progress is 100% exactly when the pot is finished.
 - A pot earns stars exactly when every row is from 0 to 2 mm outside the outline. It earns at least
   two exactly when it's also within two presses of par, and three when it's within par with no hint.
-- The shelf keeps an order's pot with the most stars, then the fewest presses, then the newest.
-  Offering it one leaves the other orders' pots as they were.
+- A shelf that's offered a pot keeps the better one, ranked as above, so it loses a pot only to one
+  that's at least as good. The other orders' pots stay as they were.
 
 **Proved, for a rib that ends up less than 125 mm from the axis,** which is as far as it goes:
 

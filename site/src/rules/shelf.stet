@@ -75,7 +75,7 @@ pub fn Shelf.offer(edit self, order: Order, piece: Piece) {
   }
 
   if piece.radii.size != order.outline.size { return }
-  if @piece_for(order) is some(kept) and merit(kept) > merit(piece) { return }
+  if @piece_for(order) is some(kept) and merit(kept, order) > merit(piece, order) { return }
   @pieces[order.id] = piece
 }
 
@@ -87,7 +87,11 @@ spec fn is_better(one: Piece, other: Piece, order: Order) -> Bool {
   Pot(order.outline, one.radii).percent_right() > Pot(order.outline, other.radii).percent_right()
 }
 
-fn merit(piece: Piece) -> (Int, Int) { (piece.grade.stars, -piece.presses) }
+// The figure is worked out from the radii, so pots that were saved long ago have one too.
+fn merit(piece: Piece, order: Order) -> (Int, Int) {
+  if piece.grade.stars > 0 { return (piece.grade.stars, -piece.presses) }
+  (0, Pot(order.outline, piece.radii).percent_right())
+}
 
 pub fn Shelf.first_open_order(self) -> Order {
   book.orders.first_where(order => @stars_for(order) == 0) else book.orders[0]
