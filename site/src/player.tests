@@ -114,3 +114,9 @@ pub fn fire_after(tab: BrowserTab, keys: Str) {
 pub fn saved_piece(tab: BrowserTab, order: Order) -> Piece? {
   json.decode<Shelf>(try tab.stored(:local, "shelf")).piece_for(order)
 }
+
+pub const goes_on_shelf = "This one goes on your shelf."
+pub const keeps_better = "Your shelf keeps your better pot."
+
+// What the verdict says that the shelf did with the pot.
+pub fn fate(tab: BrowserTab) -> Text { tab.texts(css(".verdict .fate")).join("") }

@@ -1,6 +1,9 @@
 import json
 import test_tabs { BrowserTab, TestColor, css, wait }
-import ../player { figures, fire_after, open_order, open_workshop, press_keys, saved_piece }
+import ../player {
+  fate, figures, fire_after, goes_on_shelf, keeps_better, open_order, open_workshop, press_keys,
+  saved_piece,
+}
 import ../rules/piece { Piece }
 import ../rules/shelf { Shelf }
 
@@ -205,12 +208,13 @@ test "a bowl that's gouged in one press doesn't replace one that's 86% done in t
   set_time_limit(2m)
   tab = open_order(bowl)
   fire_after(tab, "h p h p")
-  expect figures(tab) == ["2", "3", "86%"]
+  expect figures(tab) == ["2", "3", "86%"] and fate(tab) == goes_on_shelf
 
   tab.click("Try again")
   fire_after(tab, "s left p")
-  expect figures(tab) == ["1", "3", "17%"]
+  expect figures(tab) == ["1", "3", "17%"] and fate(tab) == keeps_better
   tab.click("Cobalt")
+  expect fate(tab) == keeps_better
   tab.reload()
   expect saved_piece(tab, bowl)
     is some(Piece { presses: 2, grade: :unfinished, glaze: :tenmoku, .. })
@@ -223,11 +227,30 @@ test "a starless bowl gives way to one with more on the line, and then to its eq
 
   tab.click("Try again")
   fire_after(tab, "h p h p s left p")
-  expect figures(tab) == ["3", "3", "53%"]
+  expect figures(tab) == ["3", "3", "53%"] and fate(tab) == goes_on_shelf
   tab.click("Oxblood")
+  expect fate(tab) == goes_on_shelf
   expect saved_piece(tab, bowl) is some(Piece { presses: 3, grade: :gouged, glaze: :oxblood, .. })
 
   tab.click("Try again")
   fire_after(tab, "h p h p s left p")
+  expect fate(tab) == goes_on_shelf
   expect saved_piece(tab, bowl) is some(Piece { presses: 3, grade: :gouged, glaze: :tenmoku, .. })
+}
+
+test "a cup that took more presses isn't kept, a masterwork is, and the verdict says which" {
+  set_time_limit(3m)
+  tab = open_workshop()
+  fire_after(tab, "h p h p")
+
+  tab.click("Try again")
+  fire_after(tab, "s p h p h p")
+  expect figures(tab) == ["3", "2", "100%"] and tab.texts(css(".verdict h2")) == ["Fine work"]
+  expect fate(tab) == keeps_better and saved_piece(tab, book.orders[0])?.presses == 2
+
+  tab.click("Try again")
+  press_keys(tab, "f {"a ".repeat(56)} {"down ".repeat(17)} s p")
+  fire_after(tab, "2 {"d ".repeat(58)} {"up ".repeat(59)} s p")
+  expect tab.texts(css(".verdict h2")) == ["A masterwork"] and fate(tab) == goes_on_shelf
+  expect shown(tab) == ["Tea cup, 3 of 3 stars", "3 of 27 stars"]
 }

@@ -18,6 +18,7 @@ test "a finished pot is fired and judged, and the next order follows" {
     "Fine work",
     "“It sits in my hands as if it grew there.”",
     "2 presses, and par is 2. The hint cost a star.",
+    "This one goes on your shelf.",
   ]
 
   expect tab.is_focused("Next order")
