@@ -1,5 +1,8 @@
 import test_tabs { css, role, wait }
-import ../player { color_at, drag, figures, hold_by_mouse, open_workshop, wheel }
+import ../player {
+  color_at, drag, fate, figures, fire_after, goes_on_shelf, hold_by_mouse, keeps_better,
+  open_workshop, saved_piece, wheel,
+}
 import ../rules/book
 import ../rules/point { Point }
 
@@ -100,4 +103,35 @@ test "a gouged pot earns no stars" {
   wait(5s)
   expect tab.texts(css(".verdict h2")) == ["Gouged"]
   expect tab.name_of(css(".verdict .stars")) == "0 of 3 stars"
+}
+
+// Four ways to make the cup, from the worst to the best.
+const tries: List<Text> = ["s left p", "h p", "s p h p h p", "h p h p"]
+
+test "with a verdict open in two tabs, each tells the truth, and only the kept pot is reglazed" {
+  set_time_limit(3m)
+  (earlier, later) = each((0, 1), (1, 0), (1, 1), (1, 2), (2, 1), (3, 2), (3, 3))
+  (first, second) = (open_workshop(), open_workshop())
+  for tab in [first, second] { tab.resize(600, 400) }  // Two large wheels are slow to paint.
+  fire_after(first, tries[earlier])
+  first.click("Honey")
+  expect fate(first) == goes_on_shelf
+
+  fire_after(second, tries[later])
+  (winner, loser) = if later >= earlier { (second, first) } else { (first, second) }
+  winner.click("Snow")
+  saved = winner.stored(:local, "shelf")
+  loser.click("Cobalt")
+  expect fate(winner) == goes_on_shelf and fate(loser) == keeps_better
+  expect loser.stored(:local, "shelf") == saved
+  expect saved_piece(winner, book.orders[0])?.glaze == :snow
+}
+
+test "the verdict doesn't speak of a pot that has since gone from the shelf" {
+  set_time_limit(2m)
+  tab = open_workshop()
+  fire_after(tab, "h p h p")
+  tab.store(:local, "shelf", none)
+  tab.click("Cobalt")
+  expect fate(tab) == "This one isn't on your shelf." and tab.stored(:local, "shelf") is none
 }
