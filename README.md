@@ -10,18 +10,6 @@ pot that you really made is then glazed and fired, and your shelf keeps your bes
 
 It's written in Stet, whose pages are experimental. It has only been tried in Chromium.
 
-## Questions for the owner
-
-The spec doesn't settle these. Each lets a player gain or lose something, so decide before a release.
-
-1. **Should a new blank forgive a hint?** It does, so a player can read every hint, start over and
-   copy them for three stars. A hint could be saved with its order instead, but then one stray H
-   would cost that star for good.
-2. **Should a player be told when the shelf doesn't keep their pot?** A worse try is fired, offered
-   a choice of glazes, and then dropped without a word. The verdict could say so, or offer a swap.
-3. **Should a half-trimmed pot be saved?** The browser asks before it leaves one, but a crash, or a
-   phone that discards the tab, still loses it.
-
 ## How to play
 
 - **Drag** anywhere to slide the rib. It rests on the outline unless you force it through.
@@ -31,7 +19,8 @@ The spec doesn't settle these. Each lets a player gain or lose something, so dec
   stays shaded. Undo takes a press back.
 - **Glaze.** A pot that's green all over earns one star, or two if it's within two presses of par.
   Par without a hint earns three. A gouged or unfinished pot can be glazed too, and earns none.
-  A hint counts until you take a new blank, even if you undo its press.
+  A hint counts even if you undo its press. A new blank forgives it, since learning a shape and then
+  placing it by hand is fair play.
 
 The ? button lists the keys. The shelf is saved in the browser, but a half-trimmed pot isn't, so
 the browser asks before you leave one. In a short window, the tools are beside the wheel.
@@ -40,6 +29,11 @@ the browser asks before you leave one. In a short window, the tools are beside t
 
 - It keeps an order's pot with the most stars, and then the fewest presses. Between two with no
   stars, only the "On the line" figure counts. The newer pot wins a tie.
+- The verdict says whether the shelf took the pot or kept a better one, and follows what other tabs
+  do to it. If the saved shelf is cleared or damaged meanwhile, it says that the pot isn't there.
+  Choosing a glaze changes the shelf only if that pot is on it.
+- If the browser has no room to save a pot, it stays on the shelf until you leave. The page says
+  that it couldn't be saved, and the browser asks first.
 - Every saved pot that can be read is shown and kept. An order whose pot can't be read, or is of the
   wrong height, counts as not made. Saved text that isn't JSON has no pot that can be read.
 - If any of it can't be read, a line by the shelf says so until the next firing. That first sets the
@@ -64,6 +58,9 @@ a millimeter. A rib meets it as an *edge*, which gives a radius for each row tha
   two exactly when it's also within two presses of par, and three when it's within par with no hint.
 - A shelf that's offered a pot keeps the better one, ranked as above, so it loses a pot only to one
   that's at least as good. The other orders' pots stay as they were.
+- The rule behind the verdict calls a pot kept exactly when it's on the shelf. Straight after an
+  offer, it calls it outdone exactly when the old pot was better.
+- A new glaze changes only the glaze of that very pot, and nothing if the pot isn't on the shelf.
 
 **Proved, for a rib that ends up less than 125 mm from the axis,** which is as far as it goes:
 
@@ -111,7 +108,8 @@ a millimeter. A rib meets it as an *edge*, which gives a radius for each row tha
   and that a drag goes on from where a key has put the rib.
 - That hints finish a pot, the progress below 100%, what Undo restores, and that no two orders share
   a place on the shelf.
-- Reading a damaged shelf, its notice, and setting it aside.
+- Reading a damaged shelf, its notice, and setting it aside. That the verdict shows the right
+  sentence, in one tab or two.
 - The page's other controls, its saving, its asking before a reload, and the focus after a firing.
 - The drawing, at sample pixels: each rib along the edge that cuts, the shaded excess, a ribbon, and
   the glazed pot's shape.

@@ -172,16 +172,22 @@ task ring_when_cool {
 }
 
 pub fn reglaze(choice: Glaze) {
+  (made_for, piece) = (@order, @firing?.piece else return)
   if edit @firing is some(firing) { firing.piece.glaze = choice }
-  shelve()
+  if @shelf.fate_of(made_for, piece) == :kept {
+    change_shelf(it => it.reglaze(made_for, piece, choice))
+  }
 }
 
 fn shelve() {
   (made_for, piece) = (@order, @firing?.piece else return)
+  change_shelf(it => it.offer(made_for, piece))
+}
 
+fn change_shelf(change: pure fn(edit Shelf)) {
   // A tab that was asleep may have missed another's save.
   @salvaged.read_again()
-  @saved.change(it => it.offer(made_for, piece))
+  @saved.change(change)
 }
 
 fn is_sure(question: Str, detail: Str, accept: Str) -> Bool {

@@ -2,7 +2,7 @@
 import json { Json }
 import ./book
 import ./order { Order }
-import ./piece { Piece }
+import ./piece { Glaze, Piece }
 import ./pot { Pot }
 
 pub type Shelf { pieces: Map<Text, Piece> = Map() }
@@ -51,7 +51,7 @@ pub fn Shelf.stars_for(self, order: Order) -> Int {
 
 pub fn Shelf.stars(self) -> Int { book.orders.sum(order => @stars_for(order)) }
 
-// The newer piece wins a tie, which is how a change of glaze is kept.
+// The newer piece wins a tie.
 pub fn Shelf.offer(edit self, order: Order, piece: Piece) {
   // Trying an order again never loses stars, and the other orders' pots stay as they were.
   claim @stars_for(order) >= (old self).stars_for(order)
@@ -74,6 +74,11 @@ pub fn Shelf.offer(edit self, order: Order, piece: Piece) {
     @stars_for(order) == max((old self).stars_for(order), piece.grade.stars)
   }
 
+  // So the verdict says that it goes on the shelf, or else that the better pot stays.
+  claim if piece.radii.size == order.outline.size {
+    @fate_of(order, piece) == (if is_beaten { Fate.outdone } else { Fate.kept })
+  }
+
   if piece.radii.size != order.outline.size { return }
   if @piece_for(order) is some(kept) and merit(kept, order) > merit(piece, order) { return }
   @pieces[order.id] = piece
@@ -91,6 +96,34 @@ spec fn is_better(one: Piece, other: Piece, order: Order) -> Bool {
 fn merit(piece: Piece, order: Order) -> (Int, Int) {
   if piece.grade.stars > 0 { return (piece.grade.stars, -piece.presses) }
   (0, Pot(order.outline, piece.radii).percent_right())
+}
+
+// What became of a pot that was offered. It's only missing if the saved shelf has since been
+// cleared or damaged.
+pub type Fate = kept | outdone | missing
+
+pub fn Shelf.fate_of(self, order: Order, piece: Piece) -> Fate {
+  claim (result == :kept) == (@piece_for(order) == piece)
+  claim if result == :outdone {
+    @piece_for(order) is some(other) and not is_better(piece, other, order)
+  }
+
+  held = @piece_for(order) else return :missing
+  if held == piece { return :kept }
+  if piece.radii.size != order.outline.size { return :missing }
+  if merit(held, order) >= merit(piece, order) { :outdone } else { :missing }
+}
+
+// This changes nothing unless that very piece is on the shelf.
+pub fn Shelf.reglaze(edit self, order: Order, piece: Piece, glaze: Glaze) {
+  claim every id: Text { id == order.id or @pieces.get(id) == (old @pieces).get(id) }
+  claim if (old self).piece_for(order) == piece {
+    @piece_for(order) == Piece { ..piece, glaze }
+  } else {
+    identical(self, old self)
+  }
+
+  if @piece_for(order) == piece { @pieces[order.id] = Piece { ..piece, glaze } }
 }
 
 pub fn Shelf.first_open_order(self) -> Order {

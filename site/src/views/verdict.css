@@ -19,6 +19,7 @@ h2 { margin: 0.4rem 0; font-size: 1.45rem; }
 p { margin: 0; }
 .remark { font: italic 1.05rem/1.3 var(--font-heading); }
 .score { margin-top: 0.6rem; color: var(--faded-ink); font-size: 0.82rem; }
+.fate { margin-top: 0.4rem; font-size: 0.82rem; font-weight: 600; }
 
 .glazes, .onward { display: flex; gap: 0.5rem; }
 .glazes button { flex-direction: column; gap: 0.3rem; width: 4.2rem; height: auto; padding: 0.45rem 0; font-size: 0.75rem; }
@@ -29,7 +30,7 @@ p { margin: 0; }
   .verdict { top: 12%; width: clamp(6.25rem, 32%, 13rem); padding: 0.6rem; font-size: 1.3rem; }
   h2 { font-size: 1.05rem; }
   .remark { font-size: 0.9rem; }
-  .score { font-size: 0.75rem; }
+  .score, .fate { font-size: 0.75rem; }
   .glazes, .onward { width: 100%; gap: 0.25rem; }
   button { flex: 1; }
   .glazes button { width: auto; }

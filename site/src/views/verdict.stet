@@ -2,6 +2,7 @@
 import browser
 import ../rules/order { Order }
 import ../rules/piece { Glaze, Piece }
+import ../rules/shelf { Fate }
 import ../workshop
 import ./stars { Stars }
 
@@ -11,6 +12,7 @@ pub view Verdict(piece: Piece) {
     <h2>{piece.grade.title}</h2>
     <p class="remark">"“{remark(piece, workshop.order)}”"</p>
     <p class="score">{score(piece, workshop.order.par())}</p>
+    <p class="fate">{wording(workshop.shelf.fate_of(workshop.order, piece))}</p>
   </section>
 }
 
@@ -29,6 +31,12 @@ fn score(piece: Piece, par: Int) -> Text {
   } else {
     tally
   }
+}
+
+table wording(fate: Fate) -> Str {
+  :kept    => "This one goes on your shelf."
+  :outdone => "Your shelf keeps your better pot."
+  :missing => "This one isn't on your shelf."
 }
 
 pub view GlazeTools(piece: Piece) {
