@@ -36,8 +36,8 @@ the browser asks before you leave one. In a short window, the tools are beside t
   that it couldn't be saved, and the browser asks first.
 - Every saved pot that can be read is shown and kept. An order whose pot can't be read, or is of the
   wrong height, counts as not made. Saved text that isn't JSON has no pot that can be read.
-- If any of it can't be read, a line by the shelf says so until the next firing. That first sets the
-  old text aside in the browser's storage, as `shelf.unread`, then `shelf.unread.2` and so on.
+- If any of it can't be read, a line by the shelf says so for the rest of the visit. The next save
+  first sets the old text aside in storage, as `shelf.unread`, then `shelf.unread.2` and so on.
 
 ## The rules
 

@@ -21,7 +21,7 @@ import ./sound
 live salvaged = storage.slot("shelf", Shelf(), from_text: salvage)
 live saved = storage.slot("shelf", @salvaged.value, from_text: read_whole)
 pub live shelf = @saved.value
-pub live has_unread_pots = @saved.is_unreadable
+pub var had_unread_pots = false
 
 pub var order = @shelf.first_open_order()
 pub var pot = @order.blank()
@@ -78,6 +78,13 @@ task ask_before_leaving {
   run while @has_work or @saved.has_failed
 
   await router.ask_before_leaving("Leave, and lose your pot?")
+}
+
+// Any save mends the shelf, even a choice of glaze, so the notice is kept for the whole visit.
+task notice_unread_pots {
+  run while @saved.is_unreadable
+
+  @had_unread_pots = true
 }
 
 pub fn start_over() { take_order(@order) }

@@ -13,7 +13,7 @@ pub view Cabinet() {
       "Your shelf "
       <small id="tally">"{workshop.shelf.stars()} of {3 * book.orders.size} stars"</small>
     </h2>
-    if workshop.has_unread_pots { <p role="status">"Some saved pots couldn't be read."</p> }
+    if workshop.had_unread_pots { <p role="status">"Some saved pots couldn't be read."</p> }
     <div class="niches">
       for order in book.orders { <Niche order={order}/> }
     </div>

@@ -202,6 +202,17 @@ test "a damaged shelf isn't written over until there's room to set it aside" {
   expect tab.texts(css("#tally")) == ["11 of 27 stars"]
 }
 
+test "choosing a glaze sets new damage aside, and leaves the notice up" {
+  set_time_limit(2m)
+  tab = open_workshop()
+  make_with_hints(tab)
+  damaged = saved_text(tab).replace(`"cup":`, `"bowl":7,"cup":`)
+  tab.store(:local, "shelf", damaged)
+  tab.click("Cobalt")
+  expect tab.is_visible(notice) and tab.stored(:local, "shelf.unread") == damaged
+  expect saved_piece(tab, book.orders[0])?.glaze == :cobalt
+}
+
 const bowl = book.orders[1]
 
 test "a bowl that's gouged in one press doesn't replace one that's 86% done in two" {
