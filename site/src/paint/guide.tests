@@ -1,5 +1,5 @@
 import test_tabs { BrowserTab, TestColor, wait }
-import ../player { advice, camera_of, held_pose, open_workshop, press_keys, wheel }
+import ../player { advice, camera_of, held_pose, open_order, open_workshop, press_keys, wheel }
 import ../rules/book
 import ./camera { Camera }
 
@@ -55,5 +55,53 @@ test "on a gouged cup, the red is only the 5 mm that would go next" {
   for side in [-1.0, 1.0] {
     gone = redness(picture.at(side * 32.0, 42))
     expect redness(picture.at(side * 42.0, 42)) + 30 < gone < 80
+  }
+}
+
+// Each order has its own rib and depth, and every other one has been gouged already.
+test "in every order, red marks the clay to be gouged and stops at its end, and the rib shows" {
+  set_time_limit(3m)
+  pick = each(0..book.orders.size)
+  order = book.orders[pick]
+  tab = open_order(order)
+  var clay = order.blank().clay
+  press_keys(tab, "{pick % 3 + 1} s")
+  if pick % 2 == 1 {
+    press_keys(tab, "left left p")
+    clay = clay.pressed(held_pose(tab).edge())
+  }
+
+  press_keys(tab, "left ".repeat(5 + pick))
+  wait(3s)
+  (picture, edge) = (picture_of(tab), held_pose(tab).edge())
+  ends = List.filled_by(clay.height(), row => to_mm(min(clay.radii[row], order.outline[row])))
+  var marked_rows = 0
+  for row in 1..clay.height() - 1 by 4 {
+    expect picture.at(-0.4 - (ends[row - 1..row + 2].max() else 0.0), row) != solid_red
+    start = to_mm(edge.reach(row) else continue)
+    if ends[row] - start < 4.0 { continue }
+    expect picture.at(-(start + ends[row]) / 2.0, row) == solid_red
+    expect is_tinted_steel(picture.at(start + 2.0, row))
+    marked_rows += 1
+  }
+
+  expect marked_rows > 0
+}
+
+test "a gouge of a tenth of a millimeter has a solid mark that's 1.3 mm wide, on both sides" {
+  set_time_limit(2m)
+  tab = open_workshop()
+  tab.resize(1280, 1400, pixel_ratio: 2.0)
+  press_keys(tab, "s left {"up ".repeat(8)}")
+  edge = held_pose(tab).edge()
+  expect cup.blank().clearance(edge) == -1
+
+  row = cup.blank().pressed(edge).fits().find(:gouged) else panic("it's a gouge")
+  picture = picture_of(tab)
+  for side in [-1.0, 1.0] {
+    across = List.filled_by(41, tenth => side * to_mm(cup.outline[row] - 20 + tenth))
+
+    // A blurred pixel is lost at each side of the mark.
+    expect across.count(x => picture.at(x, row) == solid_red) >= 11
   }
 }
