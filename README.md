@@ -14,7 +14,9 @@ It's written in Stet, whose pages are experimental. It has only been tried in Ch
 
 - **Drag** anywhere to slide the rib. It rests on the outline unless you force it through.
 - **Turn** it by its knob or the mouse wheel, flip it, or pick another, until a long stretch of
-  the outline turns gold. Red warns of a gouge.
+  the outline turns gold. Red marks the clay that a press would gouge, and the rib shows through
+  it. A slight gouge's mark spreads up to 1.2 mm into the pot, so that it can be seen. An earlier
+  gouge is paler.
 - **Press.** The outline turns green where the clay is no more than 2 mm outside it, and the rest
   stays shaded. Undo takes a press back.
 - **Glaze.** A pot that's green all over earns one star, or two if it's within two presses of par.
@@ -53,6 +55,8 @@ a millimeter. A rib meets it as an *edge*, which gives a radius for each row tha
 - The advice is a gouge warning exactly when the press would cut some row to inside the outline,
   and only such a press can gouge a pot. With no warning to give, the advice calls a pot gouged or
   finished exactly when it is. It says that a rib stops short only if there's room to move it in.
+- The forecast's red is painted between radii that hold just the clay that the press would take from
+  inside the outline. There's some exactly when there's a warning.
 - The progress is 100% exactly when the pot is finished.
 - A pot earns stars exactly when every row is from 0 to 2 mm outside the outline. It earns at least
   two exactly when it's also within two presses of par, and three when it's within par with no hint.
@@ -111,8 +115,8 @@ a millimeter. A rib meets it as an *edge*, which gives a radius for each row tha
 - Reading a damaged shelf, its notice, and setting it aside. That the verdict shows the right
   sentence, in one tab or two.
 - The page's other controls, its saving, its asking before a reload, and the focus after a firing.
-- The drawing, at sample pixels: each rib along the edge that cuts, the shaded excess, a ribbon, and
-  the glazed pot's shape.
+- The drawing, at sample pixels: each rib along the edge that cuts, the shaded excess, a ribbon, the
+  glazed pot's shape, where the red ends, the rib under it, and the mark of a 0.1 mm gouge.
 
 **Only checked by eye** are the ribbons' shapes, the kiln and the banner's colors. Nobody has
 listened to the sounds.

@@ -32,7 +32,7 @@ test "a rib that's forced through is warned of, and gouges if it's pressed anywa
   tab = open_with_fin_on_line()
   drag(tab, Point(60, 42), Point(48, 42))
   expect advice(tab) == "Gouge! The rib would cut inside the outline."
-  red = color_at(tab, 34, 35)
+  red = color_at(tab, -34, 35)
   expect (red.r, red.g, red.b) == (240, 34, 43)
 
   tab.click("Press anyway")

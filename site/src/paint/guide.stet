@@ -2,12 +2,18 @@
 import browser
 import ../rules/clay { Clay, Radius, to_mm }
 import ../rules/point { Point }
+import ../rules/pose { Pose }
 import ../rules/pot { Pot, fit }
-import ./pen { Pen, on_disc }
+import ./pen { Pen, on_disc, trace_line }
+import ./wall { Wall }
 
 const right_color = "#6ff0b0"
 const promise_color = "#ffd21f"
 const gouge_color = "#f0222b"
+
+// In millimeters, the size below which a gouge's mark spreads, and how far it may.
+const slight_gouge = 3.2
+const widest_spread = 1.2
 
 // Neighboring rows, from `start` up to but not including `end`.
 type Run { start: Int, end: Int }
@@ -71,7 +77,12 @@ pub fn paint_cut(pen: Pen, pot: Pot, after: Clay) {
 }
 
 // Marks in gold the outline that a press would reach, and in red the clay that it would gouge.
-pub fn paint_forecast(pen: Pen, pot: Pot, after: Pot) {
+pub fn paint_forecast(pen: Pen, pot: Pot, after: Pot, pose: Pose) {
+  claim paint_gouges called
+  claim before paint_gouges(_, inner, outer, _) {
+    inner == after.sound_radii() and outer == pot.sound_radii()
+  }
+
   (fits, new_fits) = (pot.fits(), after.fits())
   trace_along(
     pen,
@@ -81,12 +92,49 @@ pub fn paint_forecast(pen: Pen, pot: Pot, after: Pot) {
   stroke(pen, "rgb(255 210 31 / 0.25)", 3.2)
   stroke(pen, promise_color, 1.2)
 
-  (radii, new_radii) = (pot.clay.radii, after.clay.radii)
-  gouges = runs(pot.height(), row => new_fits[row] == :gouged and new_radii[row] < radii[row])
-  trace_between(pen, gouges, new_radii, pot.outline)
+  paint_gouges(pen, after.sound_radii(), pot.sound_radii(), pose)
+}
+
+// The red is solid, except that it only tints the rib.
+fn paint_gouges(pen: Pen, inner: [Radius], outer: [Radius], pose: Pose) {
+  gouges = runs(outer.size, row => inner[row] < outer[row])
+  if gouges.is_empty() { return }
+  trace_between(pen, gouges, inner, outer)
+  pen.fill_style = "rgb(240 34 43 / 0.58)"
+  pen.fill()
+
+  pen.save()
+  clip_outside(pen, pose.shape().map(point => point.plus(pose.middle())))
+  trace_between(pen, gouges, inner, outer)
   pen.fill_style = gouge_color
   pen.fill()
-  stroke(pen, gouge_color, 1.2)
+  pen.restore()
+
+  for gouge in gouges { embolden_if_slight(pen, gouge, inner, outer) }
+}
+
+// A gouge that's shallow or short would be lost, so it's solid even over the rib, and spreads a
+// little. It spreads into the pot, and never into the air.
+fn embolden_if_slight(pen: Pen, gouge: Run, inner: [Radius], outer: [Radius]) {
+  var depth = 0
+  for row in gouge.start..gouge.end { depth = max(depth, outer[row] - inner[row]) }
+  size = min(to_mm(depth), F64(gouge.end - gouge.start))
+  if size >= slight_gouge { return }
+
+  pen.save()
+  Wall(outer, outer).trace_silhouette(pen)
+  pen.clip()
+  trace_between(pen, [gouge], inner, outer)
+  pen.fill_style = gouge_color
+  pen.fill()
+  stroke(pen, gouge_color, 2.0 * min(slight_gouge - size, widest_spread))
+  pen.restore()
+}
+
+fn clip_outside(pen: Pen, shape: [Point]) {
+  trace_line(pen, shape)
+  pen.rect(-1000, -1000, 2000, 2000)
+  pen.clip(:evenodd)
 }
 
 fn stroke(pen: Pen, color: Str, width: F64) {

@@ -81,6 +81,9 @@ test "in every order, red marks the clay to be gouged and stops at its end, and 
     start = to_mm(edge.reach(row) else continue)
     if ends[row] - start < 4.0 { continue }
     expect picture.at(-(start + ends[row]) / 2.0, row) == solid_red
+
+    // A rib's tips are too thin to have steel 2 mm behind the edge.
+    if not (2 <= row - edge.bottom < edge.distances.size - 2) { continue }
     expect is_tinted_steel(picture.at(start + 2.0, row))
     marked_rows += 1
   }

@@ -46,7 +46,9 @@ pub fn Painter.paint_aiming(self, pot: Pot, pose: Pose, spin: F64) {
     painted == pose and is_red == pot.would_gouge(pose.edge())
   }
 
-  claim before guide.paint_forecast(_, from, to) { from == pot and to == pot.pressed(pose.edge()) }
+  claim before guide.paint_forecast(_, from, to, held) {
+    from == pot and to == pot.pressed(pose.edge()) and held == pose
+  }
 
   edge = pose.edge()
   after = pot.pressed(edge)
@@ -55,7 +57,7 @@ pub fn Painter.paint_aiming(self, pot: Pot, pose: Pose, spin: F64) {
   guide.paint_cut(@pen, pot, after.clay)
   steel.paint_rib(@pen, pose, would_gouge: pot.would_gouge(edge))
   guide.paint_outline(@pen, pot.clay, pot.outline)
-  guide.paint_forecast(@pen, pot, after)
+  guide.paint_forecast(@pen, pot, after, pose)
 }
 
 pub fn Painter.paint_cutting(self, pot: Pot, stroke: Stroke, spin: F64) {

@@ -101,6 +101,32 @@ pub fn Pot.would_gouge(self, edge: Edge) -> Bool {
   false
 }
 
+// How far the clay that's inside the outline reaches in each row.
+pub fn Pot.sound_radii(self) -> List<Radius> {
+  claim result.size == @height()
+  claim every row, radius in result { radius == min(@clay.radii[row], @outline[row]) }
+
+  List.filled_by(@height(), row => min(@clay.radii[row], @outline[row]))
+}
+
+// The forecast's red lies between a pot's sound radii and those that a press would leave. That's
+// just the clay that the press would take from inside the outline, and it comes with the warning.
+pub proof fn forecast_is_exact(pot: Pot, edge: Edge) {
+  claim if pot.pressed(edge) returns after {
+    every row in 0..pot.height() {
+      every radius: Int {
+        (after.sound_radii()[row] <= radius < pot.sound_radii()[row])
+          == (after.clay.radii[row] <= radius < min(pot.clay.radii[row], pot.outline[row]))
+      }
+    }
+  }
+
+  claim if pot.pressed(edge) returns after {
+    pot.would_gouge(edge)
+      == any row in 0..pot.height() { after.sound_radii()[row] < pot.sound_radii()[row] }
+  }
+}
+
 // Returns how far the edge could move in before it crossed the outline, which is negative if it
 // has already. It's none if the edge is wholly above or below the pot.
 pub fn Pot.clearance(self, edge: Edge) -> Int? {

@@ -11,11 +11,11 @@ expect not style.contains("opacity")
 const gouge_red = TestColor { r: 240, g: 34, b: 43, a: 255 }
 
 // Says whether the banner, the Press button and the mark on the cup's belly each warn of a gouge.
-fn warnings(tab: BrowserTab) -> [Bool; 3] {
+fn warnings(tab: BrowserTab, mark_at: F64 = -39.4) -> [Bool; 3] {
   [
     tab.texts(css("#advice.alarm")) == ["Gouge! The rib would cut inside the outline."],
     tab.texts(css("button.gouging")) == ["Press anyway"],
-    color_at(tab, -39.4, 31) == gouge_red,
+    color_at(tab, mark_at, 31) == gouge_red,
   ]
 }
 
@@ -75,7 +75,7 @@ test "undoing a gouge while it's being cut brings the warning back at once" {
 
 test "a pot that's already gouged is warned of a deeper gouge" {
   set_time_limit(2m)
-  expect warnings(open_after(["3", "s", "left", "p", "left"])) == [true; 3]
+  expect warnings(open_after(["3", "s", "left", "p", "left"]), mark_at: -38.4) == [true; 3]
 }
 
 test "a rib that rests on a finished part of the line isn't said to stop short of it" {
