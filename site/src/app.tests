@@ -1,5 +1,14 @@
-import test_tabs { BrowserTab, css, role, wait }
-import ./player { color_at, figures, is_clay, open_workshop, wheel }
+import test_tabs { BoundingBox, BrowserTab, css, role, wait }
+import ./paint/knob
+import ./paint/pen { tilt }
+import ./player {
+  camera_of, color_at, figures, fire_after, held_pose, is_clay, open_order, open_workshop,
+  press_keys, wheel,
+}
+import ./rules/book
+import ./rules/clay { to_mm }
+import ./rules/order { Order }
+import ./rules/point { Point }
 
 with test_tabs
 
@@ -74,6 +83,76 @@ test "the wheel, its warning and the tools fit in the window, whichever way it's
       expect_playable(tab, short, long)
     }
   }
+}
+
+// Where a rectangle of the wheel's picture is in the window.
+fn box_in_window(tab: BrowserTab, top_left: Point, bottom_right: Point) -> BoundingBox {
+  (camera, stage) = (camera_of(tab), tab.bounding_box(wheel))
+  (from, to) = (camera.to_pixel(top_left), camera.to_pixel(bottom_right))
+  BoundingBox {
+    x: stage.x + from.x,
+    y: stage.y + from.y,
+    width: to.x - from.x,
+    height: to.y - from.y,
+  }
+}
+
+// This holds the blank, and so every pot that can be made of it.
+fn pot_box(tab: BrowserTab, order: Order) -> BoundingBox {
+  widest = to_mm(order.blank().clay.radii.max() else 0)
+  top = F64(order.outline.size) + tilt * widest
+  box_in_window(tab, Point(-widest, top), Point(widest, -tilt * widest))
+}
+
+fn knob_middle(tab: BrowserTab) -> Point {
+  knob.place(held_pose(tab), knob.resting_bearing, camera_of(tab))
+}
+
+fn knob_box(tab: BrowserTab) -> BoundingBox {
+  (middle, corner) = (knob_middle(tab), Point(knob.radius, -knob.radius))
+  box_in_window(tab, middle.minus(corner), middle.plus(corner))
+}
+
+fn is_inside(inner: BoundingBox, outer: BoundingBox) -> Bool {
+  outer.x <= inner.x <= outer.x + outer.width - inner.width
+    and outer.y <= inner.y <= outer.y + outer.height - inner.height
+}
+
+fn expect_apart_on_stage(tab: BrowserTab, words: Str, things: [BoundingBox]) {
+  (cover, stage) = (tab.bounding_box(words), tab.bounding_box(wheel))
+  expect is_inside(cover, stage)
+  for thing in things { expect is_inside(thing, stage) and not thing.overlaps(cover) }
+}
+
+fn is_knob_painted(tab: BrowserTab) -> Bool {
+  middle = knob_middle(tab)
+  color = color_at(tab, middle.x, middle.y)
+  (color.r, color.g, color.b) == (244, 234, 214)
+}
+
+const urn = book.orders[8]
+
+test "on a small phone, the banner leaves the urn's rim, its red mark and the knob in sight" {
+  set_time_limit(5m)
+  tab = open_order(urn)
+  tab.resize(320, 568)
+  press_keys(tab, "{"up ".repeat(90)} s left")
+  tab.resize(320, 568, pixel_ratio: 2.0)  // The mark is read on a phone's finer screen.
+  expect is_in_view(tab, wheel, 320, 568) and is_knob_painted(tab)
+  expect_apart_on_stage(tab, css("#advice.alarm"), [pot_box(tab, urn), knob_box(tab)])
+
+  row = urn.blank().pressed(held_pose(tab).edge()).fits().find(:gouged) else panic("it's a gouge")
+  mark = color_at(tab, 0.7 - to_mm(urn.outline[row]), F64(row) + 0.5)
+  expect row > 165 and (mark.r, mark.g, mark.b) == (240, 34, 43)
+}
+
+test "on a small phone that's on its side, the verdict leaves the whole urn in sight" {
+  set_time_limit(2m)
+  tab = open_order(urn)
+  tab.resize(568, 320)
+  fire_after(tab, "h p ".repeat(6))
+  expect is_in_view(tab, wheel, 568, 320)
+  expect_apart_on_stage(tab, css(".verdict"), [pot_box(tab, urn)])
 }
 
 test "nothing that's done at random breaks the page" {
