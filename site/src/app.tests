@@ -2,7 +2,7 @@ import test_tabs { BoundingBox, BrowserTab, css, role, wait }
 import ./paint/knob
 import ./paint/pen { tilt }
 import ./player {
-  camera_of, color_at, figures, fire_after, held_pose, is_clay, open_order, open_workshop,
+  camera_of, color_at, drag, figures, fire_after, held_pose, is_clay, open_order, open_workshop,
   press_keys, wheel,
 }
 import ./rules/book
@@ -72,17 +72,21 @@ fn expect_playable(tab: BrowserTab, width: Int, height: Int) {
   expect is_in_view(tab, css("#advice.alarm"), width, height)
 }
 
+fn sixty_windows() -> List<(Int, Int)> {
+  var windows = List<(Int, Int)>()
+  for long in [568, 667, 900, 932, 1280] {
+    for short in [320, 375, 430, 544, 545, 800] { windows += [(long, short), (short, long)] }
+  }
+
+  windows
+}
+
 test "the wheel, its warning and the tools fit in the window, whichever way it's turned" {
   set_time_limit(5m)
   tab = open_workshop()
   tab.click("Candlestick")
   for key in ["s", "left"] { tab.press(key) }
-  for long in [568, 667, 900, 932, 1280] {
-    for short in [320, 375, 430, 544, 545, 800] {
-      expect_playable(tab, long, short)
-      expect_playable(tab, short, long)
-    }
-  }
+  for (width, height) in sixty_windows() { expect_playable(tab, width, height) }
 }
 
 // Where a rectangle of the wheel's picture is in the window.
@@ -97,9 +101,11 @@ fn box_in_window(tab: BrowserTab, top_left: Point, bottom_right: Point) -> Bound
   }
 }
 
+fn pot_reach(order: Order) -> F64 { to_mm(order.blank().clay.radii.max() else 0) }
+
 // This holds the blank, and so every pot that can be made of it.
 fn pot_box(tab: BrowserTab, order: Order) -> BoundingBox {
-  widest = to_mm(order.blank().clay.radii.max() else 0)
+  widest = pot_reach(order)
   top = F64(order.outline.size) + tilt * widest
   box_in_window(tab, Point(-widest, top), Point(widest, -tilt * widest))
 }
@@ -153,6 +159,58 @@ test "on a small phone that's on its side, the verdict leaves the whole urn in s
   fire_after(tab, "h p ".repeat(6))
   expect is_in_view(tab, wheel, 568, 320)
   expect_apart_on_stage(tab, css(".verdict"), [pot_box(tab, urn)])
+}
+
+// These are all the sizes that the game is played at in any test.
+fn every_window() -> List<(Int, Int)> {
+  sixty_windows() + [(320, 480), (360, 700), (740, 300), (1024, 640)]
+}
+
+// Painting is slow, so each window's picture is only compared with its boxes for one of the orders.
+test "in every window and order, the banner covers neither the pot nor the knob" {
+  set_time_limit(15m)
+  pick = each(0..book.orders.size)
+  order = book.orders[pick]
+  tab = open_order(order)
+  drag(tab, held_pose(tab).middle(), Point(10, F64(order.outline.size)))
+  for index, (width, height) in every_window() {
+    tab.resize(width, height)
+    expect_apart_on_stage(tab, css("#advice.alarm"), [pot_box(tab, order), knob_box(tab)])
+    if index % book.orders.size == pick { expect is_knob_painted(tab) }
+  }
+}
+
+fn expect_verdict_off_pot(tab: BrowserTab, order: Order, pick: Int) {
+  tab.click("Oxblood")
+  for index, (width, height) in every_window() {
+    tab.resize(width, height)
+    pot = pot_box(tab, order)
+    expect_apart_on_stage(tab, css(".verdict"), [pot])
+    expect max(pot.width, pot.height) >= 90.0 and not tab.overflows_horizontally(css(".verdict"))
+    if index % book.orders.size == pick {
+      side = to_mm(order.outline[10])
+      expect is_clay(color_at(tab, side - 4.0, 10))
+        and not is_clay(color_at(tab, pot_reach(order) + 2.0, 10))
+    }
+  }
+}
+
+test "in every window and order, the verdict is whole and doesn't cover the pot" {
+  set_time_limit(15m)
+  pick = each(0..book.orders.size)
+  order = book.orders[pick]
+  tab = open_order(order)
+  fire_after(tab, "h p ".repeat(order.par()))
+  expect_verdict_off_pot(tab, order, pick)
+}
+
+test "nor does the verdict on a wide pot that's gouged, and isn't kept" {
+  set_time_limit(5m)
+  tab = open_order(book.orders[1])
+  fire_after(tab, "h p h p")
+  tab.click("Try again")
+  fire_after(tab, "s left p")
+  expect_verdict_off_pot(tab, book.orders[1], 1)
 }
 
 test "nothing that's done at random breaks the page" {
