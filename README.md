@@ -25,7 +25,8 @@ It's written in Stet, whose pages are experimental. It has only been tried in Ch
   placing it by hand is fair play.
 
 The ? button lists the keys. The shelf is saved in the browser, but a half-trimmed pot isn't, so
-the browser asks before you leave one. In a short window, the tools are beside the wheel.
+the browser asks before you leave one. In a short window, the tools are beside the wheel. Where the
+wheel is narrow, the verdict is above the pot, which moves or shrinks to make room.
 
 ## The shelf
 
@@ -105,6 +106,8 @@ a millimeter. A rib meets it as an *edge*, which gives a radius for each row tha
   phone and a laptop. The warning, the figures and the saved pot follow a plain model through
   random keys. The advice is hidden only while a cut plays.
 - The wheel, the banner and the tools fit in sixty sizes of window, with no control over the banner.
+- In those and four more, for all nine orders, the banner covers neither the pot nor the knob, and
+  the verdict doesn't cover the pot. The banner may still cover the top of a rib that's at the rim.
 - Every order is made at par on the page with a mouse, and no hint. By keys, only the tea cup is made
   on the page, and the rest against the rules.
 - No par can be beaten. A test searches every rib, flip, angle and height.
@@ -125,7 +128,8 @@ listened to the sounds.
 
 Everything is in site/src. rules/ has the game, with no vars or views, and paint/ draws on the
 canvas. workshop.stet holds the state, hand.stet and keys.stet take the input, and views/ has the
-markup. To add an order, put it in rules/book.stet, and get its recipe from `shortest_recipe` in
+markup. stage.stet fits the picture into the room that the styles leave beside the words.
+To add an order, put it in rules/book.stet, and get its recipe from `shortest_recipe` in
 rules/search.tests.
 
 It uses Stet's look, icons, dialog, tooltips, shortcuts and extra/undo. It leaves out three parts

@@ -38,7 +38,25 @@ h1, h2 { font-family: var(--font-heading); }
 h1 { flex: 1; margin: 0; color: var(--paper); font-size: 1rem; font-weight: 400; line-height: 1.1; }
 h1 em { display: block; color: #eab389; font-size: 1.75rem; }
 
-.stage { grid-area: stage; position: relative; overflow: hidden; background: #1b282b; }
+.stage { grid-area: stage; position: relative; overflow: hidden; background: #1b282b; container-type: inline-size; }
+
+/* The top row has room for the longest advice, so that the pot holds still as that changes. */
+.overlay {
+  position: absolute;
+  inset: 0;
+  display: grid;
+  grid-template:
+    "banner   banner" minmax(3.25rem, auto)
+    "clearing aside" minmax(4rem, 1fr)
+    / minmax(0, 1fr) auto;
+  pointer-events: none;
+}
+
+#clearing { grid-area: clearing; }
+
+@container (max-width: 17rem) {
+  .overlay { grid-template-rows: minmax(4.25rem, auto) minmax(4rem, 1fr); }
+}
 
 .tools {
   grid-area: tools;

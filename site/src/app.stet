@@ -22,11 +22,14 @@ view Page() {
     <Ticket/>
     <div class="stage">
       <Wheel/>
-      if workshop.firing is some(firing) {
-        if firing.is_done() { <Verdict piece={firing.piece}/> }
-      } else {
-        <Status/>
-      }
+      <div class="overlay">
+        if workshop.firing is some(firing) {
+          if firing.is_done() { <Verdict piece={firing.piece}/> }
+        } else {
+          <Status/>
+        }
+        <div id="clearing"></div>
+      </div>
     </div>
     if workshop.firing is some(firing) { <GlazeTools piece={firing.piece}/> } else { <Tools/> }
     <Cabinet/>

@@ -161,7 +161,7 @@ test "on a small phone that's on its side, the verdict leaves the whole urn in s
   expect_apart_on_stage(tab, css(".verdict"), [pot_box(tab, urn)])
 }
 
-// These are all the sizes that the game is played at in any test.
+// The last four are sizes that other tests of the layout use.
 fn every_window() -> List<(Int, Int)> {
   sixty_windows() + [(320, 480), (360, 700), (740, 300), (1024, 640)]
 }
@@ -173,10 +173,23 @@ test "in every window and order, the banner covers neither the pot nor the knob"
   order = book.orders[pick]
   tab = open_order(order)
   drag(tab, held_pose(tab).middle(), Point(10, F64(order.outline.size)))
+  tab.press("left")  // At a narrow neck, the drag stops on the outline.
   for index, (width, height) in every_window() {
     tab.resize(width, height)
     expect_apart_on_stage(tab, css("#advice.alarm"), [pot_box(tab, order), knob_box(tab)])
     if index % book.orders.size == pick { expect is_knob_painted(tab) }
+  }
+}
+
+test "the pot holds still, however many lines the advice takes" {
+  set_time_limit(2m)
+  (width, height) = each((568, 320), (667, 375), (320, 568), (932, 545))
+  tab = open_workshop()
+  tab.resize(width, height)
+  before = camera_of(tab)
+  for keys in ["3 s", "left", "right p f", "left p", "z z h p h p"] {
+    press_keys(tab, keys)
+    expect camera_of(tab) == before
   }
 }
 

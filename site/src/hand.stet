@@ -4,6 +4,7 @@ import ./paint/camera { Camera }
 import ./paint/knob
 import ./rules/point { Point }
 import ./rules/pose { degrees_per_notch }
+import ./stage
 import ./workshop
 
 type Slide {
@@ -31,7 +32,7 @@ pub live knob_bearing = if @grip?.hold is some(:turning(_, degrees)) {
   knob.resting_bearing
 }
 
-fn camera_for(event: PointerEvent) -> Camera { Camera(event.width, event.height, workshop.pot) }
+fn camera_for(event: PointerEvent) -> Camera { stage.camera_for(event.width, event.height) }
 
 fn is_on_knob(event: PointerEvent) -> Bool {
   camera = camera_for(event)

@@ -1,7 +1,7 @@
 // What the page tests share. Places on the wheel are in millimeters from the middle of the foot.
 import json
 import test_tabs { BrowserTab, TestColor, css, open_tab, wait }
-import ./paint/camera { Camera }
+import ./paint/camera { Camera, Cover }
 import ./paint/knob
 import ./rules/book
 import ./rules/clay { to_tenths }
@@ -30,8 +30,9 @@ pub fn open_order(order: Order) -> BrowserTab {
 pub fn camera_of(tab: BrowserTab) -> Camera {
   title = tab.texts(css(".ticket h2"))[0]
   order = book.orders.first_where(it => it.title == title) else panic("it isn't in the book")
-  box = tab.bounding_box(wheel)
-  Camera(box.width, box.height, order.blank())
+  (box, clearing) = (tab.bounding_box(wheel), tab.bounding_box(css("#clearing")))
+  cover = Cover { top: 1.0 - clearing.height / box.height, right: 1.0 - clearing.width / box.width }
+  Camera(box.width, box.height, order.blank(), cover: cover)
 }
 
 pub fn pixel(tab: BrowserTab, x: F64, y: F64) -> Point { camera_of(tab).to_pixel(Point(x, y)) }

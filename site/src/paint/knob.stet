@@ -9,10 +9,10 @@ pub const radius = 6.0
 pub const resting_bearing = 30.0
 const arm = 50.0
 
-// The knob stays in the picture, even when the rib is at its edge.
+// The knob stays in the picture and below the banner, even when the rib doesn't.
 pub fn place(pose: Pose, bearing: F64, camera: Camera) -> Point {
   wanted = pose.middle().plus(Point(arm, 0).turned(bearing))
-  limit = camera.top_right()
+  limit = camera.clear_corner()
   Point(min(wanted.x, limit.x - radius - 3.0), min(wanted.y, limit.y - radius - 3.0))
 }
 

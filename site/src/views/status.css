@@ -1,6 +1,6 @@
+div { grid-area: banner; padding: 0.8rem 0.5rem 0; }
+
 p {
-  position: absolute;
-  inset: 0.8rem 0.5rem auto;
   display: flex;
   align-items: center;
   gap: 0.5rem;
@@ -12,7 +12,6 @@ p {
   color: var(--paper);
   font-size: 1rem;
   text-align: center;
-  pointer-events: none;
 }
 
 .hushed { visibility: hidden; }
@@ -22,5 +21,6 @@ p {
 .alarm { background: #d8232a; color: white; font-weight: 600; }
 
 @media (max-width: 900px), (max-height: 34rem) {
-  p { top: 0.4rem; padding: 0.3rem 0.7rem; font-size: 0.85rem; line-height: 1.25; }
+  div { padding-top: 0.4rem; }
+  p { padding: 0.3rem 0.7rem; font-size: 0.85rem; line-height: 1.25; }
 }

@@ -1,8 +1,8 @@
 .verdict {
-  position: absolute;
-  top: 24%;
-  right: 3%;
-  width: min(15rem, 26%);
+  grid-area: 1 / aside / -1;
+  align-self: center;
+  width: min(15rem, 26cqw);
+  margin-right: 3cqw;
   padding: 1rem 1.1rem;
   border-radius: 3px;
   background: var(--paper);
@@ -11,6 +11,7 @@
   font-size: 1.7rem;
   rotate: 1.5deg;
   animation: arrive 0.45s ease-out;
+  pointer-events: auto;
 }
 
 @keyframes arrive { from { opacity: 0; } }
@@ -27,7 +28,7 @@ p { margin: 0; }
 .glazes span { width: 2.1rem; height: 2.1rem; border-radius: 50%; box-shadow: inset 0 0.8rem 0.4rem -0.2rem; }
 
 @media (max-width: 900px), (max-height: 34rem) {
-  .verdict { top: 12%; width: clamp(6.25rem, 32%, 13rem); padding: 0.6rem; font-size: 1.3rem; }
+  .verdict { width: min(13rem, 32cqw); padding: 0.6rem; font-size: 1.3rem; }
   h2 { font-size: 1.05rem; }
   .remark { font-size: 0.9rem; }
   .score, .fate { font-size: 0.75rem; }
@@ -35,4 +36,25 @@ p { margin: 0; }
   button { flex: 1; }
   .glazes button { width: auto; }
   .glazes span { width: 1.5rem; height: 1.5rem; }
+}
+
+/* A narrow stage has no room beside the pot, so the verdict takes the banner's place. */
+@container (max-width: 28rem) {
+  .verdict {
+    grid-area: banner;
+    display: flex;
+    flex-wrap: wrap;
+    align-items: center;
+    column-gap: 0.4rem;
+    width: auto;
+    margin: 0.3rem 0.3rem 0;
+    padding: 0.3rem 0.5rem;
+    font-size: 1rem;
+    rotate: none;
+  }
+
+  h2 { margin: 0; }
+  p { width: 100%; }
+  .remark { line-height: 1.15; }
+  .score, .fate { margin-top: 0.1rem; line-height: 1.2; }
 }

@@ -6,6 +6,7 @@ import ../paint/knob
 import ../paint/pen { match_screen }
 import ../paint/scene { Painter }
 import ../rules/pose { Pose }
+import ../stage
 import ../workshop
 
 pub view Wheel() {
@@ -37,7 +38,7 @@ fn animate(canvas: HTMLCanvasElement) {
   var last_frame = await Window.next_frame()
   loop {
     match_screen(canvas)
-    paint(edit painter, Camera(F64(canvas.width), F64(canvas.height), workshop.pot), spin)
+    paint(edit painter, stage.camera_for(F64(canvas.width), F64(canvas.height)), spin)
 
     now = await Window.next_frame()
     seconds = (now - last_frame) / 1000.0
