@@ -6,6 +6,7 @@ pot that you really made is then glazed and fired, and your shelf keeps your bes
 
     stet run --watch    # serves it at http://127.0.0.1:8080
     stet test           # needs Node 22.15 or later, and Chromium
+    stet test --scripts # also checks the banner's colors, and needs Python 3
     stet prove
 
 It's written in Stet, whose pages are experimental. It has only been tried in Chromium.
@@ -105,6 +106,9 @@ a millimeter. A rib meets it as an *edge*, which gives a radius for each row tha
 - The banner, the Press button and the red mark all warn of a gouge, and the banner is in view on a
   phone and a laptop. The warning, the figures and the saved pot follow a plain model through
   random keys. The advice is hidden only while a cut plays.
+- The banner's letters stand out from a red ground. A page test can't read an element's colors, so
+  plain `stet test` checks only the `.alarm` rule's text, and would miss a rule that overrides it.
+  test/banner_colors.py reads the real colors from screenshots, in three sizes of window.
 - The wheel, the banner and the tools fit in sixty sizes of window, with no control over the banner.
 - In those and four more, for all nine orders, the banner covers neither the pot nor the knob, and
   the verdict doesn't cover the pot. The banner may still cover the top of a rib that's at the rim.
@@ -121,8 +125,7 @@ a millimeter. A rib meets it as an *edge*, which gives a radius for each row tha
 - The drawing, at sample pixels: each rib along the edge that cuts, the shaded excess, a ribbon, the
   glazed pot's shape, where the red ends, the rib under it, and the mark of a 0.1 mm gouge.
 
-**Only checked by eye** are the ribbons' shapes, the kiln and the banner's colors. Nobody has
-listened to the sounds.
+**Only checked by eye** are the ribbons' shapes and the kiln. Nobody has listened to the sounds.
 
 ## The code
 

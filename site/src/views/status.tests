@@ -1,3 +1,4 @@
+import codec
 import test_tabs { BrowserTab, TestColor, css, role, wait }
 import ../player { advice, color_at, drag, open_workshop, wheel }
 import ../rules/point { Point }
@@ -7,6 +8,29 @@ with test_tabs
 // These tests would count transparent advice as visible, so it mustn't be hidden that way.
 const style: [u8] = embed "status.css"
 expect not style.contains("opacity")
+
+// No page test can read an element's colors, so this reads the rule that gives them. What the
+// browser makes of all the rules together is checked by test/banner_colors.py.
+fn alarm_color(property: Str) -> TestColor? {
+  (_, some(rule)) = style.utf8_lossy().cut_text(".alarm \{") else return none
+  (_, some(rest)) = rule.cut('}').0.cut_text(" {property}: ") else return none
+  value = try rest.cut(';').0.replace("white", "#ffffff").strip_prefix("#")
+  [r, g, b] = try codec.from_hex(value) else return none
+  TestColor { r, g, b, a: 255 }
+}
+
+test "the banner's rule gives it pale letters on a solid red ground" {
+  expect alarm_color("background") is some(ground)
+    and ground.r > 150
+    and max(ground.g, ground.b) < 50
+  expect alarm_color("color") is some(letters) and min(letters.r, min(letters.g, letters.b)) > 230
+}
+
+test "the first rib, one step inside the line, brings up the banner" {
+  set_time_limit(2m)
+  tab = open_after(["s", "left"])
+  expect tab.texts(css("#advice.alarm")) == ["Gouge! The rib would cut inside the outline."]
+}
 
 const gouge_red = TestColor { r: 240, g: 34, b: 43, a: 255 }
 
