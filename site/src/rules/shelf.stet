@@ -13,7 +13,9 @@ pub fn Shelf.new() -> Shelf { Shelf {} }
 // Reads a saved shelf a pot at a time, and leaves out those that can't be read. A pot for an order
 // that isn't in the book may be a newer version's, so it's kept.
 pub fn salvage(text: Str) -> Shelf? {
-  saved = json.parse_with(text, json.Options { allow_duplicates: true }) catch _ { return none }
+  // These let a fault inside one pot wait until that pot is read.
+  lenient = json.Options { allow_duplicates: true, keep_deeper_raw: true }
+  saved = json.parse_with(text, lenient) catch _ { return none }
   entries = saved.at("pieces").entries() catch _ { return none }
   var shelf = Shelf()
   for entry in entries {

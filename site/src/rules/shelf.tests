@@ -115,4 +115,10 @@ test "an order that's saved twice keeps its better pot" {
   expect salvage(saved)?.piece_for(cup) == better and read_whole(saved) is none
 }
 
+test "a pot that's nested too deeply to parse doesn't cost the others" {
+  saved = json.fill(`{"pieces": {"bowl": "deep", "cup": ?}}`, made(:fine, 3))
+  damaged = saved.replace(`"deep"`, "[".repeat(500) + "]".repeat(500))
+  expect salvage(damaged)?.piece_for(cup) == made(:fine, 3) and read_whole(damaged) is none
+}
+
 expect ["", "null", "[]", `{"pots":{}}`, `{"pieces":[]}`].all(text => read_whole(text) is none)
