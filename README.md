@@ -57,13 +57,14 @@ a millimeter. A rib meets it as an *edge*, which gives a radius for each row tha
 - The advice is a gouge warning exactly when the press would cut some row to inside the outline,
   and only such a press can gouge a pot. With no warning to give, the advice calls a pot gouged or
   finished exactly when it is. It says that a rib stops short only if there's room to move it in.
-- The forecast's red is painted between radii that hold just the clay that the press would take from
-  inside the outline. There's some exactly when there's a warning.
+- The painter of the forecast's red is given just the clay that the press would take from inside
+  the outline. There's some exactly when there's a warning.
 - The progress is 100% exactly when the pot is finished.
 - A pot earns stars exactly when every row is from 0 to 2 mm outside the outline. It earns at least
   two exactly when it's also within two presses of par, and three when it's within par with no hint.
 - A shelf that's offered a pot keeps the better one, ranked as above, so it loses a pot only to one
-  that's at least as good. The other orders' pots stay as they were.
+  that's at least as good. The other orders' pots stay as they were. This takes the "On the line"
+  figure as given, and begins from a shelf that has been read. Both of those are only tested.
 - The rule behind the verdict calls a pot kept exactly when it's on the shelf. Straight after an
   offer, it calls it outdone exactly when the old pot was better.
 - A new glaze changes only the glaze of that very pot, and nothing if the pot isn't on the shelf.
@@ -129,11 +130,10 @@ a millimeter. A rib meets it as an *edge*, which gives a radius for each row tha
 
 ## The code
 
-Everything is in site/src. rules/ has the game, with no vars or views, and paint/ draws on the
+The page is in site/src. rules/ has the game, with no vars or views, and paint/ draws on the
 canvas. workshop.stet holds the state, hand.stet and keys.stet take the input, and views/ has the
-markup. stage.stet fits the picture into the room that the styles leave beside the words.
-To add an order, put it in rules/book.stet, and get its recipe from `shortest_recipe` in
-rules/search.tests.
+markup. stage.stet fits the picture into the room that the styles leave beside the words. To add an
+order, put it in rules/book.stet, and get its recipe from `shortest_recipe` in rules/search.tests.
 
 It uses Stet's look, icons, dialog, tooltips, shortcuts and extra/undo. It leaves out three parts
 that might have fitted:
