@@ -3,6 +3,7 @@
 A puzzle at a potter's wheel. Each of nine customers brings an outline, and you get a thick blank
 and three oddly shaped steel ribs. Trim the clay to the outline in as few presses as you can. The
 pot that you really made is then glazed and fired, and your shelf keeps your best for each order.
+You can also draw orders of your own.
 
     stet run --watch    # serves it at http://127.0.0.1:8080
     stet test           # needs Node 22.15 or later, and Chromium
@@ -42,6 +43,37 @@ wheel is narrow, the verdict is above the pot, which moves or shrinks to make ro
   wrong height, counts as not made. Saved text that isn't JSON has no pot that can be read.
 - If any of it can't be read, a line by the shelf says so for the rest of the visit. The next save
   first sets the old text aside in storage, as `shelf.unread`, then `shelf.unread.2` and so on.
+
+## Your own orders
+
+**Draw an order** opens a board with the marks and ribs of the order that's on the wheel. Drag, add
+or delete marks, or type their numbers, and the pot follows. The wheel's keys do nothing meanwhile,
+and Cancel leaves the wheel as it was.
+
+- There are 2 to 14 marks, in whole millimeters. The lowest is at height 0, each is at least 5 mm
+  above the last, and the highest is at 40 to 175 mm. They count by height, however they're listed.
+- The outline stays 8 to 70 mm from the axis, between the marks too.
+- An order has three different ribs, and a name of 1 to 20 characters. Outer spaces are dropped, and
+  an accented letter or an emoji is one character. Names may repeat.
+- **Surprise me** draws one that's within the limits, and has a par of 3 to 6.
+- **Take the order** refuses a drawing that breaks a limit, and says which. It also refuses one with
+  a height that no press can bring onto the line without a gouge, marks every such stretch, and
+  names the lowest. A refusal saves nothing, and keeps the drawing. Any other is taken if there's room.
+- Par is the length of the recipe that hints give. It's never more than you'd need by working from
+  the foot up, with each press finishing the longest unbroken stretch that it can. **It may not be
+  the fewest possible.** The same marks and ribs give the same par, in whatever order you chose the ribs.
+- An order that's taken is saved, even if you keep trimming the pot that's on the wheel. It never
+  changes, so drawing from it makes another.
+- Up to 12 stand under "Your own orders", oldest first, with their own tally. They follow all of the
+  nine's rules, and begin in Celadon. "Next order" goes round yours, or round the nine.
+- Removing one takes its pot too, once you confirm. If it was on the wheel, the order that the page
+  would open with takes its place, which is always one of the nine.
+- If another tab removes it, a pot that you've begun stays on the wheel, but can't go on the shelf.
+- They're saved with the shelf, each with its recipe. One that can't be read, breaks a limit or
+  isn't made by that recipe is treated as an unreadable pot is, and its pot goes with it.
+
+Two rules always hold. Every order that you're offered, drawn or reloaded, can be made with its
+three ribs in par presses. Adding, making or removing one order never changes another, or its pot.
 
 ## The rules
 
