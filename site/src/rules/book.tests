@@ -3,6 +3,7 @@ import ./search
 
 expect Set.of(orders.map(order => order.id)).size == orders.size
 expect after(orders[0]).id == "bowl" and after(orders[8]).id == "cup"
+expect orders[0].marks == [(0, 26), (19, 38), (43, 39), (65, 34), (83, 40)]
 
 // No steel is more than 42 mm from its rib's middle, so a rib at 125 mm is clear of every outline.
 expect orders.all(order => order.outline.all(radius => radius + 420 < 1250))

@@ -5,6 +5,7 @@ import ./piece { Glaze }
 import ./pose { Pose }
 import ./pot { Pot, is_recipe }
 import ./ribs { Rib }
+import ./sketch { Mark, outline_through }
 
 pub data Order {
   key id: Text,  // A finished pot is saved under this.
@@ -13,9 +14,25 @@ pub data Order {
   request: Text,
   thanks: Text,
   glaze: Glaze,
+  marks: List<Mark>,
   outline: List<Radius>,
   ribs: [Rib; 3],
   recipe: List<Pose>,
+}
+
+pub fn Order.new(
+  id: Str,
+  title: Str,
+  customer: Str,
+  request: Str,
+  thanks: Str,
+  glaze: Glaze,
+  marks: [Mark],
+  ribs: [Rib; 3],
+  recipe: [Pose],
+) -> Order {
+  outline = outline_through(marks)
+  Order { id, title, customer, request, thanks, glaze, marks, outline, ribs, recipe }
 }
 
 pub fn Order.par(self) -> Int { @recipe.size }

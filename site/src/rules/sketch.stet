@@ -1,9 +1,12 @@
 // Turns a customer's sketch into an outline with a radius for every row.
 import ./clay { Radius, to_tenths }
 
-// Each mark is a height and a radius in millimeters. They rise from the foot, at height 0, to the
-// rim, and the outline is a smooth curve through them.
-pub fn outline_through(marks: [(Int, Int)]) -> List<Radius> {
+// A height and a radius, in millimeters.
+pub type Mark = (Int, Int)
+
+// The marks rise from the foot, at height 0, to the rim, and the outline is a smooth curve through
+// them.
+pub fn outline_through(marks: [Mark]) -> List<Radius> {
   var outline: List<Radius> = [to_tenths(F64(marks[0].1))]
   for index in 1..marks.size {
     (low, high) = (marks[index - 1], marks[index])
@@ -19,7 +22,7 @@ pub fn outline_through(marks: [(Int, Int)]) -> List<Radius> {
 }
 
 // This is the slope of the parabola through a mark and its two neighbors.
-fn slope_at(marks: [(Int, Int)], index: Int) -> F64 {
+fn slope_at(marks: [Mark], index: Int) -> F64 {
   if index == 0 { return slope_between(marks[0], marks[1]) }
   if index == marks.size - 1 { return slope_between(marks[index - 1], marks[index]) }
 
@@ -28,7 +31,7 @@ fn slope_at(marks: [(Int, Int)], index: Int) -> F64 {
   slope_between(below, mark) * (1.0 - share) + slope_between(mark, above) * share
 }
 
-fn slope_between(low: (Int, Int), high: (Int, Int)) -> F64 {
+fn slope_between(low: Mark, high: Mark) -> F64 {
   F64(high.1 - low.1) / F64(high.0 - low.0)
 }
 
