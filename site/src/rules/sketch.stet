@@ -7,18 +7,23 @@ pub type Mark = (Int, Int)
 // The marks rise from the foot, at height 0, to the rim, and the outline is a smooth curve through
 // them.
 pub fn outline_through(marks: [Mark]) -> List<Radius> {
-  var outline: List<Radius> = [to_tenths(F64(marks[0].1))]
+  curve_through(marks).map(radius => Radius(radius))
+}
+
+// The same curve, for marks that may swing it across the axis.
+pub fn curve_through(marks: [Mark]) -> List<Int> {
+  var curve: List<Int> = [to_tenths(F64(marks[0].1))]
   for index in 1..marks.size {
     (low, high) = (marks[index - 1], marks[index])
     span = F64(high.0 - low.0)
     start = (F64(low.1), slope_at(marks, index - 1) * span)
     end = (F64(high.1), slope_at(marks, index) * span)
     for step in 1..=high.0 - low.0 {
-      outline.push(to_tenths(hermite(start, end, F64(step) / span)))
+      curve.push(to_tenths(hermite(start, end, F64(step) / span)))
     }
   }
 
-  outline
+  curve
 }
 
 // This is the slope of the parabola through a mark and its two neighbors.
