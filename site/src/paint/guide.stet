@@ -4,6 +4,7 @@ import ../rules/clay { Clay, Radius, to_mm }
 import ../rules/point { Point }
 import ../rules/pose { Pose }
 import ../rules/pot { Pot, fit }
+import ../rules/runs { Run, runs }
 import ./pen { Pen, on_disc, trace_line }
 import ./wall { Wall }
 
@@ -14,25 +15,6 @@ const gouge_color = "#f0222b"
 // In millimeters, the size below which a gouge's mark spreads, and how far it may.
 const slight_gouge = 3.2
 const widest_spread = 1.2
-
-// Neighboring rows, from `start` up to but not including `end`.
-type Run { start: Int, end: Int }
-
-fn runs(height: Int, includes: fn(Int) -> Bool) -> List<Run> {
-  var found = List<Run>()
-  for row in 0..height {
-    if not includes(row) { continue }
-    if found.last()?.end == row {
-      found[found.size - 1].end += 1
-    } else {
-      found.push(Run { start: row, end: row + 1 })
-    }
-  }
-
-  found
-}
-
-expect runs(6, row => row != 2) == [Run { start: 0, end: 2 }, Run { start: 3, end: 6 }]
 
 pub fn paint_excess(pen: Pen, clay: Clay, outline: [Radius]) {
   thick = runs(outline.size, row => fit(clay.radii[row], outline[row]) == :thick)
@@ -147,7 +129,7 @@ fn stroke(pen: Pen, color: Str, width: F64) {
 fn trace_along(pen: Pen, parts: [Run], radii: [Radius]) {
   pen.begin_path()
   for run in parts {
-    for side in [-1.0, 1.0] { add_line(pen, run.points(radii), side) }
+    for side in [-1.0, 1.0] { add_line(pen, points_of(run, radii), side) }
   }
 }
 
@@ -155,7 +137,7 @@ fn trace_along(pen: Pen, parts: [Run], radii: [Radius]) {
 fn trace_between(pen: Pen, parts: [Run], inner: [Radius], outer: [Radius]) {
   pen.begin_path()
   for run in parts {
-    var points = run.points(inner) + run.points(outer).reversed()
+    var points = points_of(run, inner) + points_of(run, outer).reversed()
     if run.start == 0 {
       points += under_foot(outer[0]).reversed() + under_foot(inner[0])
     }
@@ -175,9 +157,9 @@ fn add_line(pen: Pen, points: [Point], side: F64) {
 }
 
 // A run reaches half a row past each of its ends, so that even one row can be seen.
-fn Run.points(self, radii: [Radius]) -> List<Point> {
-  var points: List<Point> = [Point(to_mm(radii[@start]), max(F64(@start) - 0.5, 0.0))]
-  for row in @start..@end { points.push(Point(to_mm(radii[row]), F64(row))) }
-  points.push(Point(to_mm(radii[@end - 1]), min(F64(@end) - 0.5, F64(radii.size - 1))))
+fn points_of(run: Run, radii: [Radius]) -> List<Point> {
+  var points: List<Point> = [Point(to_mm(radii[run.start]), max(F64(run.start) - 0.5, 0.0))]
+  for row in run.start..run.end { points.push(Point(to_mm(radii[row]), F64(row))) }
+  points.push(Point(to_mm(radii[run.end - 1]), min(F64(run.end) - 0.5, F64(radii.size - 1))))
   points
 }

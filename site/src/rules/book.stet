@@ -3,7 +3,7 @@ import ./order { Order }
 import ./pose { Pose }
 
 // Each order can be made with the ribs supplied. The build plays out every recipe to show it.
-const can_all_be_made: Bool = orders.all(order => order.can_be_made())
+const can_all_be_made: Bool = orders.all(order => order.can_be_made() and order.rests_on_outline())
 claim can_all_be_made
 
 // The first order follows the last.

@@ -1,6 +1,6 @@
 // A customer's order: an outline, three ribs, and a way to make the one with the others.
 import ./aim
-import ./clay { Edge, Radius, to_mm, to_tenths }
+import ./clay { Edge, Radius, core_radius, to_mm, to_tenths }
 import ./piece { Glaze }
 import ./pose { Pose }
 import ./pot { Pot, is_recipe }
@@ -64,20 +64,29 @@ pub fn Order.can_be_made(self) -> Bool {
       and @blank().pressed_with_all(@recipe_edges()).matches_order()
   }
 
-  // A player can hold each of those poses. It also rests on the outline, where a drag or To the
-  // line stops, so it doesn't have to be hit to a tenth of a millimeter.
+  // A player can hold each of those poses. It also rests on the outline, or else against the core
+  // above or below the pot. A drag or To the line stops there, so it doesn't have to be hit to a
+  // tenth of a millimeter.
   claim if result {
     every pose in @recipe {
-      aim.can_be_held(pose, @blank()) and @blank().clearance(pose.edge()) == 0
+      aim.can_be_held(pose, @blank())
+        and (@blank().clearance(pose.edge()) == 0 or pose.edge().distances.has(50))
     }
   }
 
   blank = @blank()
   edges = @recipe_edges()
   @recipe.all(pose => @ribs.has(pose.rib) and aim.is_in_reach(pose, blank))
-    and @recipe.all(pose => blank.clearance(pose.edge()) == 0)
+    and edges.all(edge => blank.clearance(edge) == 0 or edge.distances.has(core_radius))
     and is_recipe(edges, @outline)
     and blank.pressed_with_all(edges).matches_order()
+}
+
+pub fn Order.rests_on_outline(self) -> Bool {
+  claim result == every pose in @recipe { @blank().clearance(pose.edge()) == 0 }
+
+  blank = @blank()
+  @recipe.all(pose => blank.clearance(pose.edge()) == 0)
 }
 
 pub fn Order.first_pose(self) -> Pose { aim.at_rest(@ribs[0], @blank()) }

@@ -35,7 +35,7 @@ pub fn shortest_recipe(pot: Pot, ribs: [Rib], limit: Int, slack: Int = allowance
 }
 
 // A rib that's further in would gouge, and one that's further out finishes no more rows.
-fn snug_poses(pot: Pot, ribs: [Rib]) -> List<Pose> {
+pub fn snug_poses(pot: Pot, ribs: [Rib]) -> List<Pose> {
   var poses = List<Pose>()
   for rib in ribs {
     for is_flipped in [false, true] {

@@ -18,9 +18,7 @@ pub fn curve_through(marks: [Mark]) -> List<Int> {
     span = F64(high.0 - low.0)
     start = (F64(low.1), slope_at(marks, index - 1) * span)
     end = (F64(high.1), slope_at(marks, index) * span)
-    for step in 1..=high.0 - low.0 {
-      curve.push(to_tenths(hermite(start, end, F64(step) / span)))
-    }
+    for step in 1..=high.0 - low.0 { curve.push(to_tenths(hermite(start, end, F64(step) / span))) }
   }
 
   curve
@@ -36,9 +34,7 @@ fn slope_at(marks: [Mark], index: Int) -> F64 {
   slope_between(below, mark) * (1.0 - share) + slope_between(mark, above) * share
 }
 
-fn slope_between(low: Mark, high: Mark) -> F64 {
-  F64(high.1 - low.1) / F64(high.0 - low.0)
-}
+fn slope_between(low: Mark, high: Mark) -> F64 { F64(high.1 - low.1) / F64(high.0 - low.0) }
 
 // The cubic that has a given value and slope at each end, where `t` goes from 0 to 1.
 fn hermite(start: (F64, F64), end: (F64, F64), t: F64) -> F64 {
