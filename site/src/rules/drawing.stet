@@ -1,4 +1,5 @@
 // An order as the player draws it, and the limits that it has to keep to.
+import json { Json }
 import unicode
 import ./ribs { Rib }
 import ./sketch { Mark, curve_through }
@@ -15,6 +16,7 @@ pub const narrowest = 8
 pub const widest = 70
 
 pub data Drawing { name: Text, marks: List<Mark>, ribs: List<Rib> }
+Drawing is Json
 
 // The limit that a drawing breaks. Each number is the height where it does.
 pub type Fault =

@@ -1,4 +1,5 @@
 // A rib as it's held against the wheel, and the edge that it then shows to the clay.
+import json { Json }
 import ./clay { Edge, to_mm, to_tenths }
 import ./point { Point }
 import ./ribs { Rib }
@@ -14,6 +15,8 @@ pub data Pose {
   row: Int = 0,       // The row that its middle is level with.
   distance: Int = 0,  // From the axis to its middle, in tenths of a millimeter.
 }
+
+Pose is Json
 
 pub fn Pose.degrees(self) -> Int { @notch * degrees_per_notch }
 

@@ -1,4 +1,5 @@
 // The workshop's six steel ribs, and their shapes.
+import json { Json }
 import ./point { Point }
 
 pub table Rib | label: Str {
@@ -9,6 +10,8 @@ pub table Rib | label: Str {
   comma       | "Comma"
   anvil       | "Anvil"
 }
+
+Rib is Json
 
 // A side curves from its corner to the next side's. `leave` and `arrive` are how many degrees it
 // bows outward at each end, so equal angles make an arc, and opposite ones make an S.

@@ -1,5 +1,6 @@
 import ./clay { Radius }
 import ./grade { Grade }
+import ./own_order { twin }
 
 const cup = book.orders[0]
 
@@ -122,3 +123,93 @@ test "a pot that's nested too deeply to parse doesn't cost the others" {
 }
 
 expect ["", "null", "[]", `{"pots":{}}`, `{"pieces":[]}`].all(text => read_whole(text) is none)
+
+fn shelf_of(names: [Str]) -> Shelf {
+  var shelf = Shelf()
+  for name in names { expect shelf.add(twin(name)) }
+  shelf
+}
+
+fn titles(shelf: Shelf) -> List<Text> { shelf.own_orders().map(order => order.title) }
+
+test "a shelf that was saved before there were own orders is read whole" {
+  shelf = read_whole(json.fill(`{"pieces":{"cup":?}}`, made(:fine, 3))) else panic("it's damaged")
+  expect shelf.piece_for(cup) == made(:fine, 3) and shelf.own.is_empty()
+}
+
+test "there's room for twelve own orders, and a thirteenth that's saved is left out" {
+  var shelf = shelf_of("a b c d e f g h i j k l".words().list())
+  expect not shelf.add(twin("m"))
+  crowded = json.encode(Shelf { own: shelf.own + [twin("m")] })
+  expect salvage(crowded) == shelf and read_whole(crowded) is none
+
+  shelf.remove("own-b")
+  expect shelf.add(twin("m")) and titles(shelf).join("") == "acdefghijklm"
+}
+
+test "a saved order can't take the place of another" {
+  var shelf = shelf_of(["a"])
+  shelf.offer(cup, made(:fine, 3))
+  impostor = OwnOrder { ..twin("b"), id: each("cup", "own-a") }
+  saved = json.encode(Shelf { ..shelf, own: shelf.own + [impostor] })
+  expect salvage(saved) == shelf and read_whole(saved) is none
+}
+
+test "own orders and pots are salvaged whatever has become of the other" {
+  var shelf = shelf_of(["a"])
+  shelf.offer(cup, made(:fine, 3))
+  lost_orders = json.encode(shelf).replace(`"own":`, `"own":7,"was":`)
+  expect salvage(lost_orders)?.piece_for(cup) == made(:fine, 3) and read_whole(lost_orders) is none
+
+  lost_pots = json.encode(shelf).replace(`"pieces":`, each(`"pieces":7,"was":`, `"was":`))
+  expect salvage(lost_pots) == shelf_of(["a"]) and read_whole(lost_pots) is none
+}
+
+test "an own order outlasts its pot, if that's of the wrong height" {
+  var shelf = shelf_of(["a"])
+  shelf.pieces["own-a"] = Piece { ..made(:fine, 3), radii: [] }
+  expect salvage(json.encode(shelf)) == shelf_of(["a"]) and read_whole(json.encode(shelf)) is none
+}
+
+test "the next order goes round the player's own, or round the nine" {
+  shelf = shelf_of(["a", "b", "c"])
+  expect shelf.own_orders().map(order => shelf.order_after(order).title) == ["b", "c", "a"]
+  expect shelf.order_after(book.orders[8]) == cup
+  expect shelf.order_after(twin("gone").order()).title == "a"
+  expect Shelf().order_after(twin("gone").order()) == cup
+}
+
+type Name = cup | left | right | middle
+type Step = add(Name) | make(Name, presses: u8) | remove(Name)
+type Steps = List<Step> where it.size <= 16
+
+test "adding, making and removing orders follows a plain list, through every save" (steps: Steps) {
+  set_time_limit(2m)
+  var shelf = Shelf(), model: List<(Text, Int?)> = [("cup", none)]
+  for step in steps {
+    match step {
+      :add(name) => {
+        is_new = not model.any(it => it.0 == name.name)
+        expect shelf.add(OwnOrder { ..twin(name.name), id: name.name }) == is_new
+        if is_new { model.push((name.name, none)) }
+      }
+      :make(name, presses) => {
+        shelf.offer(Order { ..cup, id: name.name }, made(:fine, presses))
+        for edit it in model {
+          if it.0 == name.name { it.1 = min(it.1 else presses, presses) }
+        }
+      }
+      :remove(name) => {
+        shelf.remove(name.name)
+        model.retain(it => it.0 == "cup" or it.0 != name.name)
+      }
+    }
+
+    shelf = read_whole(json.encode(shelf)) else panic("it doesn't read back")
+    orders = [cup] + shelf.own_orders()
+    expect orders.map(it => (it.id, shelf.piece_for(it).map(piece => Int(piece.presses)))) == model
+    expect shelf.pieces.size == model.count(it => it.1 is not none)
+    expect shelf.own_stars() == 2 * model[1..].count(it => it.1 is not none)
+    expect shelf.stars() == if model[0].1 is none { 0 } else { 2 }
+  }
+}
