@@ -6,6 +6,7 @@ import ./paint/knob
 import ./rules/book
 import ./rules/clay { to_tenths }
 import ./rules/order { Order }
+import ./rules/own_order { OwnOrder }
 import ./rules/piece { Piece }
 import ./rules/point { Point }
 import ./rules/pose { Pose }
@@ -27,9 +28,34 @@ pub fn open_order(order: Order) -> BrowserTab {
   tab
 }
 
+// Opens the page on a shelf that has these orders of the player's own, and no pots.
+pub fn open_with_own(orders: [OwnOrder]) -> BrowserTab {
+  tab = open_workshop()
+  tab.store(:local, "shelf", json.fill(`{"pieces":{},"own":?}`, orders.list()))
+  tab.reload()
+  tab.set_frame_rate(5)
+  tab
+}
+
+pub fn saved_orders(tab: BrowserTab) -> List<Order> {
+  json.decode<Shelf>(tab.stored(:local, "shelf") else return []).own_orders()
+}
+
+pub fn title_on_wheel(tab: BrowserTab) -> Text { tab.texts(css(".ticket h2"))[0] }
+
+// The name of each place under "Your own orders", and then their tally.
+pub fn own_shelf(tab: BrowserTab) -> List<Text> {
+  List.filled_by(tab.count(css(".own > *")), index => tab.name_of(own_niche(index)))
+    + tab.texts(css("#own-tally"))
+}
+
+pub fn own_niche(index: Int) -> Text { css(".own > :nth-child({index + 1}) > :first-child") }
+
 pub fn camera_of(tab: BrowserTab) -> Camera {
-  title = tab.texts(css(".ticket h2"))[0]
-  order = book.orders.first_where(it => it.title == title) else panic("it isn't in the book")
+  title = title_on_wheel(tab)
+  order = book.orders.first_where(it => it.title == title)
+    else saved_orders(tab).first_where(it => it.title == title)
+    else panic("there's no such order")
   (box, clearing) = (tab.bounding_box(wheel), tab.bounding_box(css("#clearing")))
   cover = Cover { top: 1.0 - clearing.height / box.height, right: 1.0 - clearing.width / box.width }
   Camera(box.width, box.height, order.blank(), cover: cover)

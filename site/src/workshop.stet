@@ -4,7 +4,6 @@ import storage
 import extra/undo { History }
 import widgets/dialog
 import ./rules/aim { Move }
-import ./rules/book
 import ./rules/firing { Firing }
 import ./rules/grade { judge }
 import ./rules/order { Order }
@@ -61,6 +60,11 @@ pub action take_order(next: Order) {
   detail = "It hasn't been glazed, so it won't be kept."
   if @has_work and not await is_sure("Scrap this pot?", detail, "Scrap it") { return }
 
+  // Another tab may have removed it.
+  put_on_wheel(if @shelf.has_order(next.id) { next } else { @shelf.first_open_order() })
+}
+
+fn put_on_wheel(next: Order) {
   @order = next
   @pot = next.blank()
   @pose = next.first_pose()
@@ -71,6 +75,30 @@ pub action take_order(next: Order) {
 
   // On a phone, the shelf that the order was chosen from is below the wheel.
   Window.scroll_into_view("top")
+}
+
+pub action remove_order(unwanted: Order) {
+  skip if running
+
+  id = unwanted.id
+  is_confirmed = await dialog.confirm(
+    "Remove “{unwanted.title}”?",
+    detail: "Its pot goes with it, and neither can be brought back.",
+    accept: "Remove it",
+    decline: "Keep it",
+    is_destructive: true,
+  )
+
+  if not is_confirmed { return }
+  change_shelf(it => it.remove(id))
+  if @order.id == id { put_on_wheel(@shelf.first_open_order()) }
+}
+
+// When another tab removes the order, a pot that has been begun isn't snatched away.
+task replace_removed_order {
+  run while not @shelf.has_order(@order.id)
+
+  if @pot.presses == 0 { put_on_wheel(@shelf.first_open_order()) }
 }
 
 // The pot on the wheel isn't saved, and nor is a shelf that the browser had no room for.
@@ -89,7 +117,7 @@ task notice_unread_pots {
 
 pub fn start_over() { take_order(@order) }
 
-pub fn next_order() { take_order(book.after(@order)) }
+pub fn next_order() { take_order(@shelf.order_after(@order)) }
 
 pub fn move_rib(move: Move) {
   claim @pot == old @pot and @had_hint == old @had_hint

@@ -2,6 +2,7 @@ import json
 import random
 import test_tabs { BrowserTab, css, wait }
 import ./player { advice, figures, held_pose, open_order, wheel }
+import ./rules/book
 
 with test_tabs
 

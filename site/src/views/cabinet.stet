@@ -1,5 +1,6 @@
 // The cabinet that shows the player's pots, and where an order is chosen.
 import browser
+import icons { Icon }
 import json
 import ../paint/miniature { paint_miniature }
 import ../rules/book
@@ -17,6 +18,37 @@ pub view Cabinet() {
     <div class="niches">
       for order in book.orders { <Niche order={order}/> }
     </div>
+    <OwnOrders/>
+  </section>
+}
+
+view OwnOrders() {
+  live orders = workshop.shelf.own_orders()
+
+  <section id="own-orders" tabindex="-1" aria-label="Your own orders">
+    <h2>
+      "Your own orders "
+      if not @orders.is_empty() {
+        <small id="own-tally">"{workshop.shelf.own_stars()} of {3 * @orders.size} stars"</small>
+      }
+    </h2>
+    if not @orders.is_empty() {
+      <div class="own">
+        for order in @orders {
+          <div>
+            <Niche order={order}/>
+            <button
+              class="remove ghost"
+              aria-label="Remove {order.title}"
+              data-tip="Remove {order.title}"
+              on.click={workshop.remove_order(order)}
+            >
+              <Icon name={icons.x}/>
+            </button>
+          </div>
+        }
+      </div>
+    }
   </section>
 }
 

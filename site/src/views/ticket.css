@@ -9,7 +9,7 @@
   rotate: -0.8deg;
 }
 
-h2 { margin: 0; font-size: 1.45rem; }
+h2 { margin: 0; font-size: 1.45rem; overflow-wrap: anywhere; }
 p { margin: 0; }
 .customer, dt { color: var(--faded-ink); font-size: 0.82rem; }
 .request { margin-top: 0.5rem; font: italic 1rem/1.3 var(--font-heading); }
