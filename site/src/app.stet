@@ -1,9 +1,11 @@
 import icons { Icon }
 import widgets/dialog
 import widgets/tooltips
+import ./board
 import ./keys
 import ./sound
 import ./views/cabinet { Cabinet }
+import ./views/drawing_board { DrawingBoard }
 import ./views/help { Help }
 import ./views/status { Status }
 import ./views/ticket { Ticket }
@@ -33,6 +35,7 @@ view Page() {
     </div>
     if workshop.firing is some(firing) { <GlazeTools piece={firing.piece}/> } else { <Tools/> }
     <Cabinet/>
+    if board.is_open { <DrawingBoard/> }
     <dialog.ConfirmDialog/>
     <tooltips.Tooltips/>
   </main>

@@ -1,5 +1,6 @@
 // The keyboard. One list feeds both the keys and the help sheet.
 import widgets/shortcuts { Command, Listener }
+import ./board
 import ./rules/aim { Move }
 import ./workshop
 
@@ -26,7 +27,7 @@ pub const commands: List<Command<Wish>> = [
 var listener = Listener()
 
 pub fn handle(event: KeyEvent) {
-  if workshop.is_fired { return }
+  if workshop.is_fired or board.is_open { return }
   wish = @listener.press(event, commands) else return
   match wish {
     :move(move) => workshop.move_rib(move)

@@ -7,6 +7,7 @@ import ./rules/aim { Move }
 import ./rules/firing { Firing }
 import ./rules/grade { judge }
 import ./rules/order { Order }
+import ./rules/own_order { OwnOrder }
 import ./rules/piece { Glaze, Piece }
 import ./rules/point { Point }
 import ./rules/pose { Pose }
@@ -75,6 +76,12 @@ fn put_on_wheel(next: Order) {
 
   // On a phone, the shelf that the order was chosen from is below the wheel.
   Window.scroll_into_view("top")
+}
+
+// Returns false if there's no room for it.
+pub fn add_order(own: OwnOrder) -> Bool {
+  change_shelf(it => _ = it.add(own))
+  @shelf.has_order(own.id)
 }
 
 pub action remove_order(unwanted: Order) {

@@ -16,3 +16,7 @@ pub fn runs(height: Int, includes: fn(Int) -> Bool) -> List<Run> {
 }
 
 expect runs(6, row => row != 2) == [Run { start: 0, end: 2 }, Run { start: 3, end: 6 }]
+
+pub fn Run.heights(self) -> Text {
+  if @end - @start == 1 { "at {@start} mm up" } else { "from {@start} to {@end - 1} mm up" }
+}

@@ -1,4 +1,4 @@
-.cabinet { grid-area: shelf; display: flex; flex-direction: column; padding: 1rem 1.1rem; overflow-y: auto; }
+.cabinet { grid-area: shelf; display: flex; flex-direction: column; padding: 1rem 1.1rem 0; overflow-y: auto; }
 h2 { display: flex; justify-content: space-between; align-items: baseline; margin: 0 0 0.4rem; font-size: 1.1rem; font-weight: 400; }
 small { color: #c4b299; font: 0.8rem var(--font-sans); }
 p { margin: 0 0 0.4rem; color: #ffa89c; font-size: 0.85rem; }
@@ -27,6 +27,8 @@ canvas { position: absolute; left: 0; bottom: 1.15rem; width: 100%; height: calc
 .name { position: absolute; inset: auto 0 0; background: #523a27; color: var(--paper); font-size: 0.72rem; line-height: 1.2rem; text-align: center; }
 .own .name { overflow: hidden; padding-inline: 0.2rem; text-overflow: ellipsis; white-space: nowrap; }
 [aria-current="true"] .name { background: var(--gold); color: var(--ink); }
+
+footer { position: sticky; bottom: 0; display: grid; padding: 0.4rem 0 0.8rem; background: var(--wood); }
 
 @media (max-width: 900px), (max-height: 34rem) {
   .niches { flex: none; height: 23rem; }

@@ -2,6 +2,7 @@
 import browser
 import icons { Icon }
 import json
+import ../board
 import ../paint/miniature { paint_miniature }
 import ../rules/book
 import ../rules/order { Order }
@@ -19,6 +20,9 @@ pub view Cabinet() {
       for order in book.orders { <Niche order={order}/> }
     </div>
     <OwnOrders/>
+    <footer>
+      <button on.click={board.open()}><Icon name={icons.pencil}/>"Draw an order"</button>
+    </footer>
   </section>
 }
 

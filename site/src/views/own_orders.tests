@@ -1,4 +1,4 @@
-// The player's own orders on the shelf and the wheel. board.tests draws them.
+// The player's own orders on the shelf and the wheel. drawing_board.tests draws them.
 import test_tabs { BrowserTab, css }
 import ../player {
   advice, fate, figures, fire_after, goes_on_shelf, keeps_better, open_with_own, open_workshop,

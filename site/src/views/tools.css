@@ -15,9 +15,9 @@
 
 .tool :global(svg) { width: 1.35rem; height: 1.35rem; }
 .rib { gap: 0; width: 3.9rem; padding: 0.25rem; }
-.tool.rib svg { width: 2.9rem; height: 2.9rem; fill: #87959b; }
+.tool.rib :global(svg) { width: 2.9rem; height: 2.9rem; fill: #87959b; }
 .rib[aria-pressed="true"] { background: #3a2d22; box-shadow: inset 0 0 0 1.5px var(--gold); }
-.tool.rib[aria-pressed="true"] svg { fill: #e2edf1; }
+.tool.rib[aria-pressed="true"] :global(svg) { fill: #e2edf1; }
 .finish :first-child { width: 8.2rem; }
 .ready { background: var(--green); color: #0c2a1c; }
 .gouging { background: #d8232a; color: white; }
@@ -26,6 +26,6 @@
   .group:not(.finish) { gap: 0; }
   .tool { min-width: 2.3rem; padding: 0.45rem 0.15rem; font-size: 0.66rem; }
   .rib { width: 2.8rem; padding: 0.2rem; }
-  .tool.rib svg { width: 2.1rem; height: 2.1rem; }
+  .tool.rib :global(svg) { width: 2.1rem; height: 2.1rem; }
   .finish :first-child { width: 7.6rem; }
 }

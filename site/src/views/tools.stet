@@ -3,6 +3,7 @@ import icons { Icon }
 import ../rules/aim { Move }
 import ../rules/ribs { Rib }
 import ../workshop
+import ./rib_shape { RibShape }
 
 pub view Tools() {
   <div class="tools">
@@ -80,14 +81,12 @@ view MoveTool(label: Str, icon: icons.Drawing, letter: Str, move: Move) {
 }
 
 view RibButton(rib: Rib) {
-  live corners = rib.shape().map(it => "{it.x.round_to(1)},{-it.y.round_to(1)}").join(" ")
-
   <button
     class="tool rib ghost"
     aria-pressed={workshop.pose.rib == rib}
     on.click={workshop.move_rib(:swap(rib))}
   >
-    <svg viewBox="-42 -42 84 84" aria-hidden="true"><polygon points={@corners}/></svg>
+    <RibShape rib={rib}/>
     {rib.label}
   </button>
 }

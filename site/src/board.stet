@@ -1,0 +1,81 @@
+// What's on the drawing board, and everything that the player can do to it.
+import page
+import worker
+import ./rules/draft { Draft }
+import ./rules/drawing { Fault, fewest_marks, most_marks }
+import ./rules/own_order { OwnOrder }
+import ./rules/planner { plan }
+import ./rules/ribs { Rib }
+import ./rules/runs { Run }
+import ./rules/sketch { outline_through }
+import ./workshop
+
+pub type Refusal = not_whole | breaks(Fault) | out_of_reach(List<Run>)
+
+pub var is_open = false
+pub var draft = Draft("", [], [])
+pub var refusal: Refusal? = none
+
+pub live can_add = @draft.entries.size < most_marks
+pub live can_delete = @draft.entries.size > fewest_marks
+
+pub fn open() {
+  revise(it => it = Draft("", workshop.order.marks, workshop.order.ribs))
+  @is_open = true
+}
+
+pub fn cancel() {
+  take_order.stop()
+  @is_open = false
+}
+
+// An answer is about the drawing as it was, so a change drops it, even one that's still to come.
+fn revise(change: fn(edit Draft)) {
+  take_order.stop()
+  @refusal = none
+  change(edit @draft)
+}
+
+pub fn set_name(name: Str) { revise(it => it.name = name) }
+
+pub fn set_height(index: Int, typed: Str) { revise(it => it.entries[index].height = typed) }
+
+pub fn set_radius(index: Int, typed: Str) { revise(it => it.entries[index].radius = typed) }
+
+pub fn toggle_rib(rib: Rib) { revise(it => it.toggle(rib)) }
+
+pub fn add_mark() -> Int {
+  var id = 0
+  revise(it => id = it.add(it.spare_place()))
+  id
+}
+
+pub fn delete_mark(id: Int) { revise(it => it.delete(id)) }
+
+pub action take_order() {
+  skip if running
+
+  @refusal = none
+  drawn = @draft.drawing() else return refuse(:not_whole)
+  if drawn.fault() is some(fault) { return refuse(:breaks(fault)) }
+
+  // A page that has gone offline can't load a worker, and does the work itself.
+  (outline, ribs) = (outline_through(drawn.marks), drawn.ribs)
+  recipe = match await worker.run(() => plan(outline, ribs)) else plan(outline, ribs) {
+    :recipe(poses) => poses
+    :out_of_reach(stretches) => return refuse(:out_of_reach(stretches))
+  }
+
+  own = OwnOrder { id: page.uuid(), drawing: drawn, recipe }
+  if not own.is_sound() { panic("the planner's recipe doesn't make the pot") }
+
+  // If there's no room, the board is already saying so.
+  if not workshop.add_order(own) { return }
+
+  // The board has to close first, since that moves the focus, which can scroll the page.
+  @is_open = false
+  await next_draw()
+  workshop.take_order(own.order())
+}
+
+fn refuse(reason: Refusal) { @refusal = reason }

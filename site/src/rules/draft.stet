@@ -1,0 +1,70 @@
+// What's on the drawing board. Its numbers are kept as they were typed, so they may be half
+// written, out of order or beyond the limits.
+import unicode
+import ./drawing { Drawing, highest_rim, least_rise, narrowest, widest }
+import ./ribs { Rib }
+import ./sketch { Mark, curve_through }
+
+// How far the paper reaches, in millimeters. It has a margin round the limits.
+pub const paper_top = 185
+pub const paper_side = 80
+
+pub data Entry { key id: Int, height: Text, radius: Text }
+
+fn Entry.new(id: Int, mark: Mark) -> Entry { Entry { id, height: "{mark.0}", radius: "{mark.1}" } }
+
+pub fn Entry.mark(self) -> Mark? { (try @height.trim().to_int(), try @radius.trim().to_int()) }
+
+pub data Draft { name: Text, entries: List<Entry>, ribs: List<Rib> }
+
+pub fn Draft.new(name: Str, marks: [Mark], ribs: [Rib]) -> Draft {
+  Draft { name, entries: List.filled_by(marks.size, id => Entry(id, marks[id])), ribs }
+}
+
+// This is none if a number is missing, or isn't whole.
+pub fn Draft.drawing(self) -> Drawing? {
+  marks = @entries.filter_map(entry => entry.mark())
+  if marks.size < @entries.size { return none }
+  Drawing { name: unicode.trim(@name), marks: marks.sorted(), ribs: @ribs }
+}
+
+pub fn Draft.toggle(edit self, rib: Rib) {
+  if @ribs.has(rib) { @ribs.retain(it => it != rib) } else { @ribs.push(rib) }
+}
+
+// The marks that the pot can be drawn through, from the foot up. They're on the paper, and no two
+// are level.
+pub fn Draft.drawn_marks(self) -> List<Mark> {
+  var marks = List<Mark>()
+  for mark in @entries.filter_map(entry => entry.mark()).sorted() {
+    if is_on_paper(mark) and marks.last()?.0 != mark.0 { marks.push(mark) }
+  }
+
+  marks
+}
+
+pub fn is_on_paper(mark: Mark) -> Bool { 0 <= mark.0 <= paper_top and 0 <= mark.1 <= paper_side }
+
+// A new mark goes on the outline, halfway up its longest gap. If that's too short to split, it goes
+// above the rim.
+pub fn Draft.spare_place(self) -> Mark {
+  marks = @drawn_marks()
+  (foot, rim) = (marks.first() else return (0, 30), marks[marks.size - 1])
+  gaps = List.filled_by(marks.size - 1, index => (marks[index].0, marks[index + 1].0))
+  (low, high) = gaps.max_by(gap => gap.1 - gap.0) else (0, 0)
+  if high - low < 2 * least_rise { return (min(rim.0 + 2 * least_rise, highest_rim), rim.1) }
+
+  height = (low + high) / 2
+  tenths = curve_through(marks)[height - foot.0]
+  (height, ((tenths + 5) / 10).clamp(narrowest, widest))
+}
+
+// Lists a mark by its height, and returns its id.
+pub fn Draft.add(edit self, mark: Mark) -> Int {
+  id = (@entries.map(entry => entry.id).max() else -1) + 1
+  place = @entries.find_where(entry => entry.mark() is some(other) and other.0 > mark.0)
+  @entries.insert(place else @entries.size, Entry(id, mark))
+  id
+}
+
+pub fn Draft.delete(edit self, id: Int) { @entries.retain(entry => entry.id != id) }

@@ -1,0 +1,34 @@
+fn draft_of(marks: [Mark]) -> Draft { Draft("Mug", marks, [:fin, :kidney, :wave]) }
+
+test "a drawing has the marks by height, and the name without its outer spaces" {
+  drawn = Draft { ..draft_of([(60, 30), (0, 20), (9, 25)]), name: "\u{a0} My mug " }.drawing()
+  expect drawn?.name == "My mug" and drawn?.marks == [(0, 20), (9, 25), (60, 30)]
+}
+
+test "there's no drawing while a number is missing or isn't whole, but the rest is still drawn" {
+  var draft = draft_of([(0, 20), (30, 25), (60, 30)])
+  draft.entries[1].radius = each("", "2.5", "1e1", "9".repeat(30))
+  expect draft.drawing() is none and draft.drawn_marks() == [(0, 20), (60, 30)]
+}
+
+test "marks that are off the paper, or level with another, aren't drawn through" {
+  draft = draft_of([(0, 20), (-1, 20), (30, 25), (30, 26), (40, 81), (50, -1), (186, 30)])
+  expect draft.drawn_marks() == [(0, 20), (30, 25)]
+}
+
+test "marks can be added up to 14 without breaking a limit, and are listed by height" {
+  var draft = draft_of([(0, 20), (each(40, 60, 175), 40)])
+  for _ in 0..12 {
+    _ = draft.add(draft.spare_place())
+    expect draft.drawing() is some(drawn) and drawn.fault() is none
+  }
+
+  expect draft.entries.filter_map(entry => entry.mark()) == draft.drawn_marks()
+  expect Set.of(draft.entries.map(entry => entry.id)).size == 14
+}
+
+expect draft_of([(0, 20), (10, 25), (60, 50)]).spare_place() == (35, 38)
+
+test "whatever was typed, there's a place on the paper for another mark" (marks: List<Mark>) {
+  expect is_on_paper(draft_of(marks).spare_place())
+}

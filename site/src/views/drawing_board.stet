@@ -1,0 +1,139 @@
+// The dialog in which the player draws an order.
+import icons { Icon }
+import widgets/dialog
+import ../board { Refusal }
+import ../rules/draft { Entry }
+import ../rules/drawing { Fault }
+import ../rules/ribs { Rib }
+import ../workshop
+import ./rib_shape { RibShape }
+
+pub view DrawingBoard() {
+  // A stray click outside an AlertDialog doesn't close it, and so doesn't lose the drawing.
+  <dialog.AlertDialog class="board" aria-label="The drawing board" on.close={board.cancel()}>
+    <header>
+      <h2 tabindex="-1" autofocus>"The drawing board"</h2>
+    </header>
+    <div class="fields">
+      if workshop.shelf.is_full() { <MakeRoom/> }
+      <label>
+        "Name"
+        <input autocomplete="off" value={board.draft.name} on.input={board.set_name(value)}/>
+      </label>
+      <RibChoice/>
+      <Marks/>
+    </div>
+    <footer>
+      <Answer/>
+      <button class="large" on.click={board.cancel()}>"Cancel"</button>
+      <button class="large primary" on.click={board.take_order()}>"Take the order"</button>
+    </footer>
+  </dialog.AlertDialog>
+}
+
+// The shelf is behind the board, and closing that to reach it would lose the drawing.
+view MakeRoom() {
+  <details>
+    <summary>"Choose an order to remove"</summary>
+    for order in workshop.shelf.own_orders() {
+      <button class="small" on.click={workshop.remove_order(order)}>"Remove {order.title}"</button>
+    }
+  </details>
+}
+
+view RibChoice() {
+  <h3>"Ribs " <small>"{board.draft.ribs.size} chosen, and an order has 3"</small></h3>
+  <div class="ribs" role="group" aria-label="The order's ribs">
+    for rib in Rib.all {
+      <button
+        class="ghost"
+        aria-pressed={board.draft.ribs.has(rib)}
+        on.click={board.toggle_rib(rib)}
+      >
+        <RibShape rib={rib}/>
+        {rib.label}
+      </button>
+    }
+  </div>
+}
+
+view Marks() {
+  <h3>"Marks " <small>"2 to 14, in whole millimeters"</small></h3>
+  <div class="mark heads" aria-hidden="true">
+    <span></span><span>"Height"</span><span>"Radius"</span>
+  </div>
+  <ol id="marks" tabindex="-1" aria-label="Marks">
+    for index, entry in board.draft.entries { <MarkRow index={index} entry={entry}/> }
+  </ol>
+  <button
+    class="add"
+    disabled={not board.can_add}
+    on.click={Window.focus("height-{board.add_mark()}")}
+  >
+    <Icon name={icons.plus}/>
+    "Add a mark"
+  </button>
+}
+
+view MarkRow(index: Int, entry: Entry) {
+  <li class="mark">
+    <span class="pin" aria-hidden="true">"{index + 1}"</span>
+    <input
+      id="height-{entry.id}"
+      type="number"
+      inputmode="numeric"
+      aria-label="Mark {index + 1} height"
+      value={entry.height}
+      on.input={board.set_height(index, value)}
+    />
+    <input
+      type="number"
+      inputmode="numeric"
+      aria-label="Mark {index + 1} radius"
+      value={entry.radius}
+      on.input={board.set_radius(index, value)}
+    />
+    <button
+      class="ghost icon"
+      aria-label="Delete mark {index + 1}"
+      disabled={not board.can_delete}
+      on.click={board.delete_mark(entry.id)}
+    >
+      <Icon name={icons.trash}/>
+    </button>
+  </li>
+}
+
+// A screen reader needs this to stay in place while its words come and go.
+view Answer() {
+  <div id="answer" role="status">
+    if board.take_order.running {
+      <p><span class="spinner"></span>"Trying the ribs against your outline…"</p>
+    }
+    if board.refusal is some(refusal) { <p class="refusal">{wording(refusal)}</p> }
+    if workshop.shelf.is_full() { <p class="refusal">"Remove one of your orders first."</p> }
+  </div>
+}
+
+fn wording(refusal: Refusal) -> Text {
+  match refusal {
+    :not_whole => "Each mark needs a height and a radius, in whole millimeters."
+    :breaks(fault) => limit(fault)
+    :out_of_reach(stretches) => "These ribs can't reach the outline {stretches[0].heights()}."
+  }
+}
+
+fn limit(fault: Fault) -> Text {
+  width = "The outline has to stay 8 to 70 mm from the axis."
+  match fault {
+    :mark_count => "There have to be 2 to 14 marks."
+    :foot => "The lowest mark has to be at height 0."
+    :rim => "The highest mark has to be at 40 to 175 mm."
+    :crowded(lower, upper) =>
+      "Each mark has to be at least 5 mm above the last, but two are at {lower} and {upper} mm."
+    :too_narrow(height) => "{width} It's too narrow at {height} mm up."
+    :too_wide(height) => "{width} It's too wide at {height} mm up."
+    :ribs => "Choose three different ribs."
+    :name => "The name has to have 1 to 20 characters, without outer spaces."
+  }
+}
