@@ -15,12 +15,15 @@ pub type Refusal = not_whole | breaks(Fault) | out_of_reach(List<Run>)
 pub var is_open = false
 pub var draft = Draft("", [], [])
 pub var refusal: Refusal? = none
+pub var chosen: Int? = none  // The id of the mark that's being worked on.
 
+pub live out_of_reach: List<Run> = if @refusal is some(:out_of_reach(runs)) { runs } else { [] }
 pub live can_add = @draft.entries.size < most_marks
 pub live can_delete = @draft.entries.size > fewest_marks
 
 pub fn open() {
   revise(it => it = Draft("", workshop.order.marks, workshop.order.ribs))
+  @chosen = none
   @is_open = true
 }
 
@@ -35,6 +38,8 @@ fn revise(change: fn(edit Draft)) {
   @refusal = none
   change(edit @draft)
 }
+
+pub fn choose(id: Int) { @chosen = id }
 
 pub fn set_name(name: Str) { revise(it => it.name = name) }
 

@@ -1,6 +1,7 @@
 // What's on the drawing board. Its numbers are kept as they were typed, so they may be half
 // written, out of order or beyond the limits.
 import unicode
+import ./clay { Radius }
 import ./drawing { Drawing, highest_rim, least_rise, narrowest, widest }
 import ./ribs { Rib }
 import ./sketch { Mark, curve_through }
@@ -43,20 +44,28 @@ pub fn Draft.drawn_marks(self) -> List<Mark> {
   marks
 }
 
+// The height of the lowest of those marks, and the outline from there up. A curve that breaks the
+// limits is still drawn, as far as the axis and the edge of the paper.
+pub fn Draft.drawn_outline(self) -> (Int, List<Radius>) {
+  marks = @drawn_marks()
+  foot = marks.first() else return (0, [])
+  (foot.0, curve_through(marks).map(tenths => Radius(tenths.clamp(0, 10 * paper_side))))
+}
+
 pub fn is_on_paper(mark: Mark) -> Bool { 0 <= mark.0 <= paper_top and 0 <= mark.1 <= paper_side }
 
 // A new mark goes on the outline, halfway up its longest gap. If that's too short to split, it goes
 // above the rim.
 pub fn Draft.spare_place(self) -> Mark {
   marks = @drawn_marks()
-  (foot, rim) = (marks.first() else return (0, 30), marks[marks.size - 1])
+  rim = marks.last() else return (0, 30)
   gaps = List.filled_by(marks.size - 1, index => (marks[index].0, marks[index + 1].0))
   (low, high) = gaps.max_by(gap => gap.1 - gap.0) else (0, 0)
   if high - low < 2 * least_rise { return (min(rim.0 + 2 * least_rise, highest_rim), rim.1) }
 
   height = (low + high) / 2
-  tenths = curve_through(marks)[height - foot.0]
-  (height, ((tenths + 5) / 10).clamp(narrowest, widest))
+  (foot, outline) = @drawn_outline()
+  (height, ((outline[height - foot] + 5) / 10).clamp(narrowest, widest))
 }
 
 // Lists a mark by its height, and returns its id.

@@ -1,4 +1,4 @@
-.cabinet { grid-area: shelf; display: flex; flex-direction: column; padding: 1rem 1.1rem 0; overflow-y: auto; }
+.cabinet { grid-area: shelf; display: flex; flex-direction: column; padding: 1rem 1.1rem 0; overflow-y: auto; scroll-padding-bottom: 3.5rem; }
 h2 { display: flex; justify-content: space-between; align-items: baseline; margin: 0 0 0.4rem; font-size: 1.1rem; font-weight: 400; }
 small { color: #c4b299; font: 0.8rem var(--font-sans); }
 p { margin: 0 0 0.4rem; color: #ffa89c; font-size: 0.85rem; }
@@ -13,6 +13,7 @@ p { margin: 0 0 0.4rem; color: #ffa89c; font-size: 0.85rem; }
 }
 
 .niches { flex: 1; grid-template-rows: repeat(3, minmax(5rem, 1fr)); max-height: 29.5rem; }
+.cabinet:has(.own) .niches { grid-template-rows: repeat(3, minmax(6rem, 1fr)); }
 #own-orders { margin-top: 0.8rem; outline: none; }
 .own { grid-auto-rows: 7rem; }
 .own > div { position: relative; display: grid; }

@@ -38,6 +38,7 @@ details button { max-width: 100%; margin: 0 0.3rem 0.3rem 0; overflow: hidden; }
 ol { margin: 0; padding: 0; list-style: none; outline: none; }
 .mark { display: grid; grid-template-columns: 1.5rem 1fr 1fr 2.3rem; align-items: center; gap: 0.45rem; margin: 0 0 0.3rem; }
 .pin { border-radius: 50%; background: var(--paper); color: var(--ink); font-size: 0.75rem; font-weight: 600; line-height: 1.5rem; text-align: center; }
+.chosen .pin { background: var(--gold); }
 .add { width: 100%; margin-top: 0.2rem; }
 
 footer { grid-area: footer; display: grid; grid-template-columns: auto 1fr; gap: 0 0.5rem; margin: 0; padding: 0.7rem 1.1rem; background: #2b2019; }

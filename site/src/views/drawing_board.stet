@@ -7,6 +7,7 @@ import ../rules/drawing { Fault }
 import ../rules/ribs { Rib }
 import ../workshop
 import ./rib_shape { RibShape }
+import ./sheet { DrawingSheet }
 
 pub view DrawingBoard() {
   // A stray click outside an AlertDialog doesn't close it, and so doesn't lose the drawing.
@@ -14,6 +15,7 @@ pub view DrawingBoard() {
     <header>
       <h2 tabindex="-1" autofocus>"The drawing board"</h2>
     </header>
+    <DrawingSheet/>
     <div class="fields">
       if workshop.shelf.is_full() { <MakeRoom/> }
       <label>
@@ -76,7 +78,7 @@ view Marks() {
 }
 
 view MarkRow(index: Int, entry: Entry) {
-  <li class="mark">
+  <li class="mark" class.chosen={board.chosen == entry.id} on.focusin={board.choose(entry.id)}>
     <span class="pin" aria-hidden="true">"{index + 1}"</span>
     <input
       id="height-{entry.id}"

@@ -1,0 +1,41 @@
+// The canvas that shows the drawing.
+import browser
+import ../board
+import ../paint/light { Light }
+import ../paint/pen { match_screen }
+import ../paint/sheet { Sheet, sheet_camera }
+import ../rules/runs { Run }
+
+pub view DrawingSheet() {
+  <div class="paper">
+    <canvas
+      id="sheet"
+      role="img"
+      aria-label={describe(board.out_of_reach)}
+      on.mount={await keep_painted(element)}
+    ></canvas>
+  </div>
+}
+
+fn describe(out_of_reach: [Run]) -> Text {
+  if out_of_reach.is_empty() { return "Your drawing" }
+  "Your drawing, out of reach {out_of_reach.map(run => run.heights()).join(" and ")}"
+}
+
+// Nothing on the sheet moves by itself, so it's only painted after a change.
+fn keep_painted(canvas: HTMLCanvasElement) {
+  pen = canvas.get_context("2d") else return
+  light = Light(:glossy)
+  var painted: (Sheet, Int, Int)? = none
+  loop {
+    match_screen(canvas)
+    sheet = Sheet { draft: board.draft, chosen: board.chosen, out_of_reach: board.out_of_reach }
+    if painted != (sheet, canvas.width, canvas.height) and canvas.client_width > 0 {
+      camera = sheet_camera(F64(canvas.client_width), F64(canvas.client_height))
+      sheet.paint(pen, light, camera, F64(canvas.width) / camera.width)
+      painted = (sheet, canvas.width, canvas.height)
+    }
+
+    _ = await Window.next_frame()
+  }
+}
