@@ -2,8 +2,8 @@ import test_tabs { BoundingBox, BrowserTab, css, role, wait }
 import ./paint/knob
 import ./paint/pen { tilt }
 import ./player {
-  camera_of, color_at, drag, figures, fire_after, held_pose, is_clay, open_order, open_workshop,
-  press_keys, wheel,
+  camera_of, color_at, drag, every_window, figures, fire_after, held_pose, is_clay, is_inside, open_order, open_workshop,
+  press_keys, sixty_windows, wheel,
 }
 import ./rules/book
 import ./rules/clay { to_mm }
@@ -72,15 +72,6 @@ fn expect_playable(tab: BrowserTab, width: Int, height: Int) {
   expect is_in_view(tab, css("#advice.alarm"), width, height)
 }
 
-fn sixty_windows() -> List<(Int, Int)> {
-  var windows = List<(Int, Int)>()
-  for long in [568, 667, 900, 932, 1280] {
-    for short in [320, 375, 430, 544, 545, 800] { windows += [(long, short), (short, long)] }
-  }
-
-  windows
-}
-
 test "the wheel, its warning and the tools fit in the window, whichever way it's turned" {
   set_time_limit(5m)
   tab = open_workshop()
@@ -119,11 +110,6 @@ fn knob_box(tab: BrowserTab) -> BoundingBox {
   box_in_window(tab, middle.minus(corner), middle.plus(corner))
 }
 
-fn is_inside(inner: BoundingBox, outer: BoundingBox) -> Bool {
-  outer.x <= inner.x <= outer.x + outer.width - inner.width
-    and outer.y <= inner.y <= outer.y + outer.height - inner.height
-}
-
 fn expect_apart_on_stage(tab: BrowserTab, words: Str, things: [BoundingBox]) {
   (cover, stage) = (tab.bounding_box(words), tab.bounding_box(wheel))
   expect is_inside(cover, stage)
@@ -159,11 +145,6 @@ test "on a small phone that's on its side, the verdict leaves the whole urn in s
   fire_after(tab, "h p ".repeat(6))
   expect is_in_view(tab, wheel, 568, 320)
   expect_apart_on_stage(tab, css(".verdict"), [pot_box(tab, urn)])
-}
-
-// The last four are sizes that other tests of the layout use.
-fn every_window() -> List<(Int, Int)> {
-  sixty_windows() + [(320, 480), (360, 700), (740, 300), (1024, 640)]
 }
 
 // Painting is slow, so each window's picture is only compared with its boxes for one of the orders.

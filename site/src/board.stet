@@ -7,7 +7,7 @@ import ./rules/own_order { OwnOrder }
 import ./rules/planner { plan }
 import ./rules/ribs { Rib }
 import ./rules/runs { Run }
-import ./rules/sketch { outline_through }
+import ./rules/sketch { Mark, outline_through }
 import ./workshop
 
 pub type Refusal = not_whole | breaks(Fault) | out_of_reach(List<Run>)
@@ -22,7 +22,8 @@ pub live can_add = @draft.entries.size < most_marks
 pub live can_delete = @draft.entries.size > fewest_marks
 
 pub fn open() {
-  revise(it => it = Draft("", workshop.order.marks, workshop.order.ribs))
+  @draft = Draft("", workshop.order.marks, workshop.order.ribs)
+  @refusal = none
   @chosen = none
   @is_open = true
 }
@@ -34,9 +35,13 @@ pub fn cancel() {
 
 // An answer is about the drawing as it was, so a change drops it, even one that's still to come.
 fn revise(change: fn(edit Draft)) {
+  var revised = copy @draft
+  change(edit revised)
+  if revised == @draft { return }
+
   take_order.stop()
   @refusal = none
-  change(edit @draft)
+  @draft = revised
 }
 
 pub fn choose(id: Int) { @chosen = id }
@@ -49,11 +54,13 @@ pub fn set_radius(index: Int, typed: Str) { revise(it => it.entries[index].radiu
 
 pub fn toggle_rib(rib: Rib) { revise(it => it.toggle(rib)) }
 
-pub fn add_mark() -> Int {
+pub fn add_mark(mark: Mark) -> Int {
   var id = 0
-  revise(it => id = it.add(it.spare_place()))
+  revise(it => id = it.add(mark))
   id
 }
+
+pub fn drag_mark(id: Int, to: Mark) { revise(it => it.drag(id, to)) }
 
 pub fn delete_mark(id: Int) { revise(it => it.delete(id)) }
 

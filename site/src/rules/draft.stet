@@ -2,7 +2,7 @@
 // written, out of order or beyond the limits.
 import unicode
 import ./clay { Radius }
-import ./drawing { Drawing, highest_rim, least_rise, narrowest, widest }
+import ./drawing { Drawing, highest_rim, least_rise, lowest_rim, narrowest, widest }
 import ./ribs { Rib }
 import ./sketch { Mark, curve_through }
 
@@ -61,10 +61,14 @@ pub fn Draft.spare_place(self) -> Mark {
   rim = marks.last() else return (0, 30)
   gaps = List.filled_by(marks.size - 1, index => (marks[index].0, marks[index + 1].0))
   (low, high) = gaps.max_by(gap => gap.1 - gap.0) else (0, 0)
-  if high - low < 2 * least_rise { return (min(rim.0 + 2 * least_rise, highest_rim), rim.1) }
+  @on_outline((low + high) / 2) else (min(rim.0 + 2 * least_rise, highest_rim), rim.1)
+}
 
-  height = (low + high) / 2
+// The place on the outline at this height, if there's room for a mark there.
+pub fn Draft.on_outline(self, height: Int) -> Mark? {
   (foot, outline) = @drawn_outline()
+  if not (foot <= height < foot + outline.size) { return none }
+  if @drawn_marks().any(mark => (mark.0 - height).abs() < least_rise) { return none }
   (height, ((outline[height - foot] + 5) / 10).clamp(narrowest, widest))
 }
 
@@ -74,6 +78,23 @@ pub fn Draft.add(edit self, mark: Mark) -> Int {
   place = @entries.find_where(entry => entry.mark() is some(other) and other.0 > mark.0)
   @entries.insert(place else @entries.size, Entry(id, mark))
   id
+}
+
+// A dragged mark stops at the limits, and 5 mm short of its neighbors. The lowest stays on the
+// ground, and one that has no room between its neighbors only moves in and out.
+pub fn Draft.drag(edit self, id: Int, wanted: Mark) {
+  index = @entries.find_where(entry => entry.id == id) else return
+  (height, _) = @entries[index].mark() else return
+  heights = @drawn_marks().map(mark => mark.0)
+  (below, above) = (heights.last_where(it => it < height), heights.first_where(it => it > height))
+  (low, high) = match (below, above) {
+    (none, _) => (0, 0)
+    (some(lower), none) => (max(lower + least_rise, lowest_rim), highest_rim)
+    (some(lower), some(upper)) => (lower + least_rise, upper - least_rise)
+  }
+
+  new_height = if low <= high { wanted.0.clamp(low, high) } else { height }
+  @entries[index] = Entry(id, (new_height, wanted.1.clamp(narrowest, widest)))
 }
 
 pub fn Draft.delete(edit self, id: Int) { @entries.retain(entry => entry.id != id) }

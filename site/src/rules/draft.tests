@@ -32,3 +32,21 @@ expect draft_of([(0, 20), (10, 25), (60, 50)]).spare_place() == (35, 38)
 test "whatever was typed, there's a place on the paper for another mark" (marks: List<Mark>) {
   expect is_on_paper(draft_of(marks).spare_place())
 }
+
+test "no drag takes a mark past a limit or a neighbor, or moves another" (drags: List<(u8, Mark)>) {
+  var draft = draft_of([(0, 20), (5, 25), (20, 40), (30, 30), (60, 30)])
+  for (pick, wanted) in drags {
+    before = draft.drawn_marks()
+    draft.drag(pick % 5, wanted)
+    marks = draft.entries.filter_map(entry => entry.mark())
+    expect marks[0].0 == 0 and 40 <= marks[4].0 <= 175 and marks.all(mark => 8 <= mark.1 <= 70)
+    expect [1, 2, 3, 4].all(index => marks[index].0 >= marks[index - 1].0 + 5)
+    expect [0, 1, 2, 3, 4].all(index => index == pick % 5 or marks[index] == before[index])
+  }
+}
+
+test "a mark that was typed too close to its neighbors is only dragged in and out" {
+  var draft = draft_of([(0, 20), (3, 25), (6, 40), (60, 30)])
+  draft.drag(1, (30, 33))
+  expect draft.drawn_marks() == [(0, 20), (3, 33), (6, 40), (60, 30)]
+}

@@ -21,7 +21,8 @@
 header { grid-area: header; display: flex; align-items: center; justify-content: space-between; gap: 0.5rem; margin: 0; padding: 1rem 1.1rem 0.5rem; }
 h2 { margin: 0; color: #eab389; font-size: 1.4rem; font-style: italic; font-weight: 400; outline: none; }
 h3 { display: flex; justify-content: space-between; align-items: baseline; margin: 1rem 0 0.3rem; font: 1.1rem var(--font-heading); }
-h3 small, .heads { color: #c4b299; font: 0.8rem var(--font-sans); }
+.advice { margin: 0 0 0.4rem; }
+h3 small, .heads, .advice { color: #c4b299; font: 0.8rem var(--font-sans); }
 
 .fields { grid-area: fields; margin: 0; padding: 0.3rem 1.1rem 0.8rem; overflow-y: auto; }
 label { font: 1.1rem var(--font-heading); }

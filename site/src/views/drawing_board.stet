@@ -61,6 +61,7 @@ view RibChoice() {
 
 view Marks() {
   <h3>"Marks " <small>"2 to 14, in whole millimeters"</small></h3>
+  <p class="advice">"Drag them on the drawing, or press its outline to add one."</p>
   <div class="mark heads" aria-hidden="true">
     <span></span><span>"Height"</span><span>"Radius"</span>
   </div>
@@ -70,7 +71,7 @@ view Marks() {
   <button
     class="add"
     disabled={not board.can_add}
-    on.click={Window.focus("height-{board.add_mark()}")}
+    on.click={Window.focus("height-{board.add_mark(board.draft.spare_place())}")}
   >
     <Icon name={icons.plus}/>
     "Add a mark"

@@ -4,6 +4,7 @@ import ../board
 import ../paint/light { Light }
 import ../paint/pen { match_screen }
 import ../paint/sheet { Sheet, sheet_camera }
+import ../pencil
 import ../rules/runs { Run }
 
 pub view DrawingSheet() {
@@ -12,6 +13,11 @@ pub view DrawingSheet() {
       id="sheet"
       role="img"
       aria-label={describe(board.out_of_reach)}
+      class.holding={pencil.is_holding}
+      on.pointerdown={pencil.take_hold(event)}
+      on.pointermove={pencil.follow(event)}
+      on.pointerup={pencil.let_go(event)}
+      on.pointercancel={pencil.let_go(event)}
       on.mount={await keep_painted(element)}
     ></canvas>
   </div>

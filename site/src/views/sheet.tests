@@ -1,6 +1,6 @@
-import test_tabs { BrowserTab, TestColor, css, wait }
-import ../drafter { draw, groove, take_order, type_marks }
-import ../player { open_workshop }
+import test_tabs { BoundingBox, BrowserTab, TestColor, css, wait }
+import ../drafter { draw, groove, marks_on_board, take_order, type_marks }
+import ../player { every_window, is_inside, open_workshop }
 import ../rules/point { Point }
 
 with test_tabs
@@ -75,4 +75,88 @@ test "an outline that's too wide is red there, and no numbers stop the painting"
 
   type_marks(tab, [(0, 40), (10, 60), (50, 60), (60, 40)])
   expect is_red(color_at(tab, -76, 30)) and not is_red(color_at(tab, -60, 10))
+}
+
+fn drag_by_mouse(tab: BrowserTab, from: Point, to: Point) {
+  (start, end) = (pixel(tab, from.x, from.y), pixel(tab, to.x, to.y))
+  tab.point_at(paper, start.x, start.y)
+  tab.pointer_down()
+  tab.point_at(paper, end.x, end.y)
+  tab.pointer_up()
+}
+
+fn drag_by_finger(tab: BrowserTab, from: Point, to: Point) {
+  (start, end) = (pixel(tab, from.x, from.y), pixel(tab, to.x, to.y))
+  tab.finger_down(paper, start.x, start.y)
+  tab.finger_move(paper, end.x, end.y)
+  tab.finger_up()
+}
+
+test "a mouse drags marks within the limits, and adds one on the outline" {
+  set_time_limit(3m)
+  tab = open_workshop()
+  tab.click("Draw an order")
+  drag_by_mouse(tab, Point(41, 44), Point(61, 49))
+  expect is_pot(color_at(tab, -55, 48)) and tab.texts(css(".chosen .pin")) == ["3"]
+  drag_by_mouse(tab, Point(26, 0), Point(-30, 30))
+  drag_by_mouse(tab, Point(40, 83), Point(79, 184))
+  drag_by_mouse(tab, Point(34, 65), Point(30, 10))
+  expect marks_on_board(tab) == [(0, 8), (19, 38), (48, 59), (53, 30), (175, 70)]
+
+  type_marks(tab, [(0, 30), (100, 30)])
+  drag_by_mouse(tab, Point(50, 50), Point(60, 60))
+  drag_by_mouse(tab, Point(30, 130), Point(60, 60))
+  expect marks_on_board(tab) == [(0, 30), (100, 30)]
+  drag_by_mouse(tab, Point(30, 50), Point(45, 55))
+  expect marks_on_board(tab) == [(0, 30), (55, 45), (100, 30)]
+}
+
+test "a second finger doesn't disturb a drag, and one that's cut short by Escape is forgotten" {
+  set_time_limit(3m)
+  tab = open_workshop()
+  tab.click("Draw an order")
+  (rim, foot, away) = (pixel(tab, 40, 83), pixel(tab, 26, 0), pixel(tab, 50, 100))
+  tab.finger_down(paper, rim.x, rim.y)
+  tab.finger_down(paper, foot.x, foot.y, finger: 2)
+  tab.finger_move(paper, rim.x, foot.y, finger: 2)
+  tab.finger_up(finger: 2)
+  tab.finger_move(paper, away.x, away.y)
+  expect marks_on_board(tab) == [(0, 26), (19, 38), (43, 39), (65, 34), (100, 50)]
+
+  tab.press("escape")
+  tab.finger_up()
+  tab.click("Draw an order")
+  drag_by_finger(tab, Point(26, 0), Point(30, 0))
+  expect marks_on_board(tab) == [(0, 30), (19, 38), (43, 39), (65, 34), (83, 40)]
+}
+
+test "in every window, the board fits, a finger can drag a mark, and each control can be reached" {
+  set_time_limit(15m)
+  share = each(0..4)
+  tab = open_workshop()
+  for step in ["Prize urn", "Draw an order"] { tab.click(step) }
+  for index, (width, height) in every_window() {
+    if index % 4 != share { continue }
+    tab.resize(width, height)
+    tab.type("Mark 7 radius", "54")
+    drag_by_finger(tab, Point(54, 95), Point(44, 95))
+    expect tab.value("Mark 7 radius") == "44"
+
+    // The longest refusal leaves the least room.
+    tab.type("Mark 7 radius", "71")
+    tab.click("Take the order")
+    window = BoundingBox { x: 0, y: 0, width: F64(width), height: F64(height) }
+    (sheet, fields) = (tab.bounding_box(paper), tab.bounding_box(css(".fields")))
+    expect min(sheet.width, sheet.height) >= 200.0 and fields.height >= 110.0
+    expect is_inside(sheet, window) and is_inside(fields, window) and not sheet.overlaps(fields)
+    for box in tab.bounding_boxes(css(".board > :is(header, footer) :is(button, p)")) {
+      expect is_inside(box, window) and not box.overlaps(sheet) and not box.overlaps(fields)
+    }
+
+    expect not tab.overflows_horizontally(css(".board, .board > *, .ribs button"))
+    for control in ["Name", "Add a mark"] {
+      tab.focus(control)
+      expect tab.bounding_box(control).overlaps(fields)
+    }
+  }
 }
