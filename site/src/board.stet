@@ -8,6 +8,7 @@ import ./rules/planner { plan }
 import ./rules/ribs { Rib }
 import ./rules/runs { Run }
 import ./rules/sketch { Mark, outline_through }
+import ./rules/surprise { surprise }
 import ./workshop
 
 pub type Refusal = not_whole | breaks(Fault) | out_of_reach(List<Run>)
@@ -29,8 +30,13 @@ pub fn open() {
 }
 
 pub fn cancel() {
-  take_order.stop()
+  stop_working()
   @is_open = false
+}
+
+fn stop_working() {
+  take_order.stop()
+  surprise_me.stop()
 }
 
 // An answer is about the drawing as it was, so a change drops it, even one that's still to come.
@@ -39,7 +45,7 @@ fn revise(change: fn(edit Draft)) {
   change(edit revised)
   if revised == @draft { return }
 
-  take_order.stop()
+  stop_working()
   @refusal = none
   @draft = revised
 }
@@ -64,14 +70,27 @@ pub fn drag_mark(id: Int, to: Mark) { revise(it => it.drag(id, to)) }
 
 pub fn delete_mark(id: Int) { revise(it => it.delete(id)) }
 
+pub action surprise_me() {
+  skip if running
+
+  take_order.stop()
+  @refusal = none
+
+  // A page that has gone offline can't load a worker, and does the work itself.
+  (seed, stale) = (Random.below(1 << 48), @draft.drawn_marks())
+  made = await worker.run(() => surprise(seed, stale)) else surprise(seed, stale)
+  @draft = Draft(made.drawing.name, made.drawing.marks, made.drawing.ribs)
+  @chosen = none
+}
+
 pub action take_order() {
   skip if running
 
+  surprise_me.stop()
   @refusal = none
   drawn = @draft.drawing() else return refuse(:not_whole)
   if drawn.fault() is some(fault) { return refuse(:breaks(fault)) }
 
-  // A page that has gone offline can't load a worker, and does the work itself.
   (outline, ribs) = (outline_through(drawn.marks), drawn.ribs)
   recipe = match await worker.run(() => plan(outline, ribs)) else plan(outline, ribs) {
     :recipe(poses) => poses

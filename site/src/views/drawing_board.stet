@@ -14,6 +14,7 @@ pub view DrawingBoard() {
   <dialog.AlertDialog class="board" aria-label="The drawing board" on.close={board.cancel()}>
     <header>
       <h2 tabindex="-1" autofocus>"The drawing board"</h2>
+      <button on.click={board.surprise_me()}><Icon name={icons.sparkles}/>"Surprise me"</button>
     </header>
     <DrawingSheet/>
     <div class="fields">
@@ -113,6 +114,7 @@ view Answer() {
     if board.take_order.running {
       <p><span class="spinner"></span>"Trying the ribs against your outline…"</p>
     }
+    if board.surprise_me.running { <p><span class="spinner"></span>"Thinking of a pot…"</p> }
     if board.refusal is some(refusal) { <p class="refusal">{wording(refusal)}</p> }
     if workshop.shelf.is_full() { <p class="refusal">"Remove one of your orders first."</p> }
   </div>

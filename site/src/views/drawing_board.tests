@@ -179,6 +179,38 @@ test "an order isn't taken if it's canceled or changed while the ribs are being 
   expect title_on_wheel(tab) == "Tea cup" and tab.stored(:local, "shelf") is none
 }
 
+test "Surprise me fills the board afresh each time, with an order that's taken at a par of 3 to 6" {
+  set_time_limit(5m)
+  tab = open_small()
+  var outlines = Set<List<Mark>>()
+  tab.click("Draw an order")
+  for round in 1..=20 {
+    tab.click("Surprise me")
+    expect answer(tab) == "Thinking of a pot…"
+    wait_for_answer(tab)
+    outlines.add(marks_on_board(tab))
+    if round % 5 == 0 {
+      name = tab.value("Name")
+      expect take_order(tab) == "" and title_on_wheel(tab) == name
+      expect figures(tab)[1] is "3" | "4" | "5" | "6"
+      tab.click("Draw an order")
+    }
+  }
+
+  expect outlines.size == 20
+}
+
+test "a surprise that's still to come doesn't land on later work" {
+  set_time_limit(2m)
+  tab = open_small()
+  for step in ["Draw an order", "Surprise me", "Cancel", "Draw an order"] { tab.click(step) }
+  wait(1s)
+  expect marks_on_board(tab) == book.orders[0].marks
+  for step in ["Surprise me", "Delete mark 2"] { tab.click(step) }
+  wait(1s)
+  expect marks_on_board(tab).size == 4 and tab.value("Name") == ""
+}
+
 const no_room = "Remove one of your orders first."
 
 test "a thirteenth order waits on the board until another is removed, and then stands last" {
