@@ -28,7 +28,9 @@ h3 small, .heads, .advice { color: #c4b299; font: 0.8rem var(--font-sans); }
 label { font: 1.1rem var(--font-heading); }
 input { width: 100%; min-width: 0; font: 1rem var(--font-sans); }
 details { margin: 0 0 0.6rem; }
-details button { max-width: 100%; margin: 0 0.3rem 0.3rem 0; overflow: hidden; }
+details button { justify-content: space-between; width: 100%; margin: 0 0 0.3rem; }
+details span { overflow: hidden; text-overflow: ellipsis; }
+details small { color: #c4b299; }
 
 .ribs { display: grid; grid-template-columns: repeat(6, minmax(0, 1fr)); gap: 0.2rem; }
 .ribs button { flex-direction: column; gap: 0; height: auto; padding: 0.25rem 0; font-size: 0.72rem; font-weight: 400; }

@@ -39,7 +39,11 @@ view MakeRoom() {
   <details>
     <summary>"Choose an order to remove"</summary>
     for order in workshop.shelf.own_orders() {
-      <button class="small" on.click={workshop.remove_order(order)}>"Remove {order.title}"</button>
+      <button class="small" on.click={workshop.remove_order(order)}>
+        <span>"Remove {order.title}"</span>
+        // Names may repeat.
+        <small>"par {order.par()}, {workshop.shelf.stars_for(order)} of 3 stars"</small>
+      </button>
     }
   </details>
 }

@@ -222,7 +222,8 @@ test "a thirteenth order waits on the board until another is removed, and then s
   expect take_copy(tab, "13") == no_room and tab.stored(:local, "shelf") == saved
 
   tab.click("Choose an order to remove")
-  tab.click(css(".board button", text: "Remove Later"))
+  expect tab.texts(css("details small"))[0] == "par 2, 0 of 3 stars"
+  tab.click(css(".board button", showing: "Remove Later"))
   tab.click("Remove it")
   expect answer(tab) == "" and take_order(tab) == ""
   expect own_shelf(tab).join(" ") == "2 3 4 5 6 7 8 9 10 11 12 13 0 of 36 stars"
