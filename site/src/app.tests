@@ -2,12 +2,13 @@ import test_tabs { BoundingBox, BrowserTab, css, role, wait }
 import ./paint/knob
 import ./paint/pen { tilt }
 import ./player {
-  camera_of, color_at, drag, every_window, figures, fire_after, held_pose, is_clay, is_inside, open_order, open_workshop,
-  press_keys, sixty_windows, wheel,
+  camera_of, color_at, drag, every_window, figures, fire_after, held_pose, is_clay, is_inside,
+  open_order, open_with_own, open_workshop, press_keys, sixty_windows, wheel,
 }
 import ./rules/book
 import ./rules/clay { to_mm }
 import ./rules/order { Order }
+import ./rules/own_order { planned }
 import ./rules/point { Point }
 
 with test_tabs
@@ -205,6 +206,67 @@ test "nor does the verdict on a wide pot that's gouged, and isn't kept" {
   tab.click("Try again")
   fire_after(tab, "s left p")
   expect_verdict_off_pot(tab, book.orders[1], 1)
+}
+
+// Opens the page at the smallest, the largest, the thinnest or the flattest order that can be
+// drawn.
+fn open_extreme(pick: Int) -> (BrowserTab, Order) {
+  (height, radius) = [(40, 8), (175, 70), (175, 8), (40, 70)][pick]
+  own = planned("W".repeat(20), [(0, radius), (height, radius)], [:fin, :kidney, :wave])
+  tab = open_with_own([own])
+  tab.click(own.drawing.name)
+  (tab, own.order())
+}
+
+test "in every window, the banner and the verdict stay off the extremes of the player's orders" {
+  set_time_limit(15m)
+  pick = each(0..4)
+  (tab, order) = open_extreme(pick)
+  windows = if pick < 2 { every_window() } else { [(320, 568), (568, 320)] }
+  drag(tab, held_pose(tab).middle(), Point(10, F64(order.outline.size)))
+  tab.press("left")
+  for (width, height) in windows {
+    tab.resize(width, height)
+    expect_apart_on_stage(tab, css("#advice.alarm"), [pot_box(tab, order), knob_box(tab)])
+  }
+
+  tab.resize(568, 320)
+  fire_after(tab, "h p ".repeat(order.par()))
+  for (width, height) in windows {
+    tab.resize(width, height)
+    expect_apart_on_stage(tab, css(".verdict"), [pot_box(tab, order)])
+  }
+}
+
+// Returns how opaque the shelf's picture is at its top, at its bottom, and just above the foot.
+fn miniature_opacities(tab: BrowserTab) -> List<Int> {
+  canvas = css(".own canvas")
+  box = tab.bounding_box(canvas)
+  [0.001, 0.999, 0.9].map(share => tab.color_at(canvas, box.width / 2.0, box.height * share).a)
+}
+
+test "on a small phone, the smallest and the largest pots are whole on the wheel and the shelf" {
+  set_time_limit(5m)
+  (width, height) = each((320, 568), (568, 320))
+  pick = each(0, 1)
+  (tab, order) = open_extreme(pick)
+  tab.resize(width, height)
+  expect_apart_on_stage(tab, css("#advice"), [pot_box(tab, order), knob_box(tab)])
+  expect miniature_opacities(tab)[..2] == [0, 0]
+  press_keys(tab, "s left")
+  expect_playable(tab, width, height)
+  expect is_in_view(tab, wheel, width, height)
+
+  fire_after(tab, "h p ".repeat(order.par()))
+  expect miniature_opacities(tab) == [0, 0, 255] and not tab.overflows_horizontally(css("html"))
+}
+
+test "nothing that's done at random on the drawing board breaks the page" {
+  set_time_limit(5m)
+  tab = open_workshop()
+  tab.set_frame_rate(1)
+  tab.click("Draw an order")
+  expect tab.run_random_steps(60) succeeds
 }
 
 test "nothing that's done at random breaks the page" {

@@ -6,17 +6,12 @@ import ../rules/point { Point }
 import ./camera { Camera }
 import ./glazing
 import ./light { Light }
-import ./pen { look_through }
+import ./pen { look_through, tilt }
 import ./wall { Wall }
 
 pub fn paint_miniature(canvas: HTMLCanvasElement, outline: [Radius], piece: Piece?) {
   pen = canvas.get_context("2d") else return
-  (width, height) = (F64(canvas.width), F64(canvas.height))
-
-  // Tall pots look taller, but not by so much that the cups get lost.
-  widest = to_mm((piece?.radii.max() else outline.max()) else 0)
-  scale = min(height / (0.55 * F64(outline.size) + 92.0), 0.45 * width / widest)
-  look_through(pen, Camera { width, height, scale, origin: Point(width / 2.0, height - 8.0) })
+  look_through(pen, frame(F64(canvas.width), F64(canvas.height), piece?.radii else outline))
   if piece is some(made) {
     glazing.paint_glazed(pen, Wall(made.radii, outline), Light(:glossy), made.glaze, 0.0)
     return
@@ -29,4 +24,14 @@ pub fn paint_miniature(canvas: HTMLCanvasElement, outline: [Radius], piece: Piec
   pen.line_width = 1.8
   pen.set_line_dash([4.0, 5.0])
   pen.stroke()
+}
+
+// Tall pots look taller, but not by so much that the cups get lost. A wide foot or rim is seen from
+// above, and needs room for its curve.
+fn frame(width: F64, height: F64, radii: [Radius]) -> Camera {
+  widest = to_mm(radii.max() else 0)
+  usual = min(height / (0.55 * F64(radii.size) + 92.0), 0.45 * width / widest)
+  ground = height - max(8.0, (tilt * to_mm(radii[0]) * usual).round() + 2.0)
+  scale = min(usual, (ground - 1.0) / (F64(radii.size) + tilt * to_mm(radii[radii.size - 1])))
+  Camera { width, height, scale, origin: Point(width / 2.0, ground) }
 }

@@ -60,11 +60,16 @@ pub fn paint_wheel(pen: Pen, spin: F64) {
     blend(pen, Point(-wheel_radius, 0), Point(wheel_radius, 0), ["#a9b2b1", "#747e7f", "#4a5355"])
   pen.fill()
   paint_slip_marks(pen, spin)
-  paint_drum(pen, wheel_top, wheel_top + 4.0, 23.0, chuck_colors)
-  trace_disc(pen, wheel_top + 4.0, 23.0)
-  pen.fill_style = blend(pen, Point(-23, 0), Point(23, 0), ["#a37c52", "#4a331f"])
+  paint_chuck_step(pen, wheel_top, wheel_top + 4.0, 23.0)
+  paint_chuck_step(pen, wheel_top + 4.0, 0.0, 16.0)
+}
+
+// Even the upper step's top shows, round a narrow foot.
+fn paint_chuck_step(pen: Pen, bottom: F64, top: F64, radius: F64) {
+  paint_drum(pen, bottom, top, radius, chuck_colors)
+  trace_disc(pen, top, radius)
+  pen.fill_style = blend(pen, Point(-radius, 0), Point(radius, 0), ["#a37c52", "#4a331f"])
   pen.fill()
-  paint_drum(pen, wheel_top + 4.0, 0.0, 16.0, chuck_colors)
 }
 
 const chuck_colors = ["#5d4128", "#8d6841", "#60442a", "#35241a", "#3d2a1c"]
