@@ -48,6 +48,9 @@ tested claim if @is_cutting { not @would_gouge }
 tested claim @pot.outline == @order.outline
 tested claim @order.ribs.has(@pose.rib) and aim.is_in_reach(@pose, @pot)
 
+// Whichever way an order came to be on the wheel, it can be made in par presses.
+tested claim @order.can_be_made()
+
 // What's in the kiln is what was on the wheel, and no choice of glaze changes its grade.
 tested claim if @firing is some(firing) { firing.piece.radii == @pot.clay.radii }
 
