@@ -7,7 +7,7 @@ You can also draw orders of your own.
 
     stet run --watch    # serves it at http://127.0.0.1:8080
     stet test           # needs Node 22.15 or later, and Chromium
-    stet test --scripts # also checks the banner's colors, and needs Python 3
+    stet test --scripts # also checks the banner's colors and times the board, with Python 3
     stet prove
 
 It's written in Stet, whose pages are experimental. It has only been tried in Chromium.
@@ -35,8 +35,8 @@ wheel is narrow, the verdict is above the pot, which moves or shrinks to make ro
 - It keeps an order's pot with the most stars, and then the fewest presses. Between two with no
   stars, only the "On the line" figure counts. The newer pot wins a tie.
 - The verdict says whether the shelf took the pot or kept a better one, and follows what other tabs
-  do to it. If the saved shelf is cleared or damaged meanwhile, it says that the pot isn't there.
-  Choosing a glaze changes the shelf only if that pot is on it.
+  do to it. If its order is removed, or the saved shelf is cleared or damaged meanwhile, it says
+  that the pot isn't there. Choosing a glaze changes the shelf only if that pot is on it.
 - If the browser has no room to save a pot, it stays on the shelf until you leave. The page says
   that it couldn't be saved, and the browser asks first.
 - Every saved pot that can be read is shown and kept. An order whose pot can't be read, or is of the
@@ -47,8 +47,9 @@ wheel is narrow, the verdict is above the pot, which moves or shrinks to make ro
 ## Your own orders
 
 **Draw an order** opens a board with the marks and ribs of the order that's on the wheel. Drag, add
-or delete marks, or type their numbers, and the pot follows. The wheel's keys do nothing meanwhile,
-and Cancel leaves the wheel as it was.
+or delete marks, or type their numbers, and the pot follows. Pressing its outline adds a mark there,
+and a drag stops at the limits. The wheel's keys do nothing meanwhile, and Cancel or Escape leaves
+the wheel as it was.
 
 - There are 2 to 14 marks, in whole millimeters. The lowest is at height 0, each is at least 5 mm
   above the last, and the highest is at 40 to 175 mm. They count by height, however they're listed.
@@ -58,19 +59,24 @@ and Cancel leaves the wheel as it was.
 - **Surprise me** draws one that's within the limits, and has a par of 3 to 6.
 - **Take the order** refuses a drawing that breaks a limit, and says which. It also refuses one with
   a height that no press can bring onto the line without a gouge, marks every such stretch, and
-  names the lowest. A refusal saves nothing, and keeps the drawing. Any other is taken if there's room.
+  names the lowest. A refusal saves nothing, and keeps the drawing. Any other is taken if there's
+  room. Changing the drawing clears a refusal, and calls off an answer that's still to come.
 - Par is the length of the recipe that hints give. It's never more than you'd need by working from
   the foot up, with each press finishing the longest unbroken stretch that it can. **It may not be
-  the fewest possible.** The same marks and ribs give the same par, in whatever order you chose the ribs.
+  the fewest possible,** so you might beat it: the search follows only the 64 most advanced ways at
+  each press. The same marks and ribs give the same par, in whatever order you chose the ribs.
 - An order that's taken is saved, even if you keep trimming the pot that's on the wheel. It never
   changes, so drawing from it makes another.
 - Up to 12 stand under "Your own orders", oldest first, with their own tally. They follow all of the
   nine's rules, and begin in Celadon. "Next order" goes round yours, or round the nine.
+- With 12, the board asks you to remove one, and lets you do so without losing the drawing.
 - Removing one takes its pot too, once you confirm. If it was on the wheel, the order that the page
   would open with takes its place, which is always one of the nine.
 - If another tab removes it, a pot that you've begun stays on the wheel, but can't go on the shelf.
+  Any new blank is then for the order that the page would open with.
 - They're saved with the shelf, each with its recipe. One that can't be read, breaks a limit or
-  isn't made by that recipe is treated as an unreadable pot is, and its pot goes with it.
+  isn't made by that recipe is treated as an unreadable pot is, and its pot isn't shown. A tab
+  that still runs the version from before own orders would drop them when it saves.
 
 Two rules always hold. Every order that you're offered, drawn or reloaded, can be made with its
 three ribs in par presses. Adding, making or removing one order never changes another, or its pot.
@@ -96,26 +102,47 @@ a millimeter. A rib meets it as an *edge*, which gives a radius for each row tha
   two exactly when it's also within two presses of par, and three when it's within par with no hint.
 - A shelf that's offered a pot keeps the better one, ranked as above, so it loses a pot only to one
   that's at least as good. The other orders' pots stay as they were. This takes the "On the line"
-  figure as given, and begins from a shelf that has been read. Both of those are only tested.
-- The rule behind the verdict calls a pot kept exactly when it's on the shelf. Straight after an
-  offer, it calls it outdone exactly when the old pot was better.
+  figure as given, and begins from a shelf that has been read. Both of those are only tested. A pot
+  whose order has been removed changes nothing.
+- The rule behind the verdict calls a pot kept exactly when it and its order are on the shelf.
+  Straight after an offer, it calls it outdone exactly when the old pot was better.
 - A new glaze changes only the glaze of that very pot, and nothing if the pot isn't on the shelf.
 
 **Proved, for a rib that ends up less than 125 mm from the axis,** which is as far as it goes:
 
-- No slide, turn, flip or swap takes it across the outline. A push does only if it was resting there.
+- No slide, turn, flip or swap takes it across the outline. A push does only if it was resting
+  there.
 - A drag never leaves it across the outline by 9 mm or less.
 
 **Proved, for the nine orders:**
 
-- Each can be made with its own three ribs. The book has a recipe for each, which the build plays out.
+- Each can be made with its own three ribs. The book has a recipe for each, which the build plays
+  out.
 - A player can hold the rib as each recipe says: at a notch, above the wheel, out of the core, near
-  the pot, and resting on the outline. Nothing stops a swap, a flip or a turn, or a drag to that place.
+  the pot, and resting on the outline. Nothing stops a swap, a flip or a turn, or a drag to that
+  place.
 - There are no dead ends: that recipe also finishes any pot of the order that hasn't been gouged.
+
+**Proved, for your own orders:**
+
+- A drawing passes the check of its limits exactly when it's within them. This takes the curve
+  through the marks, and the trimming and counting of a name's characters, as given.
+- An order is checked whenever it's added or read from storage. It passes only if it's within the
+  limits, and its recipe makes it with its own ribs in par presses, with no dead ends. A player can
+  hold each press, which rests on the outline or against the core. That the planner's recipes pass
+  is only tested.
+- The shelf takes an order exactly when it passes, its id is new and there are fewer than 12. It
+  then stands last. A shelf that's read from any text has at most 12, which all pass, and share no
+  id with each other or with the nine.
+- Adding an order, removing one, or offering or glazing a pot changes no other order or pot. A
+  removal takes the order's own pot, and a pot never brings an order back.
+- A surprise is checked on every call: it passes, has a par of 3 to 6, and isn't the last outline's
+  marks again. That one is soon found is only tested.
 
 **Proved, for each of these steps in workshop.stet and paint/scene.stet:**
 
-- The cut is made with the rib that's in hand. Moving the rib, a hint and waiting don't change the pot.
+- The cut is made with the rib that's in hand. Moving the rib, a hint and waiting don't change the
+  pot.
 - Moving the rib or undoing ends a cut that's playing.
 - A hint that moves the rib is counted, and no move, cut, wait or Undo forgives it.
 - The piece that's fired has the radii of the clay that was trimmed, and is judged with that hint.
@@ -134,8 +161,8 @@ a millimeter. A rib meets it as an *edge*, which gives a radius for each row tha
 **Only tested:**
 
 - After every event of every page test, there's no gouge to warn of while a cut plays, the rib is
-  one of the order's and in reach, the pot has the order's outline, and the kiln holds that pot
-  with its grade.
+  one of the order's and in reach, the order can be made, the pot has its outline, and the kiln
+  holds that pot with its grade.
 - The banner, the Press button and the red mark all warn of a gouge, and the banner is in view on a
   phone and a laptop. The warning, the figures and the saved pot follow a plain model through
   random keys. The advice is hidden only while a cut plays.
@@ -143,11 +170,19 @@ a millimeter. A rib meets it as an *edge*, which gives a radius for each row tha
   plain `stet test` checks only the `.alarm` rule's text, and would miss a rule that overrides it.
   test/banner_colors.py reads the real colors from screenshots, in three sizes of window.
 - The wheel, the banner and the tools fit in sixty sizes of window, with no control over the banner.
-- In those and four more, for all nine orders, the banner covers neither the pot nor the knob, and
-  the verdict doesn't cover the pot. The banner may still cover the top of a rib that's at the rim.
-- Every order is made at par on the page with a mouse, and no hint. By keys, only the tea cup is made
-  on the page, and the rest against the rules.
-- No par can be beaten. A test searches every rib, flip, angle and height.
+- In those and four more, for all nine orders and the smallest and largest that you can draw, the
+  banner covers neither the pot nor the knob, and the verdict doesn't cover the pot. The banner may
+  still cover the top of a rib that's at the rim.
+- Each of the nine is made at par on the page with a mouse, and no hint. By keys, only the tea cup
+  is made on the page, and the rest against the rules.
+- None of the nine's pars can be beaten. A test searches every rib, flip, angle and height.
+- The planner, against a slow model that presses every rib at every flip, angle and height. On 13
+  drawings, it refuses just the rows that the model can't reach, or else has a par that's no more
+  than working from the foot up takes, even with the luckiest choice among equal stretches. Hints
+  finish those in just par presses, and each of the nine, drawn again, gets its own par.
+- The board: its refusals and red marks, its dragging by mouse and finger, drawing by keys alone,
+  its fit in all 64 windows, asking before a removal, and what two tabs do to each other's orders.
+  test/order_in_time.py times the largest drawings in Chromium, where they took half a second.
 - That a rib stops on the outline and not short of it, that one at 125 mm is clear of every outline,
   and that a drag goes on from where a key has put the rib.
 - That hints finish a pot, the progress below 100%, what Undo restores, and that no two orders share
@@ -162,14 +197,20 @@ a millimeter. A rib meets it as an *edge*, which gives a radius for each row tha
 
 ## The code
 
-The page is in site/src. rules/ has the game, with no vars or views, and paint/ draws on the
-canvas. workshop.stet holds the state, hand.stet and keys.stet take the input, and views/ has the
-markup. stage.stet fits the picture into the room that the styles leave beside the words. To add an
-order, put it in rules/book.stet, and get its recipe from `shortest_recipe` in rules/search.tests.
+The page is in site/src. rules/ has the game, with no vars or views, and paint/ draws on the canvas.
+workshop.stet holds the state, hand.stet and keys.stet take the input, and views/ has the markup.
+board.stet and pencil.stet are the drawing board's state and input, and rules/planner.stet finds a
+drawing's recipe, in a worker. stage.stet fits the picture into the room that the styles leave
+beside the words. To add an order, put it in rules/book.stet, and get its recipe from
+`shortest_recipe` in rules/search.tests.
 
-It uses Stet's look, icons, dialog, tooltips, shortcuts and extra/undo. It leaves out three parts
+It uses Stet's look, icons, dialog, tooltips, shortcuts and extra/undo. It leaves out these parts
 that might have fitted:
 
 - extra/gestures pans and zooms, but doesn't turn things.
+- extra/data_table sorts and filters records, and its grid edits a cell at a time. The marks are a
+  short form, whose fields are always open and redraw the pot at each key.
+- extra/zoomable would take the drags that move marks, and the whole sheet is always in view.
 - widgets/tabs would take the arrow keys from the rib, and a rib has no panel to show.
-- widgets/toasts shows passing notices, and the gouge warning has to last as long as the danger does.
+- widgets/toasts shows passing notices, and the gouge warning has to last as long as the danger
+  does.
