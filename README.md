@@ -133,11 +133,11 @@ a millimeter. A rib meets it as an *edge*, which gives a radius for each row tha
   is only tested.
 - The shelf takes an order exactly when it passes, its id is new and there are fewer than 12. It
   then stands last. A shelf that's read from any text has at most 12, which all pass, and share no
-  id with each other or with the nine.
+  id with each other or with the nine. That reading loses no sound order is only tested.
 - Adding an order, removing one, or offering or glazing a pot changes no other order or pot. A
   removal takes the order's own pot, and a pot never brings an order back.
-- A surprise is checked on every call: it passes, has a par of 3 to 6, and isn't the last outline's
-  marks again. That one is soon found is only tested.
+- A surprise is checked on every call: it passes, has a par of 3 to 6, and has other marks than
+  those on the board. That one is soon found is only tested.
 
 **Proved, for each of these steps in workshop.stet and paint/scene.stet:**
 

@@ -6,7 +6,11 @@ import ./pose { Pose }
 const can_all_be_made: Bool = orders.all(order => order.can_be_made() and order.rests_on_outline())
 claim can_all_be_made
 
-pub fn has(id: Str) -> Bool { orders.any(order => order.id == id) }
+pub fn has(id: Str) -> Bool {
+  claim result == any order in orders { order.id == id }
+
+  orders.any(order => order.id == id)
+}
 
 // The first order follows the last.
 pub fn after(current: Order) -> Order {

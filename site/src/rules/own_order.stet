@@ -32,7 +32,9 @@ pub fn OwnOrder.is_sound(self) -> Bool {
   claim if result { is_within_limits(@drawing) and @order().can_be_made() }
 
   // The outline that's put on the wheel is itself 8 to 70 mm from the axis.
-  claim if result { every radius in @order().outline { 80 <= radius <= 700 } }
+  claim if result {
+    every radius in @order().outline { 80 <= radius <= 700 }
+  }
 
   if @drawing.fault() is not none { return false }
   made = @order()

@@ -84,7 +84,11 @@ pub fn Shelf.own_orders(self) -> List<Order> {
 }
 
 // This is false once an order has been removed.
-pub fn Shelf.has_order(self, id: Str) -> Bool { book.has(id) or @own.any(it => it.id == id) }
+pub fn Shelf.has_order(self, id: Str) -> Bool {
+  claim result == (book.has(id) or any it in @own { it.id == id })
+
+  book.has(id) or @own.any(it => it.id == id)
+}
 
 pub fn Shelf.is_full(self) -> Bool { @own.size >= most_own_orders }
 
