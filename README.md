@@ -20,7 +20,7 @@ It's written in Stet, whose pages are experimental. It has only been tried in Ch
   it. A slight gouge's mark spreads up to 1.2 mm into the pot, so that it can be seen. An earlier
   gouge is paler.
 - **Press.** The outline turns green where the clay is no more than 2 mm outside it, and the rest
-  stays shaded. Undo takes a press back.
+  stays shaded. Undo takes a press back, and leaves the rib where it is. Redo makes it again.
 - **Glaze.** A pot that's green all over earns one star, or two if it's within two presses of par.
   Par without a hint earns three. A gouged or unfinished pot can be glazed too, and earns none.
   A hint counts even if you undo its press. A new blank forgives it, since learning a shape and then
@@ -29,6 +29,29 @@ It's written in Stet, whose pages are experimental. It has only been tried in Ch
 The ? button lists the keys. The shelf is saved in the browser, but a half-trimmed pot isn't, so
 the browser asks before you leave one. In a short window, the tools are beside the wheel. Where the
 wheel is narrow, the verdict is above the pot, which moves or shrinks to make room.
+
+## Redo
+
+To put an early press right, undo back to it, make a better one, and redo the rest.
+
+- Each press that you undo waits to be redone, and the one that you undid last is next.
+- **Redo,** or Y, takes up that press's rib, holds it just as it was held, and presses it into the
+  clay as it now stands. The rib stays there. You needn't wait for a cut to play out.
+- It counts as one press, and can be undone again. If it would take no clay now, the rib still goes
+  there, but nothing is counted, and that press is used up.
+- A press that you make afresh takes the place of the next one that's waiting, and the rest still
+  wait. One that takes no clay replaces nothing.
+- Moving the rib, a hint, the drawing board and "Keep trimming" leave the waiting presses alone. Any
+  new blank clears them, and so does firing. They aren't saved, and a pot whose presses have all been
+  undone counts as not begun, so nothing asks before it's scrapped.
+- With none waiting, the button is dimmed. Y does nothing then, or on the board, or after a firing.
+- Redo isn't a hint, and doesn't forgive one.
+- The banner speaks only for the rib in hand, so the Redo button itself turns red, with a warning
+  sign, while the next press would gouge. That can be one that was harmless when you made it, inside
+  a deeper gouge that's now gone. Redo still makes it, as "Press anyway" would.
+
+Two rules always hold. A redone press cuts and counts just as it would if you made it by hand. Redo
+only makes a press that you've made and undone on this blank.
 
 ## The shelf
 
