@@ -4,7 +4,7 @@ import ./board
 import ./rules/aim { Move }
 import ./workshop
 
-pub type Wish = move(Move) | pick(slot: Int) | press | undo | hint | glaze
+pub type Wish = move(Move) | pick(slot: Int) | press | undo | redo | hint | glaze
 
 pub const commands: List<Command<Wish>> = [
   Command { id: :move(:slide(1)), label: "Slide up", keys: "up" },
@@ -20,6 +20,7 @@ pub const commands: List<Command<Wish>> = [
   Command { id: :pick(2), label: "Third rib", keys: "3" },
   Command { id: :press, label: "Press", keys: "p" },
   Command { id: :undo, label: "Undo", keys: "z" },
+  Command { id: :redo, label: "Redo", keys: "y" },
   Command { id: :hint, label: "Hint", keys: "h" },
   Command { id: :glaze, label: "Glaze", keys: "g" },
 ]
@@ -34,6 +35,7 @@ pub fn handle(event: KeyEvent) {
     :pick(slot) => workshop.move_rib(:swap(workshop.order.ribs[slot]))
     :press => workshop.press()
     :undo => workshop.undo_press()
+    :redo => workshop.redo_press()
     :hint => workshop.take_hint()
     :glaze => workshop.glaze()
   }

@@ -16,6 +16,9 @@ import ./rules/shelf { Shelf, read_whole, salvage }
 import ./rules/stroke { Stroke }
 import ./sound
 
+// A press that was made: the pot that it was made on, and how the rib was held.
+type Press { before: Pot, pose: Pose }
+
 // Only `saved` is written. If it can't read all of the shelf, it starts from the pots that can be
 // read, and sets the old text aside before it writes over that.
 live salvaged = storage.slot("shelf", Shelf(), from_text: salvage)
@@ -29,7 +32,11 @@ pub var pose = @order.first_pose()
 pub var stroke: Stroke? = none
 pub var firing: Firing? = none
 var had_hint = false
-var history = History<Pot>.new()
+var history = History<Press>.new()
+
+// The presses that were undone, with the next to be redone last. The history's own redo won't do,
+// since it brings back the old pot, and is forgotten at a fresh press.
+var waiting = List<Pose>()
 
 pub live edge = @pose.edge()
 pub live would_cut = @pot.clay.is_cut_by(@edge)
@@ -40,6 +47,7 @@ pub live is_fired = @firing is not none
 pub live is_cool = @firing?.is_done() else false
 pub live has_work = @pot.presses > 0 and not @is_fired
 pub live can_undo = @history.can_undo()
+pub live can_redo = not @waiting.is_empty()
 
 // The warning isn't shown while a cut plays out, so there must be nothing to warn of then.
 tested claim if @is_cutting { not @would_gouge }
@@ -76,6 +84,7 @@ fn put_on_wheel(next: Order) {
   @firing = none
   @had_hint = false
   @history.clear()
+  @waiting.clear()
 
   // On a phone, the shelf that the order was chosen from is below the wheel.
   Window.scroll_into_view("top")
@@ -163,17 +172,37 @@ fn hold_at(next: Pose) {
 }
 
 pub fn press() {
+  sound_cut(@pose)
+  cut_afresh()
+}
+
+pub fn redo_press() {
+  sound_cut(@waiting.last() else return)
+  cut_again()
+}
+
+// This is kept out of the cuts, since a proof loses track of the vars at a call to the browser.
+fn sound_cut(held: Pose) {
+  steel = held.edge()
+  if @pot.clay.is_cut_by(steel) { sound.scrape(@pot.would_gouge(steel)) }
+}
+
+fn cut_afresh() {
   if not @would_cut { return }
-  sound.scrape(@would_gouge)
+  _ = @waiting.pop()
   cut()
 }
 
-// The sound is left out of this, since a proof loses track of the vars at a call to the browser.
+fn cut_again() {
+  hold_at(@waiting.pop() else return)
+  if @would_cut { cut() }
+}
+
 fn cut() {
   claim @pot == (old @pot).pressed((old @pose).edge())
   claim @pose == old @pose and @had_hint == old @had_hint
 
-  @history.record(@pot)
+  @history.record(Press { before: @pot, pose: @pose })
   @stroke = Stroke(@pot.clay, @pose)
   @pot = @pot.pressed(@edge)
 }
@@ -184,8 +213,11 @@ pub fn undo_press() {
   // Undo can't make a player forget a hint.
   claim @had_hint == old @had_hint
 
-  @history.undo(edit @pot)
   @stroke = none
+  var undone = Press { before: @pot, pose: @pose }
+  if not @history.undo(edit undone) { return }
+  @pot = undone.before
+  @waiting.push(undone.pose)
 }
 
 pub action glaze() {
@@ -207,6 +239,7 @@ fn fire() {
   claim @pot == old @pot and @had_hint == old @had_hint
 
   @stroke = none
+  @waiting.clear()
   @firing = Firing { piece: Piece(@pot, @order.glaze, judge(@pot, @order.par(), @had_hint)) }
 }
 

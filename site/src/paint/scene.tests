@@ -1,5 +1,5 @@
 import test_tabs { BrowserTab, wait }
-import ../player { advice, camera_of, color_at, held_pose, is_clay, open_order, wheel }
+import ../player { advice, camera_of, color_at, held_pose, is_clay, open_order, press_keys, wheel }
 import ../rules/book
 import ../rules/clay { to_mm }
 import ../rules/point { Point }
@@ -89,6 +89,16 @@ test "a ribbon curls away from a press, and then falls" {
   wait(400ms)
   expect not shows_ribbon(tab)
   tab.click("Press")
+  wait(1400ms)
+  expect shows_ribbon(tab)
+  wait(2s)
+  expect not shows_ribbon(tab)
+}
+
+test "a redone press has its ribbon too" {
+  set_time_limit(2m)
+  tab = open_order(cup)
+  press_keys(tab, "3 s p z 1 y")
   wait(1400ms)
   expect shows_ribbon(tab)
   wait(2s)
