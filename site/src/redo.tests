@@ -19,6 +19,7 @@ fn score_after(tab: BrowserTab, keys: Str) -> Text {
 fn verdict(tab: BrowserTab) -> List<Text> { tab.texts(css(".verdict h2")) }
 
 fn expect_none_waiting(tab: BrowserTab) {
+  expect tab.is_disabled("Redo")
   before = tab.screen()
   tab.press("y")
   expect tab.screen() == before
@@ -34,10 +35,14 @@ test "Redo holds each rib as it was held, and doesn't forgive a hint" {
 
   expect score_after(tab, "up up up up up y") == "1 and 69%"
   expect tab.name_of(wheel) == "Kidney rib, flipped and turned 348°, 25 mm up and 47.0 mm out"
-  expect score_after(tab, "y") == "2 and 100%"
+  tab.click("Redo")
+  expect score_after(tab, "") == "2 and 100%"
   expect tab.name_of(wheel) == "Wave rib, flipped and turned 174°, 84 mm up and 53.1 mm out"
   expect_none_waiting(tab)
-  fire_after(tab, "")
+
+  // The keys still work, though the button that had the focus is now dimmed.
+  expect score_after(tab, "z") == "1 and 69%"
+  fire_after(tab, "y")
   expect verdict(tab) == ["Fine work"]
 }
 

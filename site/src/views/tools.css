@@ -4,7 +4,7 @@
 .tool {
   flex-direction: column;
   gap: 0.3rem;
-  min-width: 3rem;
+  min-width: 2.6rem;
   height: auto;
   padding: 0.55rem 0.35rem;
   font-size: 0.75rem;
@@ -28,4 +28,11 @@
   .rib { width: 2.8rem; padding: 0.2rem; }
   .tool.rib :global(svg) { width: 2.1rem; height: 2.1rem; }
   .finish :first-child { width: 7.6rem; }
+}
+
+/* On a phone, Press and Glaze have to share a line with the second thoughts. */
+@media (max-width: 25rem), (max-height: 34rem) {
+  .finish { gap: 0.35rem; }
+  .finish .large { padding-inline: 0.55rem; font-size: 0.9rem; }
+  .finish :first-child { width: 6.8rem; }
 }

@@ -32,6 +32,14 @@ view SecondThoughts() {
       on.click={workshop.undo_press()}
     />
     <Tool
+      label="Redo"
+      icon={icons.redo_2}
+      data-tip="Make an undone press again"
+      data-tip-keys="Y"
+      disabled={not workshop.can_redo}
+      on.click={workshop.redo_press()}
+    />
+    <Tool
       label="Hint"
       icon={icons.lightbulb}
       data-tip="Places a rib, but costs the third star"
