@@ -2,7 +2,7 @@
 import test_tabs { BrowserTab, css, wait }
 import ./drafter { draw, take_copy, take_order }
 import ./player {
-  figures, fire_after, held_pose, open_order, open_workshop, press_keys, saved_piece, wheel,
+  advice, figures, fire_after, held_pose, open_order, open_workshop, press_keys, saved_piece, wheel,
 }
 import ./rules/book
 
@@ -147,6 +147,24 @@ test "Redo works on an own order, and isn't a hint" {
   expect tab.texts(css(".rib[aria-pressed=true]")) == ["Fin"]
   fire_after(tab, "")
   expect verdict(tab) == ["A masterwork"]
+}
+
+// The second press lies within the first one's gouge, so it's harmless until that's replaced.
+test "Redo warns of a gouge, even by a press that needed no warning when it was made" {
+  set_time_limit(2m)
+  (tab, warning) = (open_workshop(), css(".tool.gouging", text: "Redo"))
+  press_keys(tab, "3 s left p down")
+  expect advice(tab) == "The pot is gouged. Undo, or glaze it as it is."
+  expect score_after(tab, "p").starts_with("2 and")
+  tab.press("z")
+  expect tab.is_enabled("Redo") and not tab.is_visible(warning)
+
+  press_keys(tab, "z h p")
+  expect tab.is_visible(warning)
+  expect tab.attribute("Redo", "data-tip") == "Gouge! It would cut inside the outline"
+  expect score_after(tab, "y").starts_with("2 and") and not tab.is_visible(warning)
+  wait(2s)
+  expect advice(tab) == "The pot is gouged. Undo, or glaze it as it is."
 }
 
 test "the instructions list Redo, with its key" {

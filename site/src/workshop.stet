@@ -48,6 +48,7 @@ pub live is_cool = @firing?.is_done() else false
 pub live has_work = @pot.presses > 0 and not @is_fired
 pub live can_undo = @history.can_undo()
 pub live can_redo = not @waiting.is_empty()
+pub live redo_would_gouge = @waiting.last() is some(next) and @pot.would_gouge(next.edge())
 
 // The warning isn't shown while a cut plays out, so there must be nothing to warn of then.
 tested claim if @is_cutting { not @would_gouge }

@@ -31,14 +31,7 @@ view SecondThoughts() {
       disabled={not workshop.can_undo}
       on.click={workshop.undo_press()}
     />
-    <Tool
-      label="Redo"
-      icon={icons.redo_2}
-      data-tip="Make an undone press again"
-      data-tip-keys="Y"
-      disabled={not workshop.can_redo}
-      on.click={workshop.redo_press()}
-    />
+    <Redo/>
     <Tool
       label="Hint"
       icon={icons.lightbulb}
@@ -49,6 +42,21 @@ view SecondThoughts() {
     />
     <Tool label="New blank" icon={icons.cylinder} on.click={workshop.start_over()}/>
   </div>
+}
+
+// Redo presses as soon as it has taken up the rib, which is too soon for the banner to warn.
+view Redo() {
+  live is_gouge = workshop.redo_would_gouge
+
+  <Tool
+    label="Redo"
+    icon={if @is_gouge { icons.triangle_alert } else { icons.redo_2 }}
+    class.gouging={@is_gouge}
+    data-tip={if @is_gouge { "Gouge! It would cut inside the outline" } else { "Make a press again" }}
+    data-tip-keys="Y"
+    disabled={not workshop.can_redo}
+    on.click={workshop.redo_press()}
+  />
 }
 
 view PressAndGlaze() {
