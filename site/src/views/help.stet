@@ -29,6 +29,10 @@ pub view Help() {
         "earns two stars, and par without a hint earns three. Every side of a rib is different, "
         "so turn it all the way round."
       </p>
+      <p>
+        "To put an early press right, undo back to it and make a better one. Redo, or Y, then "
+        "makes each of the others again."
+      </p>
       <shortcuts.Sheet class="keys" commands={keys.commands}/>
       <button class="primary" on.click={@is_open = false}>"Back to the wheel"</button>
     </dialog.Dialog>

@@ -52,7 +52,9 @@ view Redo() {
     label="Redo"
     icon={if @is_gouge { icons.triangle_alert } else { icons.redo_2 }}
     class.gouging={@is_gouge}
-    data-tip={if @is_gouge { "Gouge! It would cut inside the outline" } else { "Make a press again" }}
+    data-tip={
+      if @is_gouge { "Gouge! It would cut inside the outline" } else { "Make a press again" }
+    }
     data-tip-keys="Y"
     disabled={not workshop.can_redo}
     on.click={workshop.redo_press()}

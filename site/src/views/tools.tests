@@ -86,6 +86,10 @@ test "a tap on Redo makes the press again, on a phone or a laptop" {
   expect_redo_beside_undo(tab)
   tab.tap("Redo")
   expect figures(tab) == ["1", "2", "69%"]
+
+  // A touch screen isn't shown the list of keys.
+  tab.tap("How to play")
+  expect tab.has_text(css(".help"), "Redo, or Y,")
 }
 
 test "in every window, Redo is beside Undo, and the bench has no more lines than it needs" {
