@@ -1,7 +1,7 @@
 import json
 import random
 import test_tabs { BrowserTab, css, wait }
-import ./player { advice, figures, held_pose, open_order, wheel }
+import ./player { advice, figures, held_pose, open_order, saved_piece, wheel }
 import ./rules/book
 
 with test_tabs
@@ -60,6 +60,71 @@ test "the warning, the figures and the saved pot follow a plain model through ra
   if tab.is_visible("Glaze it anyway") { tab.click("Glaze it anyway") }
   kept = json.decode<Shelf>(tab.stored(:local, "shelf") else "").piece_for(ordered)
   expect kept is some(made) and made.radii.map(it => Int(it)) == radii
+}
+
+// A plain model of Undo and Redo. It keeps no old pots, and works the clay out from the presses
+// that stand.
+type Model { blank: List<Int>, made: List<Pose> = [], undone: List<Pose> = [] }
+
+fn Model.radii(self) -> List<Int> {
+  var radii = copy @blank
+  for held in @made { radii = trimmed(radii, held) }
+  radii
+}
+
+// Returns false if it takes no clay.
+fn Model.press(edit self, held: Pose) -> Bool {
+  if trimmed(@radii(), held) == @radii() { return false }
+  @made.push(held)
+  true
+}
+
+const second_thoughts = ["h p", "h right p", "s left p", "up p", "2 s p", "z", "z z z", "y", "y y"]
+
+test "Undo and Redo follow a plain model through random keys" {
+  set_time_limit(10m)
+  pick = each(0, 8)
+  ordered = book.orders[pick]
+  (tab, rows) = (open_order(ordered), List.filled_by(ordered.outline.size, row => row))
+  var generator = random.new(u64(pick)), seen = Set<Text>()
+  var model = Model { blank: ordered.blank().clay.radii.map(it => Int(it)) }
+
+  // The first keys leave a press that's used up, and the last make something to glaze.
+  keys = List.filled_by(45, _ => second_thoughts[generator.below(second_thoughts.size)]).join(" ")
+  for key in "h right p left p z z h p y {keys} s left p".words() {
+    was_held = held_pose(tab)
+    tab.press(key)
+    if generator.below(12) == 0 { wait(1s) }
+
+    held = held_pose(tab)
+    if key == "p" and model.press(held) and model.undone.pop() is not none {
+      seen.add("replaced")
+    } else if key == "z" and model.made.pop() is some(last) {
+      model.undone.push(last)
+      expect held == was_held
+    } else if key == "y" {
+      next = model.undone.pop()
+      expect held == (next else was_held)
+      if next is some(pose) {
+        seen.add(if model.press(pose) { "redone" } else { "used up" })
+      }
+    }
+
+    radii = model.radii()
+    right = rows.count(row => 0 <= radii[row] - ordered.outline[row] <= 20)
+    expect figures(tab) == ["{model.made.size}", "{ordered.par()}", "{100 * right / rows.size}%"]
+    expect tab.is_disabled("Redo") == model.undone.is_empty()
+
+    after = if model.undone.last() is some(next) { trimmed(radii, next) } else { radii }
+    is_gouge = rows.any(row => after[row] < radii[row] and after[row] < ordered.outline[row])
+    expect tab.is_visible(css(".tool.gouging")) == is_gouge
+    if is_gouge { seen.add("warned") }
+  }
+
+  expect seen == Set.of(["replaced", "redone", "used up", "warned"])
+  tab.click("Glaze")
+  if tab.is_visible("Glaze it anyway") { tab.click("Glaze it anyway") }
+  expect saved_piece(tab, ordered) is some(made) and made.radii.map(it => Int(it)) == model.radii()
 }
 
 test "the browser asks before a reload scraps a finished pot that isn't glazed" {
