@@ -48,7 +48,7 @@ pub live is_cool = @firing?.is_done() else false
 pub live has_work = @pot.presses > 0 and not @is_fired
 pub live can_undo = @history.can_undo()
 pub live can_redo = not @waiting.is_empty()
-pub live redo_would_gouge = @waiting.last() is some(next) and @pot.would_gouge(next.edge())
+pub live redo_would_gouge = would_next_gouge(@waiting, @pot)
 
 // The warning isn't shown while a cut plays out, so there must be nothing to warn of then.
 tested claim if @is_cutting { not @would_gouge }
@@ -67,6 +67,9 @@ tested claim if @firing is some(firing) {
   firing.piece.grade == judge(@pot, @order.par(), @had_hint)
 }
 
+// No press waits to be made on a pot that's fired.
+tested claim if @is_fired { not @can_redo }
+
 pub action take_order(next: Order) {
   skip if running
 
@@ -78,6 +81,16 @@ pub action take_order(next: Order) {
 }
 
 fn put_on_wheel(next: Order) {
+  set_out_blank(next)
+
+  // On a phone, the shelf that the order was chosen from is below the wheel.
+  Window.scroll_into_view("top")
+}
+
+fn set_out_blank(next: Order) {
+  // No press is carried over from another blank.
+  claim not @can_undo and not @can_redo
+
   @order = next
   @pot = next.blank()
   @pose = next.first_pose()
@@ -86,9 +99,6 @@ fn put_on_wheel(next: Order) {
   @had_hint = false
   @history.clear()
   @waiting.clear()
-
-  // On a phone, the shelf that the order was chosen from is below the wheel.
-  Window.scroll_into_view("top")
 }
 
 // Returns false if there's no room for it.
@@ -140,14 +150,14 @@ pub fn start_over() { take_order(@order) }
 pub fn next_order() { take_order(@shelf.order_after(@order)) }
 
 pub fn move_rib(move: Move) {
-  claim @pot == old @pot and @had_hint == old @had_hint
+  claim @pot == old @pot and @had_hint == old @had_hint and @waiting == old @waiting
   claim if @pose != old @pose { not @is_cutting }
 
   hold_at(aim.moved(@pose, move, @pot))
 }
 
 pub fn drag_rib(middle: Point) {
-  claim @pot == old @pot and @had_hint == old @had_hint
+  claim @pot == old @pot and @had_hint == old @had_hint and @waiting == old @waiting
   claim if @pose != old @pose { not @is_cutting }
 
   hold_at(aim.dragged(@pose.centered_on(middle), @pot))
@@ -156,7 +166,7 @@ pub fn drag_rib(middle: Point) {
 pub fn take_hint() {
   claim if @pose != old @pose or old @had_hint { @had_hint }
   claim if @pose != old @pose { not @is_cutting }
-  claim @pot == old @pot
+  claim @pot == old @pot and @waiting == old @waiting
 
   hold_at(@hint else return)
   @had_hint = true
@@ -165,6 +175,7 @@ pub fn take_hint() {
 // A player who moves on isn't kept waiting for the last cut to play out.
 fn hold_at(next: Pose) {
   claim @pose == next and @pot == old @pot and @had_hint == old @had_hint
+  claim @waiting == old @waiting
   claim if @pose != old @pose { not @is_cutting }
 
   if next == @pose { return }
@@ -188,20 +199,55 @@ fn sound_cut(held: Pose) {
   if @pot.clay.is_cut_by(steel) { sound.scrape(@pot.would_gouge(steel)) }
 }
 
+fn would_next_gouge(presses: [Pose], now: Pot) -> Bool {
+  presses.last() is some(next) and now.would_gouge(next.edge())
+}
+
+spec fn all_but_next(presses: [Pose]) -> [Pose] { presses[..max(presses.size - 1, 0)] }
+
 fn cut_afresh() {
+  claim @pot == (old @pot).pressed((old @pose).edge())
+  claim @pose == old @pose and @had_hint == old @had_hint
+
+  // It replaces the next press that's waiting, and only if it takes clay.
+  spec takes_clay = (old @pot).clay.is_cut_by((old @pose).edge())
+  claim @waiting == if takes_clay { all_but_next(old @waiting) } else { old @waiting }
+
   if not @would_cut { return }
-  _ = @waiting.pop()
   cut()
+  _ = @waiting.pop()
 }
 
 fn cut_again() {
+  // It's the next press that's waiting, made as by hand, and the rest still wait.
+  claim if (old @waiting).last() is some(next) {
+    @pose == next and @pot == (old @pot).pressed(next.edge())
+  } else {
+    @pose == old @pose and @pot == old @pot
+  }
+
+  claim @waiting == all_but_next(old @waiting)
+
+  // It isn't a hint, and doesn't forgive one.
+  claim @had_hint == old @had_hint
+
+  // It never spoils a pot without a warning.
+  claim if (old @waiting).last() is some(next) and (old @pot).pressed(next.edge()) returns _ {
+    @pot.is_gouged() == ((old @pot).is_gouged() or would_next_gouge(old @waiting, old @pot))
+  }
+
   hold_at(@waiting.pop() else return)
   if @would_cut { cut() }
 }
 
 fn cut() {
   claim @pot == (old @pot).pressed((old @pose).edge())
-  claim @pose == old @pose and @had_hint == old @had_hint
+  claim @pose == old @pose and @had_hint == old @had_hint and @waiting == old @waiting
+
+  // This is the press that Undo will take back. The history has room for a thousand.
+  claim if @history.max_steps > 0 {
+    last_press(@history, @pot, @pose) == Press { before: old @pot, pose: old @pose }
+  }
 
   @history.record(Press { before: @pot, pose: @pose })
   @stroke = Stroke(@pot.clay, @pose)
@@ -214,11 +260,24 @@ pub fn undo_press() {
   // Undo can't make a player forget a hint.
   claim @had_hint == old @had_hint
 
+  // The rib stays where it is, and the only press that begins to wait is the one that's undone.
+  spec last = last_press(old @history, old @pot, old @pose)
+  claim @pose == old @pose and @pot == last.before
+  claim @waiting
+    == if (old @history).can_undo() { old @waiting + [last.pose] } else { old @waiting }
+
   @stroke = none
   var undone = Press { before: @pot, pose: @pose }
   if not @history.undo(edit undone) { return }
   @pot = undone.before
   @waiting.push(undone.pose)
+}
+
+// Lets a claim see the press that Undo would take back. If there's none, it's `now` and `held`.
+fn last_press(take steps: History<Press>, now: Pot, held: Pose) -> Press {
+  var last = Press { before: now, pose: held }
+  steps.undo(edit last)
+  last
 }
 
 pub action glaze() {
@@ -237,7 +296,7 @@ pub action glaze() {
 fn fire() {
   claim @firing is some(firing) and firing.piece.radii == @pot.clay.radii
   claim @firing?.piece.grade == judge(@pot, @order.par(), @had_hint)
-  claim @pot == old @pot and @had_hint == old @had_hint
+  claim @pot == old @pot and @had_hint == old @had_hint and not @can_redo
 
   @stroke = none
   @waiting.clear()
@@ -275,6 +334,7 @@ fn is_sure(question: Str, detail: Str, accept: Str) -> Bool {
 
 pub fn advance(seconds: F64) {
   claim @pot == old @pot and @pose == old @pose and @had_hint == old @had_hint
+  claim @waiting == old @waiting
 
   if not @is_cool and edit @firing is some(firing) { firing.seconds += seconds }
   if edit @stroke is some(stroke) { stroke.advance(seconds) }
