@@ -168,6 +168,15 @@ a millimeter. A rib meets it as an *edge*, which gives a radius for each row tha
   pot.
 - Moving the rib or undoing ends a cut that's playing.
 - A hint that moves the rib is counted, and no move, cut, wait or Undo forgives it.
+- Redo holds the rib as the next waiting press was held, and leaves the same clay and count as a
+  press by hand. It uses up just that press, and with none waiting, changes neither pot nor rib. It
+  isn't a hint, and doesn't forgive one. It spoils a sound pot exactly when the rule behind its
+  warning says so.
+- Undo straight after a press brings back the pot from before it, and adds just that press to those
+  that wait. Undo never moves the rib. That further Undos go back in order is only tested.
+- A fresh press replaces the next that's waiting exactly when it takes clay. Moving the rib, a hint
+  and time passing leave them all alone. A new blank has nothing to undo or redo, and firing leaves
+  nothing to redo.
 - The piece that's fired has the radii of the clay that was trimmed, and is judged with that hint.
 - While you aim, the painter of the rib is given the very pose whose cut is forecast.
 - During a firing, the pot's painters are given no shape but that piece's.
@@ -185,10 +194,13 @@ a millimeter. A rib meets it as an *edge*, which gives a radius for each row tha
 
 - After every event of every page test, there's no gouge to warn of while a cut plays, the rib is
   one of the order's and in reach, the order can be made, the pot has its outline, and the kiln
-  holds that pot with its grade.
+  holds that pot with its grade, with no press waiting.
 - The banner, the Press button and the red mark all warn of a gouge, and the banner is in view on a
   phone and a laptop. The warning, the figures and the saved pot follow a plain model through
   random keys. The advice is hidden only while a cut plays.
+- Undo and Redo follow a plain model through random keys: the rib, the figures, the saved pot, and
+  whether the button is dimmed or warns. Redo's ribbon, its place beside Undo in all 64 windows, and
+  that the board and the dialogs leave the waiting presses alone.
 - The banner's letters stand out from a red ground. A page test can't read an element's colors, so
   plain `stet test` checks only the `.alarm` rule's text, and would miss a rule that overrides it.
   test/banner_colors.py reads the real colors from screenshots, in three sizes of window.
@@ -216,7 +228,8 @@ a millimeter. A rib meets it as an *edge*, which gives a radius for each row tha
 - The drawing, at sample pixels: each rib along the edge that cuts, the shaded excess, a ribbon, the
   glazed pot's shape, where the red ends, the rib under it, and the mark of a 0.1 mm gouge.
 
-**Only checked by eye** are the ribbons' shapes and the kiln. Nobody has listened to the sounds.
+**Only checked by eye** are the ribbons' shapes and the kiln. Nobody has listened to the sounds,
+and no test checks that a press or a Redo starts one.
 
 ## The code
 
@@ -230,6 +243,8 @@ beside the words. To add an order, put it in rules/book.stet, and get its recipe
 It uses Stet's look, icons, dialog, tooltips, shortcuts and extra/undo. It leaves out these parts
 that might have fitted:
 
+- extra/undo's own redo brings back an old pot, and is forgotten at a fresh press. Ours cuts the clay
+  as it now stands, so the waiting presses are a list beside that history.
 - extra/gestures pans and zooms, but doesn't turn things.
 - extra/data_table sorts and filters records, and its grid edits a cell at a time. The marks are a
   short form, whose fields are always open and redraw the pot at each key.
