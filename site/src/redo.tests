@@ -152,7 +152,7 @@ test "Redo works on an own order, and isn't a hint" {
 // The second press lies within the first one's gouge, so it's harmless until that's replaced.
 test "Redo warns of a gouge, even by a press that needed no warning when it was made" {
   set_time_limit(2m)
-  (tab, warning) = (open_workshop(), css(".tool.gouging", text: "Redo"))
+  (tab, warning) = (open_workshop(), css(".tool.risky", text: "Redo"))
   press_keys(tab, "3 s left p down")
   expect advice(tab) == "The pot is gouged. Undo, or glaze it as it is."
   expect score_after(tab, "p").starts_with("2 and")

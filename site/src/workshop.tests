@@ -117,7 +117,7 @@ test "Undo and Redo follow a plain model through random keys" {
 
     after = if model.undone.last() is some(next) { trimmed(radii, next) } else { radii }
     is_gouge = rows.any(row => after[row] < radii[row] and after[row] < ordered.outline[row])
-    expect tab.is_visible(css(".tool.gouging")) == is_gouge
+    expect tab.is_visible(css(".tool.risky")) == is_gouge
     if is_gouge { seen.add("warned") }
   }
 

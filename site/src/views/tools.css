@@ -20,7 +20,7 @@
 .tool.rib[aria-pressed="true"] :global(svg) { fill: #e2edf1; }
 .finish :first-child { width: 8.2rem; }
 .ready { background: var(--green); color: #0c2a1c; }
-.gouging { background: #d8232a; color: white; }
+.gouging, .risky { background: #d8232a; color: white; }
 
 @media (max-width: 900px), (max-height: 34rem) {
   .group:not(.finish) { gap: 0; }

@@ -51,7 +51,7 @@ view Redo() {
   <Tool
     label="Redo"
     icon={if @is_gouge { icons.triangle_alert } else { icons.redo_2 }}
-    class.gouging={@is_gouge}
+    class.risky={@is_gouge}
     data-tip={
       if @is_gouge { "Gouge! It would cut inside the outline" } else { "Make a press again" }
     }
