@@ -172,8 +172,9 @@ a millimeter. A rib meets it as an *edge*, which gives a radius for each row tha
   press by hand. It uses up just that press, and with none waiting, changes neither pot nor rib. It
   isn't a hint, and doesn't forgive one. It spoils a sound pot exactly when the rule behind its
   warning says so.
-- Undo straight after a press brings back the pot from before it, and adds just that press to those
-  that wait. Undo never moves the rib. That further Undos go back in order is only tested.
+- Undo never moves the rib. Straight after a cut, it brings back the pot from before, and adds just
+  that press to those that wait. This takes it as given that the history has room for a step. That
+  further Undos go back in order is only tested.
 - A fresh press replaces the next that's waiting exactly when it takes clay. Moving the rib, a hint
   and time passing leave them all alone. A new blank has nothing to undo or redo, and firing leaves
   nothing to redo.
