@@ -107,89 +107,99 @@ three ribs in par presses. Adding, making or removing one order never changes an
 ## The rules
 
 Clay has a row for each millimeter of height, and each row's radius is a whole number of tenths of
-a millimeter. A rib meets it as an *edge*, which gives a radius for each row that the rib covers.
+a millimeter. A rib's *edge* is the side that faces the clay, with a radius for each row that it
+covers. The *core* is the 5 mm round the axis, where no rib goes. An order's *recipe* is the list of
+presses that hints give, and par is its length.
 
-**Proved, for any clay and any edge:**
+**Proved of the clay, whatever its shape and the edge's:**
 
-- An edge covers one row for each of its distances, and no others. It cuts each to that distance,
-  but stops 5 mm short of the axis. It slides with its rib, and keeps its curve.
-- A press never increases a radius, and never cuts the pot in two. It leaves the edge's curve
-  where that meets clay, and changes nothing else. One that takes no clay isn't counted.
-- The advice is a gouge warning exactly when the press would cut some row to inside the outline,
-  and only such a press can gouge a pot. With no warning to give, the advice calls a pot gouged or
-  finished exactly when it is. It says that a rib stops short only if there's room to move it in.
-- The painter of the forecast's red is given just the clay that the press would take from inside
-  the outline. There's some exactly when there's a warning.
-- The progress is 100% exactly when the pot is finished.
-- A pot earns stars exactly when every row is from 0 to 2 mm outside the outline. It earns at least
-  two exactly when it's also within two presses of par, and three when it's within par with no hint.
-- A shelf that's offered a pot keeps the better one, ranked as above, so it loses a pot only to one
-  that's at least as good. The other orders' pots stay as they were. This takes the "On the line"
-  figure as given, and begins from a shelf that has been read. Both of those are only tested. A pot
-  whose order has been removed changes nothing.
-- The rule behind the verdict calls a pot kept exactly when it and its order are on the shelf.
-  Straight after an offer, it calls it outdone exactly when the old pot was better.
+- A press never increases a radius, and never cuts into the core. It leaves the edge's curve where
+  that meets clay, and changes nothing else. One that takes no clay isn't counted.
+- An edge slides with its rib, and keeps its curve.
+- The banner warns of a gouge exactly when the rib in hand would cut inside the outline, and only
+  such a cut can gouge a pot. The banner doesn't speak for Redo, whose warning is its own button.
+- The red mark is worked out as just the clay that the press would take from inside the outline.
+  There's some exactly when the banner warns.
+- With no warning to give, the banner calls a pot gouged or finished exactly when it is.
+- It should say that a rib stops short only if there's room to move it in. What's proved is that
+  the rib isn't touching the outline. Above a narrow rim, the core may still be in its way, which is
+  a bug in REVIEWS.md.
+- "On the line" is 100% exactly when the pot is finished, with every row from 0 to 2 mm outside the
+  outline.
+- A pot earns stars exactly when it's finished. It earns at least two exactly when it's also within
+  two presses of par, and three when it's within par with no hint.
+
+**Proved of the shelf:**
+
+- When you fire a pot, the shelf keeps the better of that and the order's old one, ranked as above.
+  So it loses a pot only to one that's at least as good. A pot whose order has been removed changes
+  nothing.
+- The verdict says that a pot goes on the shelf exactly when it and its order are there. Straight
+  after a firing, it says that your better pot stays exactly when the old one was better.
 - A new glaze changes only the glaze of that very pot, and nothing if the pot isn't on the shelf.
+- Adding an order, removing one, or firing or glazing a pot changes no other order or pot. A removal
+  takes the order's own pot, and a pot never brings an order back.
 
-**Proved, for a rib that ends up less than 125 mm from the axis,** which is as far as it goes:
+**Proved of a rib that ends up less than 125 mm from the axis,** which is as far as it goes:
 
-- No slide, turn, flip or swap takes it across the outline. A push does only if it was resting
-  there.
-- A drag never leaves it across the outline by 9 mm or less.
+- Sliding it up or down by key, turning it, flipping it or picking another never takes it across the
+  outline. A key that slides it in does so only if it was already resting there.
+- A drag takes it across only by force: it never leaves it across by 9 mm or less.
 
-**Proved, for the nine orders:**
+**Proved of the nine orders:**
 
-- Each can be made with its own three ribs. The book has a recipe for each, which the build plays
-  out.
-- A player can hold the rib as each recipe says: at a notch, above the wheel, out of the core, near
-  the pot, and resting on the outline. Nothing stops a swap, a flip or a turn, or a drag to that
-  place.
-- There are no dead ends: that recipe also finishes any pot of the order that hasn't been gouged.
+- Each can be made with its own three ribs, by its recipe.
+- A player can hold the rib just as the recipe says, resting on the outline. Nothing stops you from
+  picking it, flipping it, turning it or dragging it to that place.
+- There are no dead ends: the recipe also finishes any pot of that order that hasn't been gouged.
 
-**Proved, for your own orders:**
+**Proved of your own orders:**
 
-- A drawing passes the check of its limits exactly when it's within them. This takes the curve
-  through the marks, and the trimming and counting of a name's characters, as given.
+- A drawing is refused for breaking a limit exactly when it breaks one. Working out the curve through
+  the marks, and trimming and counting a name's characters, are only tested.
 - An order is checked whenever it's added or read from storage. It passes only if it's within the
   limits, and its recipe makes it with its own ribs in par presses, with no dead ends. A player can
-  hold each press, which rests on the outline or against the core. That the planner's recipes pass
-  is only tested.
-- The shelf takes an order exactly when it passes, its id is new and there are fewer than 12. It
-  then stands last. A shelf that's read from any text has at most 12, which all pass, and share no
-  id with each other or with the nine. That reading loses no sound order is only tested.
-- Adding an order, removing one, or offering or glazing a pot changes no other order or pot. A
-  removal takes the order's own pot, and a pot never brings an order back.
-- A surprise is checked on every call: it passes, has a par of 3 to 6, and has other marks than
-  those on the board. That one is soon found is only tested.
+  hold each press, which rests on the outline or against the core. That a good drawing gets a recipe
+  that passes is only tested.
+- The shelf takes an order exactly when it passes, isn't there already, and you have fewer than 12.
+  It then stands last. Whatever is in storage, the page reads at most 12 from it. They all pass, and
+  none shares its place on the shelf with another order.
+- "Surprise me" checks its drawing every time: it passes, has a par of 3 to 6, and has other marks
+  than those on the board. That it soon finds one is only tested.
 
-**Proved, for each of these steps in workshop.stet and paint/scene.stet:**
+**Proved of each step at the wheel, one step at a time:**
 
-- The cut is made with the rib that's in hand. Moving the rib, a hint and waiting don't change the
-  pot.
+- A press cuts with the rib that's in hand. Moving the rib, a hint and time passing change neither
+  the pot nor the presses that wait to be redone.
 - Moving the rib or undoing ends a cut that's playing.
-- A hint that moves the rib is counted, and no move, cut, wait or Undo forgives it.
+- A hint that moves the rib counts against the third star. No move, press, Undo, Redo or pause
+  forgives it, and Redo isn't a hint.
+- Undo never moves the rib. Straight after a press, it brings back the pot from before, and that
+  press is the next to be redone. This assumes that Undo remembers at least one press. It's set to
+  remember the last 1,000.
 - Redo holds the rib as the next waiting press was held, and leaves the same clay and count as a
-  press by hand. It uses up just that press, and with none waiting, changes neither pot nor rib. It
-  isn't a hint, and doesn't forgive one. It spoils a sound pot exactly when the rule behind its
-  warning says so.
-- Undo never moves the rib. Straight after a cut, it brings back the pot from before, and adds just
-  that press to those that wait. This takes it as given that the history has room for a step. That
-  further Undos go back in order is only tested.
-- A fresh press replaces the next that's waiting exactly when it takes clay. Moving the rib, a hint
-  and time passing leave them all alone. A new blank has nothing to undo or redo, and firing leaves
-  nothing to redo.
-- The piece that's fired has the radii of the clay that was trimmed, and is judged with that hint.
-- While you aim, the painter of the rib is given the very pose whose cut is forecast.
-- During a firing, the pot's painters are given no shape but that piece's.
+  press by hand. It uses up just that press. With none waiting, it changes neither pot nor rib.
+- Redo gouges a sound pot exactly when its button warns of that.
+- A fresh press replaces the next that's waiting exactly when it takes clay. A new blank has nothing
+  to undo or redo, and firing leaves nothing to redo.
+- The pot that's fired has the shape that you trimmed, and its stars allow for any hint.
+- While you aim, the rib is drawn from the same position that its cut is forecast from. During a
+  firing, the pot is drawn from no shape but the one that was fired.
 
 **Where the proofs stop:**
 
+- They cover what the banner, the verdict, the buttons and the picture are *meant* to show. What the
+  page really shows, and which key or button takes which step, are only tested.
 - They begin from a rib's edge. Working that out from its shape and angle is only tested, against a
   plain model, for every rib, flip and angle.
-- They end at values, and say nothing of what the page shows or the canvas paints.
-- The last list doesn't cover which control calls which step, or a step that's added later. It
-  relies on Stet's experimental model of a page.
-- They're about calls that return. That the page never panics is only tested.
+- They're about the shelf as this tab knows it. That it's saved, that it follows other tabs, and that
+  reading it loses no sound pot or order, are only tested. So is any "On the line" figure below 100%,
+  which ranks the pots that have no stars.
+- They don't follow a whole run of Undos and Redos. So it's only tested that several Undos go back
+  in order, and that Redo only makes a press that you've made and undone on this blank.
+- The steps at the wheel are those now in workshop.stet and paint/scene.stet. Their proofs rely on
+  Stet's experimental model of a page.
+- That the page never panics is only tested.
 
 **Only tested:**
 
