@@ -58,3 +58,80 @@ reader, or listen to the sounds.
 - **The planner,** by a test that isn't committed, on 24,000 random drawings. Of those that were
   within the limits and in reach, every recipe passed the order's check, and no par was worse than
   working from the foot up.
+
+## 2027-01-08, at f609874
+
+A second look, where the review above didn't go. I found two bugs, and neither loses a saved pot or
+changes a grade. The code hasn't changed since that review, so its bug and its questions stand.
+
+### The bugs
+
+**1. After the browser resets its graphics, the wheel shows clay that's gone, and the shelf looks
+empty.** A browser does this when its GPU process or the graphics driver restarts.
+
+- **Input:** make the Tea cup (H P H P, Glaze), and choose Next order. Reset the graphics, and wait
+  a few seconds. Then press H P three times, letting each cut play. I reset them with the DevTools
+  command `Browser.crashGpuProcess`, in a Chromium started with `--enable-gpu --use-gl=angle
+  --use-angle=swiftshader --enable-unsafe-swiftshader --ignore-gpu-blocklist
+  --enable-gpu-rasterization`, so that its canvases are on the GPU. It restored every canvas's
+  context by itself.
+- **The right answer:** a trimmed bowl with one rib, and the cup on the shelf. SPEC.md says that the
+  page shades the *remaining* excess, and README.md that every readable pot is shown.
+- **What it did:** the banner says "That's the shape!" at 100%, but the clay that was cut away is
+  still drawn and shaded. Each rib, knob and ribbon stays wherever it has been, so the wheel fills
+  with copies. The room and the pot's lighting are gone. All nine niches are blank, though the cup's
+  stars remain, and a board that's open has a blank sheet. Nothing says what happened.
+- **Getting it back:** the wheel clears at the verdict, or with another order. The shelf's pictures
+  and the lighting come back with a reload, which costs a half-trimmed pot.
+
+**2. A dragged mark drops to the ground while the foot's radius is blank or far too large.**
+
+- **Input:** on the Tea cup, choose Draw an order. Change mark 1's radius from 26 to 85, or erase
+  it. Drag mark 2, which is at (19, 38), a little out and up.
+- **The right answer:** it follows the pointer, and stays at least 5 mm above mark 1, which is still
+  listed at height 0. README.md says that a drag stops at the limits.
+- **What it did:** mark 2 jumps to (0, 39), and won't be dragged up. Its old height is lost. With
+  85, Take the order then says "Each mark has to be at least 5 mm above the last, but two are at 0
+  and 0 mm." Typing the numbers again mends it.
+
+### For the owner to decide
+
+I saw each of these.
+
+1. **Should "Surprise me" ask before it replaces a drawing?** One click replaces the marks, the ribs
+   and a typed name, and the board has no undo. Escape also drops a drawing without asking.
+2. **Should the keys work on a keyboard that isn't Latin?** With the key events of a Russian layout,
+   P and H do nothing, and nor does D with a Hebrew one. The buttons are then the only way.
+3. **Should the board work at a high zoom?** In a window of 320x200, which is 1280x800 at 400%, the
+   name, the ribs and the marks share a strip 18 pixels tall. At 512x270 it's 57, and 35 after a
+   refusal. These are smaller than any window that's tested.
+4. **Is it all right that two saves at the same instant lose one?** When two tabs fired different
+   orders within 20 ms, one pot was lost each time, and its verdict said that it wasn't on the
+   shelf. From 50 ms apart, both were kept. It took a script, and one player could hardly do it.
+5. **Where should "Next order" go from an order that another tab removed?** It goes to the first of
+   your own, and a test asks for that. README.md says that any new blank is then for the order that
+   the page would open with, which is one of the nine. Probably just the sentence needs changing.
+
+### What I tried
+
+All of it is on the built site, in headless Chromium. I didn't use a real phone, a real GPU, a
+screen reader or another browser.
+
+- **Hands:** a question opening in the middle of a drag, letting go outside the canvas, a second
+  finger, the mouse wheel over a number, and typing on the board as a firing ends. Double clicks or
+  taps on New blank, Keep trimming, Draw an order, Cancel and a niche did no harm in nine sizes of
+  window. Marks followed a drag in six.
+- **Random play:** about 3,400 clicks, taps, keys, drags and changes of size gave no panic. In 4,500
+  more steps by key, over the nine, no slide, turn, flip or swap took a rib across the outline, and
+  every press did what the banner had said.
+- **Sound,** measured but not heard: a press, a Redo and a firing each make one, and a press that
+  takes no clay makes none. Ten gouges at once don't clip. Muting survives a reload, but lets a
+  sound that has begun play out.
+- **The planner's worker:** missing, answered with a web page, 12 s late, and offline. The order was
+  taken each time.
+- **Tabs:** one that was frozen, and one brought back by the Back button after another had changed
+  the shelf. Both caught up, and lost nothing.
+- **Text:** names with half an emoji, a NUL, noncharacters or 3,000 accents all survived a reload.
+  Radii such as 045, +45 and full-width digits are taken, and 45.0 is refused.
+- **Displays:** windows from 1x1 to 3840x2160, and larger default fonts. In high contrast, the gouge
+  warning is still plain, but the glazes' swatches and the shelf's empty outlines fade out.
