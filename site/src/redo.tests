@@ -1,8 +1,9 @@
 // Redoing presses on the page. workshop.tests also compares it with a model, through random keys.
-import test_tabs { BrowserTab, css, wait }
+import test_tabs { BoundingBox, BrowserTab, TestColor, css }
 import ./drafter { draw, take_copy, take_order }
 import ./player {
-  advice, figures, fire_after, held_pose, open_order, open_workshop, press_keys, saved_piece, wheel,
+  advice, color_at, figures, fire_after, held_pose, is_inside, open_order, open_workshop,
+  press_keys, saved_piece, wheel,
 }
 import ./rules/book
 
@@ -149,8 +150,10 @@ test "Redo works on an own order, and isn't a hint" {
   expect verdict(tab) == ["A masterwork"]
 }
 
+const gouge_warning = "Gouge! The rib would cut inside the outline."
+
 // The second press lies within the first one's gouge, so it's harmless until that's replaced.
-test "Redo warns of a gouge, even by a press that needed no warning when it was made" {
+test "Redo stops short of a gouge, even by a press that needed no warning when it was made" {
   set_time_limit(2m)
   (tab, warning) = (open_workshop(), css(".tool.risky", text: "Redo"))
   press_keys(tab, "3 s left p down")
@@ -159,12 +162,49 @@ test "Redo warns of a gouge, even by a press that needed no warning when it was 
   tab.press("z")
   expect tab.is_enabled("Redo") and not tab.is_visible(warning)
 
-  press_keys(tab, "z h p")
-  expect tab.is_visible(warning)
+  expect score_after(tab, "z h p") == "1 and 69%" and tab.is_visible(warning)
   expect tab.attribute("Redo", "data-tip") == "Gouge! It would cut inside the outline"
-  expect score_after(tab, "y").starts_with("2 and") and not tab.is_visible(warning)
-  wait(2s)
-  expect advice(tab) == "The pot is gouged. Undo, or glaze it as it is."
+  expect score_after(tab, "y") == "1 and 69%" and advice(tab) == gouge_warning
+  expect tab.name_of(wheel) == "Fin rib, turned 0°, 41 mm up and 52.9 mm out"
+  expect color_at(tab, -39.4, 31) == TestColor { r: 240, g: 34, b: 43, a: 255 }
+
+  held = held_pose(tab)
+  tab.press("y")
+  tab.click("Redo")
+  expect score_after(tab, "") == "1 and 69%" and held_pose(tab) == held
+  expect advice(tab) == gouge_warning and tab.is_visible(warning)
+
+  tab.click("Press anyway")
+  expect score_after(tab, "") == "2 and 48%" and not tab.is_visible(warning)
+  expect_none_waiting(tab)
+}
+
+test "a Redo that stops short is warned of on a small phone, and a better press takes its place" {
+  set_time_limit(2m)
+  tab = open_workshop()
+  tab.resize(320, 568)
+  press_keys(tab, "s left p z right right right right right")
+  if each(true, false) { tab.press("y") } else { tab.click("Redo") }
+  expect score_after(tab, "") == "0 and 0%" and advice(tab) == gouge_warning
+  expect held_pose(tab).rib == :kidney and held_pose(tab).distance == 508
+  window = BoundingBox { x: 0, y: 0, width: 320, height: 568 }
+  expect is_inside(tab.bounding_box(css("#advice")), window)
+
+  expect score_after(tab, "s p") == "1 and 27%"
+  expect_none_waiting(tab)
+}
+
+test "Y without a pause stops at the urn's one gouge, and the presses after it still wait" {
+  set_time_limit(3m)
+  tab = open_order(urn)
+  press_keys(tab, "{"h p ".repeat(6)} z z z z h left p z z z")
+  expect score_after(tab, "y y y y y y") == "2 and 46%" and advice(tab) == gouge_warning
+  held = held_pose(tab)
+  expect (held.rib, held.row, held.distance) == (:comma, 135, 504)
+
+  expect score_after(tab, "h p") == "3 and 65%"
+  expect score_after(tab, "y y y") == "6 and 100%"
+  expect_none_waiting(tab)
 }
 
 test "the instructions list Redo, with its key" {
