@@ -219,28 +219,34 @@ fn cut_afresh() {
 }
 
 fn cut_again() {
-  // It's the next press that's waiting, made as by hand, and the rest still wait.
-  claim if (old @waiting).last() is some(next) {
-    @pose == next and @pot == (old @pot).pressed(next.edge())
-  } else {
-    @pose == old @pose and @pot == old @pot
+  // It never takes clay from inside the outline, even of a pot that's already gouged.
+  claim @pot.outline == (old @pot).outline
+  claim every row, radius in (old @pot).clay.radii {
+    @pot.clay.radii[row] >= min(radius, @pot.outline[row])
   }
 
-  claim @waiting == all_but_next(old @waiting)
+  // It takes up the next press that's waiting. Unless that would gouge, it's made as by hand, and
+  // only the rest still wait.
+  claim @pose == ((old @waiting).last() else old @pose)
+  claim if (old @waiting).is_empty() or (old @pot).would_gouge(@pose.edge()) {
+    @pot == old @pot and @waiting == old @waiting
+  } else {
+    @pot == (old @pot).pressed(@pose.edge()) and @waiting == all_but_next(old @waiting)
+  }
 
   // It isn't a hint, and doesn't forgive one.
   claim @had_hint == old @had_hint
 
-  // It never spoils a pot without a warning.
-  claim if (old @waiting).last() is some(next) and (old @pot).pressed(next.edge()) returns _ {
-    @pot.is_gouged() == ((old @pot).is_gouged() or would_next_gouge(old @waiting, old @pot))
-  }
+  // The button warns beforehand, exactly when it's going to stop short.
+  claim would_next_gouge(old @waiting, old @pot)
+    == (not @waiting.is_empty() and @waiting == old @waiting)
 
   hold_at(@waiting.pop() else return)
   if @would_cut { cut() }
 }
 
 fn cut() {
+  claim (old @pot).pressed((old @pose).edge()) returns _
   claim @pot == (old @pot).pressed((old @pose).edge())
   claim @pose == old @pose and @had_hint == old @had_hint and @waiting == old @waiting
 

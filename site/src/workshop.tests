@@ -3,6 +3,7 @@ import random
 import test_tabs { BrowserTab, css, wait }
 import ./player { advice, figures, held_pose, open_order, saved_piece, wheel }
 import ./rules/book
+import ./rules/clay { Radius }
 
 with test_tabs
 
@@ -79,6 +80,15 @@ fn Model.press(edit self, held: Pose) -> Bool {
   true
 }
 
+fn Model.would_gouge(self, held: Pose, outline: [Radius]) -> Bool {
+  radii = @radii()
+  for row, radius in trimmed(radii, held) {
+    if radius < radii[row] and radius < outline[row] { return true }
+  }
+
+  false
+}
+
 const second_thoughts = ["h p", "h right p", "s left p", "up p", "2 s p", "z", "z z z", "y", "y y"]
 
 test "Undo and Redo follow a plain model through random keys" {
@@ -89,9 +99,10 @@ test "Undo and Redo follow a plain model through random keys" {
   var generator = random.new(u64(pick)), seen = Set<Text>()
   var model = Model { blank: ordered.blank().clay.radii.map(it => Int(it)) }
 
-  // The first keys leave a press that's used up, and the last make something to glaze.
+  // The first keys leave a press that's used up and one that's stopped, and the last make something
+  // to glaze.
   keys = List.filled_by(45, _ => second_thoughts[generator.below(second_thoughts.size)]).join(" ")
-  for key in "h right p left p z z h p y {keys} s left p".words() {
+  for key in "h right p left p z z h p y left p z y {keys} s left p".words() {
     was_held = held_pose(tab)
     tab.press(key)
     if generator.below(12) == 0 { wait(1s) }
@@ -103,9 +114,11 @@ test "Undo and Redo follow a plain model through random keys" {
       model.undone.push(last)
       expect held == was_held
     } else if key == "y" {
-      next = model.undone.pop()
-      expect held == (next else was_held)
-      if next is some(pose) {
+      expect held == (model.undone.last() else was_held)
+      if not model.undone.is_empty() and model.would_gouge(held, ordered.outline) {
+        expect advice(tab).starts_with("Gouge!")
+        seen.add("stopped")
+      } else if model.undone.pop() is some(pose) {
         seen.add(if model.press(pose) { "redone" } else { "used up" })
       }
     }
@@ -115,13 +128,12 @@ test "Undo and Redo follow a plain model through random keys" {
     expect figures(tab) == ["{model.made.size}", "{ordered.par()}", "{100 * right / rows.size}%"]
     expect tab.is_disabled("Redo") == model.undone.is_empty()
 
-    after = if model.undone.last() is some(next) { trimmed(radii, next) } else { radii }
-    is_gouge = rows.any(row => after[row] < radii[row] and after[row] < ordered.outline[row])
+    is_gouge = model.undone.last() is some(next) and model.would_gouge(next, ordered.outline)
     expect tab.is_visible(css(".tool.risky")) == is_gouge
     if is_gouge { seen.add("warned") }
   }
 
-  expect seen == Set.of(["replaced", "redone", "used up", "warned"])
+  expect seen == Set.of(["replaced", "redone", "used up", "warned", "stopped"])
   tab.click("Glaze")
   if tab.is_visible("Glaze it anyway") { tab.click("Glaze it anyway") }
   expect saved_piece(tab, ordered) is some(made) and made.radii.map(it => Int(it)) == model.radii()
