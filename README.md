@@ -46,12 +46,14 @@ To put an early press right, undo back to it, make a better one, and redo the re
   undone counts as not begun, so nothing asks before it's scrapped.
 - With none waiting, the button is dimmed. Y does nothing then, or on the board, or after a firing.
 - Redo isn't a hint, and doesn't forgive one.
-- The banner speaks only for the rib in hand, so the Redo button itself turns red, with a warning
-  sign, while the next press would gouge. That can be one that was harmless when you made it, inside
-  a deeper gouge that's now gone. Redo still makes it, as "Press anyway" would.
+- If the next press would gouge, Redo takes up the rib and holds it, but doesn't press. The banner
+  and the red mark then warn as usual. That press still waits, however often you ask, until "Press
+  anyway" or another fresh press takes its place.
+- The Redo button turns red beforehand, with a warning sign. The press can be one that was harmless
+  when you made it, inside a deeper gouge that's now gone.
 
-Two rules always hold. A redone press cuts and counts just as it would if you made it by hand. Redo
-only makes a press that you've made and undone on this blank.
+Three rules always hold. Redo never cuts inside the outline. A redone press cuts and counts just as
+it would if you made it by hand. Redo only makes a press that you've made and undone on this blank.
 
 ## The shelf
 
@@ -117,7 +119,7 @@ presses that hints give, and par is its length.
   that meets clay, and changes nothing else. One that takes no clay isn't counted.
 - An edge slides with its rib, and keeps its curve.
 - The banner warns of a gouge exactly when the rib in hand would cut inside the outline, and only
-  such a cut can gouge a pot. The banner doesn't speak for Redo, whose warning is its own button.
+  such a cut can gouge a pot.
 - The red mark is worked out as just the clay that the press would take from inside the outline.
   There's some exactly when the banner warns.
 - With no warning to give, the banner calls a pot gouged or finished exactly when it is.
@@ -177,9 +179,11 @@ presses that hints give, and par is its length.
 - Undo never moves the rib. Straight after a press, it brings back the pot from before, and that
   press is the next to be redone. This assumes that Undo remembers at least one press. It's set to
   remember the last 1,000.
-- Redo holds the rib as the next waiting press was held, and leaves the same clay and count as a
-  press by hand. It uses up just that press. With none waiting, it changes neither pot nor rib.
-- Redo gouges a sound pot exactly when its button warns of that.
+- Redo never takes clay from inside the outline, even of a pot that's already gouged.
+- Redo holds the rib as the next waiting press was held. If that would gouge, the pot and the
+  waiting presses stay as they were, and its button warns of exactly that beforehand. Otherwise it
+  leaves the same clay and count as a press by hand, and uses up just that press. With none waiting,
+  it changes neither pot nor rib.
 - A fresh press replaces the next that's waiting exactly when it takes clay. A new blank has nothing
   to undo or redo, and firing leaves nothing to redo.
 - The pot that's fired has the shape that you trimmed, and its stars allow for any hint.
@@ -209,9 +213,10 @@ presses that hints give, and par is its length.
 - The banner, the Press button and the red mark all warn of a gouge, and the banner is in view on a
   phone and a laptop. The warning, the figures and the saved pot follow a plain model through
   random keys. The advice is hidden only while a cut plays.
-- Undo and Redo follow a plain model through random keys: the rib, the figures, the saved pot, and
-  whether the button is dimmed or warns. Redo's ribbon, its place beside Undo in all 64 windows, and
-  that the board and the dialogs leave the waiting presses alone.
+- Undo and Redo follow a plain model through random keys: the rib, the figures, the saved pot,
+  whether the button is dimmed or warns, and the banner when Redo stops short. Redo's ribbon, its
+  place beside Undo in all 64 windows, and that the board and the dialogs leave the waiting presses
+  alone.
 - The banner's letters stand out from a red ground. A page test can't read an element's colors, so
   plain `stet test` checks only the `.alarm` rule's text, and would miss a rule that overrides it.
   test/banner_colors.py reads the real colors from screenshots, in three sizes of window.
@@ -240,7 +245,7 @@ presses that hints give, and par is its length.
   glazed pot's shape, where the red ends, the rib under it, and the mark of a 0.1 mm gouge.
 
 **Only checked by eye** are the ribbons' shapes and the kiln. Nobody has listened to the sounds,
-and no test checks that a press or a Redo starts one.
+and no test checks that a press or a Redo starts one, or that a Redo that stops short doesn't.
 
 ## The code
 

@@ -189,7 +189,7 @@ pub fn press() {
 }
 
 pub fn redo_press() {
-  sound_cut(@waiting.last() else return)
+  if not @redo_would_gouge { sound_cut(@waiting.last() else return) }
   cut_again()
 }
 
@@ -241,7 +241,11 @@ fn cut_again() {
   claim would_next_gouge(old @waiting, old @pot)
     == (not @waiting.is_empty() and @waiting == old @waiting)
 
-  hold_at(@waiting.pop() else return)
+  hold_at(@waiting.last() else return)
+
+  // The banner now warns of the rib in hand, and the choice is the player's.
+  if @would_gouge { return }
+  _ = @waiting.pop()
   if @would_cut { cut() }
 }
 

@@ -31,7 +31,7 @@ pub view Help() {
       </p>
       <p>
         "To put an early press right, undo back to it and make a better one. Redo, or Y, then "
-        "makes each of the others again."
+        "makes each of the others again, but stops short of one that would gouge."
       </p>
       <shortcuts.Sheet class="keys" commands={keys.commands}/>
       <button class="primary" on.click={@is_open = false}>"Back to the wheel"</button>

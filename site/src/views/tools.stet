@@ -44,7 +44,7 @@ view SecondThoughts() {
   </div>
 }
 
-// Redo presses as soon as it has taken up the rib, which is too soon for the banner to warn.
+// The banner only warns once Redo has taken up the rib, so the button does so beforehand.
 view Redo() {
   live is_gouge = workshop.redo_would_gouge
 
