@@ -66,7 +66,7 @@ class Chromium:
         outcome = self.call("Runtime.evaluate", expression=code, awaitPromise=True, returnByValue=True)
         if "exceptionDetails" in outcome:
             sys.exit(outcome["result"]["description"])
-        return outcome["result"]["value"]
+        return outcome["result"].get("value")
 
     def close(self):
         self.process.terminate()
