@@ -1,7 +1,9 @@
 #!/usr/bin/env python3
 """Checks that every picture comes back, pixel for pixel, after the browser resets its graphics.
 
-A page test can't wipe a canvas, so this crashes Chromium's GPU process under the built site.
+A page test can't wipe a canvas, so this crashes Chromium's GPU process under the built site. A
+browser may also lose just some canvases, and restores them in no set order. So on each screen, this
+then wipes each canvas alone: those on the page, and those off it that they're painted from.
 """
 import sys
 
@@ -15,6 +17,13 @@ GPU_FLAGS = """--enable-gpu --use-gl=angle --use-angle=swiftshader --enable-unsa
 WATCH = """
 window.restored = new Set();
 document.addEventListener("contextrestored", event => restored.add(event.target), true);
+
+window.paintedFrom = new Set();
+const { drawImage } = CanvasRenderingContext2D.prototype;
+CanvasRenderingContext2D.prototype.drawImage = function (source, ...place) {
+  if (!source.isConnected) paintedFrom.add(source);
+  drawImage.call(this, source, ...place);
+};
 
 window.afterFrames = async count => {
   while (count--) await new Promise(requestAnimationFrame);
@@ -32,13 +41,14 @@ window.pictures = () => [...document.querySelectorAll("canvas")].map((canvas, in
 });
 """
 
-# Clicks those buttons, and waits for the last ribbon to land.
+# Clicks those buttons, and waits for the last ribbon to land or the kiln to cool.
 PLAY = """async names => {
   for (const name of names) {
     await until(() => button(name)?.disabled == false);
     await click(name);
   }
   if (names.at(-1) == "Press") await new Promise(resolve => setTimeout(resolve, 2500));
+  await until(() => !button("Next order")?.disabled);
   await afterFrames(3);
   return pictures();
 }"""
@@ -49,6 +59,30 @@ RECOVER = """async () => {
   restored.clear();
   await afterFrames(3);
   return pictures();
+}"""
+
+# Clicking the `nudges` has a still picture painted again, and leaves it as it was. This returns
+# nothing once `index` is past the last canvas.
+WIPE = """async (index, nudges) => {
+  const repaint = async () => {
+    for (const name of nudges) await click(name).then(() => afterFrames(2));
+    await afterFrames(3);
+  };
+
+  paintedFrom.clear();
+  await repaint();
+  const canvas = [...all("canvas"), ...paintedFrom][index];
+  if (!canvas) return;
+
+  canvas.dispatchEvent(new Event("contextlost"));
+  canvas.getContext("2d").reset();
+  await afterFrames(2);
+  canvas.getContext("2d").reset();
+  canvas.dispatchEvent(new Event("contextrestored"));
+  await afterFrames(3);
+  const untouched = pictures();
+  await repaint();
+  return [`${canvas.width}x${canvas.height}`, untouched, pictures()];
 }"""
 
 FIGURES = """() => all(".ticket dd").map(it => it.textContent)"""
@@ -67,7 +101,6 @@ def expect_pictures(when, seen, right):
     wrong = [name for name in right if seen[name] != right[name] or seen[name] == "blank"]
     if wrong:
         sys.exit(f"{when}, these pictures are wrong: {', '.join(wrong)}.")
-    print(f"{when}, all {len(right)} pictures are right.")
 
 
 def expect_figures(browser, right):
@@ -95,8 +128,28 @@ def check_crashes(browser):
 
     with_board = play(browser, "Draw an order")
     expect_pictures("After a reset with the board open", reset(browser), with_board)
+    print("Every picture came back after each of two resets.")
 
 
-with open_site(*GPU_FLAGS) as (browser, url):
-    open_still_page(browser, url)
-    check_crashes(browser)
+def wipe_each(browser, screen, steps, nudges=()):
+    right, index = play(browser, *steps), 0
+    while outcome := browser.run(WIPE, index, nudges):
+        size, *looks = outcome
+        for seen in looks:
+            expect_pictures(f"{screen}, after a {size} canvas was wiped", dict(seen), right)
+        index += 1
+    if index <= len(right):
+        sys.exit(f"{screen}, no canvas was found off the page, so those weren't tested.")
+    print(f"{screen}, every picture came back after each of {index} canvases was wiped.")
+
+
+def check_wipes(browser):
+    wipe_each(browser, "At the wheel", ["Hint", "Press"] * 2)
+    wipe_each(browser, "At the verdict", ["Glaze", "Oxblood"])
+    wipe_each(browser, "At the board", ["Draw an order"], ["Anvil", "Anvil"])
+
+
+for check, flags in [(check_wipes, []), (check_crashes, GPU_FLAGS)]:
+    with open_site(*flags) as (browser, url):
+        open_still_page(browser, url)
+        check(browser)
