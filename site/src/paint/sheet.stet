@@ -37,7 +37,7 @@ pub fn Sheet.paint(self, pen: Pen, light: Light, camera: Camera, density: F64) {
   origin = Point((camera.origin.x * density).round(), (camera.origin.y * density).round())
   look_through(pen, Camera { ..camera, scale: camera.scale * density, origin })
 
-  paint_paper(pen, camera)
+  paint_paper(pen, Camera { ..camera, origin: origin.times(1.0 / density) })
   (foot, outline) = @draft.drawn_outline()
   if outline.size >= 2 {
     pen.save()
