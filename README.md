@@ -7,7 +7,7 @@ You can also draw orders of your own.
 
     stet run --watch    # serves it at http://127.0.0.1:8080
     stet test           # needs Node 22.15 or later, and Chromium
-    stet test --scripts # also checks the banner's colors and times the board, with Python 3
+    stet test --scripts # also tries the built site in Chromium, with Python 3
     stet prove
 
 It's written in Stet, whose pages are experimental. It has only been tried in Chromium.
@@ -28,7 +28,8 @@ It's written in Stet, whose pages are experimental. It has only been tried in Ch
 
 The ? button lists the keys. The shelf is saved in the browser, but a half-trimmed pot isn't, so
 the browser asks before you leave one. In a short window, the tools are beside the wheel. Where the
-wheel is narrow, the verdict is above the pot, which moves or shrinks to make room.
+wheel is narrow, the verdict is above the pot, which moves or shrinks to make room. If the browser
+resets its graphics, every picture is painted again as soon as they're back, and no work is lost.
 
 ## Redo
 
@@ -243,6 +244,9 @@ presses that hints give, and par is its length.
 - The page's other controls, its saving, its asking before a reload, and the focus after a firing.
 - The drawing, at sample pixels: each rib along the edge that cuts, the shaded excess, a ribbon, the
   glazed pot's shape, where the red ends, the rib under it, and the mark of a 0.1 mm gouge.
+- Every picture is back, pixel for pixel, within three frames of a graphics reset.
+  test/graphics_reset.py crashes Chromium's GPU process twice, and also wipes each canvas alone. Its
+  GPU is only software, and no real one has been tried.
 
 **Only checked by eye** are the ribbons' shapes and the kiln. Nobody has listened to the sounds,
 and no test checks that a press or a Redo starts one, or that a Redo that stops short doesn't.

@@ -15,7 +15,7 @@ pub table Finish | ambient: F64 | shine: F64 | sharpness: F64 | reflection: F64 
   glossy         | 0.40         | 0.22       | 24.0           | 0.72
 }
 
-pub type Light { picture: OffscreenCanvas }
+pub type Light { pub readonly picture: OffscreenCanvas }
 
 pub fn Light.new(finish: Finish) -> Light {
   var pixels = List<u8>()

@@ -25,10 +25,21 @@ pub fn match_screen(canvas: HTMLCanvasElement) {
   if canvas.height != height { canvas.height = height }
 }
 
-pub fn snapshot(canvas: HTMLCanvasElement) -> OffscreenCanvas {
-  picture = OffscreenCanvas(canvas.width, canvas.height)
+pub fn snapshot(canvas: HTMLCanvasElement, picture: OffscreenCanvas) {
+  picture.width = canvas.width
+  picture.height = canvas.height
   if picture.get_context("2d") is some(pen) { pen.draw_image(canvas, 0, 0) }
-  picture
+}
+
+// A browser that resets its graphics hands each canvas back blank, in its own time. That goes for
+// the `kept` pictures that one is painted from, too, which may be lost when it isn't.
+pub fn when_wiped(
+  canvas: HTMLCanvasElement,
+  kept: [OffscreenCanvas],
+  start_afresh: later nonblocking fn(),
+) {
+  canvas.on_contextrestored(_ => start_afresh())
+  for picture in kept { picture.on_contextrestored(_ => start_afresh()) }
 }
 
 pub fn fill_view(pen: Pen, camera: Camera) {

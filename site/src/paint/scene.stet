@@ -16,24 +16,31 @@ import ./steel
 import ./studio
 import ./wall { Wall }
 
-pub type Painter { pub readonly pen: Pen, damp: Light, glossy: Light, room: Room? = none }
+pub type Painter { pub readonly pen: Pen, damp: Light, glossy: Light, room: Room }
 
-// The room's gradients are slow to paint and never move, so a picture of them is kept.
-type Room { camera: Camera, picture: OffscreenCanvas }
+// The room's gradients are slow to paint and never move, so a picture of them is kept. It has no
+// camera until it's painted.
+type Room { camera: Camera? = none, picture: OffscreenCanvas }
 
 pub fn Painter.new(pen: Pen) -> Painter {
-  Painter { pen, damp: Light(:damp), glossy: Light(:glossy) }
+  room = Room { picture: OffscreenCanvas(1, 1) }
+  Painter { pen, damp: Light(:damp), glossy: Light(:glossy), room }
+}
+
+pub fn Painter.kept_pictures(self) -> List<OffscreenCanvas> {
+  [@damp.picture, @glossy.picture, @room.picture]
 }
 
 pub fn Painter.paint_studio(edit self, camera: Camera, spin: F64) {
-  if @room is some(room) and room.camera == camera {
+  if @room.camera == camera {
     @pen.reset_transform()
-    @pen.draw_image(room.picture, 0, 0)
+    @pen.draw_image(@room.picture, 0, 0)
     look_through(@pen, camera)
   } else {
     look_through(@pen, camera)
     studio.paint_room(@pen, camera)
-    @room = Room { camera, picture: snapshot(@pen.canvas) }
+    snapshot(@pen.canvas, @room.picture)
+    @room.camera = camera
   }
 
   studio.paint_wheel(@pen, spin)

@@ -6,6 +6,7 @@ import ../board
 import ../paint/miniature { paint_miniature }
 import ../rules/book
 import ../rules/order { Order }
+import ../rules/piece { Piece }
 import ../workshop
 import ./stars { Stars }
 
@@ -66,14 +67,19 @@ view Niche(order: Order) {
     aria-current={order.id == workshop.order.id}
     on.click={if order.id != workshop.order.id or workshop.is_fired { workshop.take_order(order) }}
   >
-    // A new key brings a new canvas, which is painted once.
+    // A new key brings a new canvas, which is painted once, and again if the browser wipes it.
     <canvas
       width="200"
       height="220"
       key={json.encode(@piece)}
-      on.mount={paint_miniature(element, order.outline, @piece)}
+      on.mount={keep_painted(element, order, @piece)}
     ></canvas>
     if @piece is not none { <span class="rating"><Stars count={@stars}/></span> }
     <span class="name">{order.title}</span>
   </button>
+}
+
+fn keep_painted(canvas: HTMLCanvasElement, take order: Order, take piece: Piece?) {
+  paint_miniature(canvas, order.outline, piece)
+  canvas.on_contextrestored(_ => paint_miniature(canvas, order.outline, piece))
 }

@@ -2,12 +2,19 @@
 import browser
 import ../board
 import ../paint/light { Light }
-import ../paint/pen { match_screen }
+import ../paint/pen { match_screen, when_wiped }
 import ../paint/sheet { Sheet, sheet_camera }
 import ../pencil
 import ../rules/runs { Run }
 
 pub view DrawingSheet() {
+  task keep_painted {
+    await next_draw()
+    (canvas, light) = (document.element("canvas#sheet"), Light(:glossy))
+    when_wiped(canvas, [light.picture], () => keep_painted.restart())
+    await paint_changes(canvas, light)
+  }
+
   <div class="paper">
     <canvas
       id="sheet"
@@ -18,7 +25,6 @@ pub view DrawingSheet() {
       on.pointermove={pencil.follow(event)}
       on.pointerup={pencil.let_go(event)}
       on.pointercancel={pencil.let_go(event)}
-      on.mount={await keep_painted(element)}
     ></canvas>
   </div>
 }
@@ -29,9 +35,8 @@ fn describe(out_of_reach: [Run]) -> Text {
 }
 
 // Nothing on the sheet moves by itself, so it's only painted after a change.
-fn keep_painted(canvas: HTMLCanvasElement) {
+fn paint_changes(canvas: HTMLCanvasElement, light: Light) {
   pen = canvas.get_context("2d") else return
-  light = Light(:glossy)
   var painted: (Sheet, Int, Int)? = none
   loop {
     match_screen(canvas)

@@ -3,13 +3,21 @@ import browser
 import ../hand
 import ../paint/camera { Camera }
 import ../paint/knob
-import ../paint/pen { match_screen }
+import ../paint/pen { match_screen, when_wiped }
 import ../paint/scene { Painter }
 import ../rules/pose { Pose }
 import ../stage
 import ../workshop
 
 pub view Wheel() {
+  task keep_painted {
+    await next_draw()
+    canvas = document.element("canvas#wheel")
+    var painter = Painter(canvas.get_context("2d") else return)
+    when_wiped(canvas, painter.kept_pictures(), () => keep_painted.restart())
+    await animate(canvas, edit painter)
+  }
+
   <canvas
     id="wheel"
     role="img"
@@ -22,7 +30,6 @@ pub view Wheel() {
     on.pointerup={hand.let_go(event)}
     on.pointercancel={hand.let_go(event)}
     on.wheel={hand.scroll(event)}
-    on.mount={await animate(element)}
   ></canvas>
 }
 
@@ -32,8 +39,7 @@ fn describe(pose: Pose) -> Text {
   "{pose.rib.label} rib, {flipped}turned {pose.degrees()}°, {place}"
 }
 
-fn animate(canvas: HTMLCanvasElement) {
-  var painter = Painter(canvas.get_context("2d") else return)
+fn animate(canvas: HTMLCanvasElement, edit painter: Painter) {
   var spin = 0.0
   var last_frame = await Window.next_frame()
   loop {
