@@ -77,6 +77,13 @@ or delete marks, or type their numbers, and the pot follows. Pressing its outlin
 and a drag stops at the limits. The wheel's keys do nothing meanwhile, and Cancel or Escape leaves
 the wheel as it was.
 
+A drawing is *changed* while its name, ribs or marks differ from what the board opened with, or from
+the last surprise since then. A name's outer spaces don't count, nor does the order of the ribs or
+of the list of marks. While it's changed, "Surprise me" and Escape first ask "Scrap this drawing?",
+and the browser asks before you leave. Escape at that question keeps the drawing, and the question
+calls off an answer that's still to come. Cancel never asks, and nothing asks about an unchanged
+drawing.
+
 - There are 2 to 14 marks, in whole millimeters. The lowest is at height 0, each is at least 5 mm
   above the last, and the highest is at 40 to 175 mm. They count by height, however they're listed.
 - The outline stays 8 to 70 mm from the axis, between the marks too.
@@ -104,8 +111,9 @@ the wheel as it was.
   isn't made by that recipe is treated as an unreadable pot is, and its pot isn't shown. A tab
   that still runs the version from before own orders would drop them when it saves.
 
-Two rules always hold. Every order that you're offered, drawn or reloaded, can be made with its
-three ribs in par presses. Adding, making or removing one order never changes another, or its pot.
+Three rules always hold. Every order that you're offered, drawn or reloaded, can be made with its
+three ribs in par presses. Adding, making or removing one order never changes another, or its pot. A
+changed drawing is never dropped unless you choose that.
 
 ## The rules
 
@@ -235,6 +243,8 @@ presses that hints give, and par is its length.
 - The board: its refusals and red marks, its dragging by mouse and finger, drawing by keys alone,
   its fit in all 64 windows, asking before a removal, and what two tabs do to each other's orders.
   test/order_in_time.py times the largest drawings in Chromium, where they took half a second.
+- That the board asks exactly when its drawing is changed, and drops it only if you choose that,
+  through random edits, Escapes and surprises.
 - That a rib stops on the outline and not short of it, that one at 125 mm is clear of every outline,
   and that a drag goes on from where a key has put the rib.
 - That hints finish a pot, the progress below 100%, what Undo restores, and that no two orders share

@@ -1,8 +1,10 @@
 // What's on the drawing board, and everything that the player can do to it.
 import page
+import router
 import worker
+import widgets/dialog
 import ./rules/draft { Draft }
-import ./rules/drawing { Fault, fewest_marks, most_marks }
+import ./rules/drawing { Drawing, Fault, fewest_marks, most_marks }
 import ./rules/own_order { OwnOrder }
 import ./rules/planner { plan }
 import ./rules/ribs { Rib }
@@ -18,15 +20,25 @@ pub var draft = Draft("", [], [])
 pub var refusal: Refusal? = none
 pub var chosen: Int? = none  // The id of the mark that's being worked on.
 
+// What the board opened with, or else the last surprise since then.
+var original = Drawing { name: "", marks: [], ribs: [] }
+
+live is_changed = @is_open and not @draft.shows(@original)
+pub live is_asking = escape.running or surprise_me.running
 pub live out_of_reach: List<Run> = if @refusal is some(:out_of_reach(runs)) { runs } else { [] }
 pub live can_add = @draft.entries.size < most_marks
 pub live can_delete = @draft.entries.size > fewest_marks
 
 pub fn open() {
-  @draft = Draft("", workshop.order.marks, workshop.order.ribs)
+  start_from(Drawing { name: "", marks: workshop.order.marks, ribs: workshop.order.ribs })
+  @is_open = true
+}
+
+fn start_from(fresh: Drawing) {
+  @original = fresh
+  @draft = Draft(fresh.name, fresh.marks, fresh.ribs)
   @refusal = none
   @chosen = none
-  @is_open = true
 }
 
 pub fn cancel() {
@@ -34,9 +46,40 @@ pub fn cancel() {
   @is_open = false
 }
 
+pub action escape() {
+  skip if running
+
+  if await may_scrap() { cancel() }
+}
+
+fn may_scrap() -> Bool {
+  if not @is_changed { return true }
+
+  // Or an answer that's still to come would take or replace the drawing behind the question.
+  stop_working()
+  await dialog.confirm(
+    "Scrap this drawing?",
+    accept: "Scrap it",
+    decline: "Keep drawing",
+    is_destructive: true,
+  )
+}
+
+// The question goes with whatever asked it.
+pub fn keep_drawing() {
+  escape.stop()
+  surprise_me.stop()
+}
+
+task ask_before_leaving {
+  run while @is_changed
+
+  await router.ask_before_leaving("Leave, and lose your drawing?")
+}
+
 fn stop_working() {
   take_order.stop()
-  surprise_me.stop()
+  make_surprise.stop()
 }
 
 // An answer is about the drawing as it was, so a change drops it, even one that's still to come.
@@ -73,20 +116,25 @@ pub fn delete_mark(id: Int) { revise(it => it.delete(id)) }
 pub action surprise_me() {
   skip if running
 
+  if not make_surprise.running and await may_scrap() { make_surprise() }
+}
+
+pub action make_surprise() {
+  skip if running
+
   take_order.stop()
   @refusal = none
 
   // A page that has gone offline can't load a worker, and does the work itself.
   (seed, stale) = (Random.below(1 << 48), @draft.drawn_marks())
   made = await worker.run(() => surprise(seed, stale)) else surprise(seed, stale)
-  @draft = Draft(made.drawing.name, made.drawing.marks, made.drawing.ribs)
-  @chosen = none
+  start_from(made.drawing)
 }
 
 pub action take_order() {
   skip if running
 
-  surprise_me.stop()
+  make_surprise.stop()
   @refusal = none
   drawn = @draft.drawing() else return refuse(:not_whole)
   if drawn.fault() is some(fault) { return refuse(:breaks(fault)) }

@@ -66,9 +66,9 @@ pub fn let_go(event: PointerEvent) {
   if @grip?.pointer == event.id { @grip = none }
 }
 
-// Escape can close the board in the middle of a drag.
+// Escape can close the board, or bring up a question, in the middle of a drag.
 task drop_grip {
-  run while not board.is_open
+  run while board.is_asking or not board.is_open
 
   @grip = none
 }

@@ -29,6 +29,12 @@ pub fn Draft.drawing(self) -> Drawing? {
   Drawing { name: unicode.trim(@name), marks: marks.sorted(), ribs: @ribs }
 }
 
+// It doesn't matter how the marks are listed, or in what order the ribs were chosen.
+pub fn Draft.shows(self, other: Drawing) -> Bool {
+  drawn = @drawing() else return false
+  drawn.name == other.name and drawn.marks == other.marks and Set.of(@ribs) == Set.of(other.ribs)
+}
+
 pub fn Draft.toggle(edit self, rib: Rib) {
   if @ribs.has(rib) { @ribs.retain(it => it != rib) } else { @ribs.push(rib) }
 }

@@ -1,4 +1,5 @@
 // The dialog in which the player draws an order.
+import browser
 import icons { Icon }
 import widgets/dialog
 import ../board { Refusal }
@@ -10,8 +11,27 @@ import ./rib_shape { RibShape }
 import ./sheet { DrawingSheet }
 
 pub view DrawingBoard() {
+  // A browser lets a dialog refuse only one Escape in a row. After that, one press closes both the
+  // question and the board, which would ask again. So the browser isn't left to act on that key.
+  task decline_by_escape {
+    run while board.is_asking
+
+    document.on_keydown(key => {
+      if key.key != "Escape" { return }
+      key.prevent_default()
+      board.keep_drawing()
+    }, capture: true)
+
+    await sleep(forever)
+  }
+
   // A stray click outside an AlertDialog doesn't close it, and so doesn't lose the drawing.
-  <dialog.AlertDialog class="board" aria-label="The drawing board" on.close={board.cancel()}>
+  <dialog.AlertDialog
+    class="board"
+    aria-label="The drawing board"
+    on.keydown.escape.prevent={board.escape()}
+    on.close={board.escape()}
+  >
     <header>
       <h2 tabindex="-1" autofocus>"The drawing board"</h2>
       <button on.click={board.surprise_me()}><Icon name={icons.sparkles}/>"Surprise me"</button>
@@ -118,7 +138,7 @@ view Answer() {
     if board.take_order.running {
       <p><span class="spinner"></span>"Trying the ribs against your outline…"</p>
     }
-    if board.surprise_me.running { <p><span class="spinner"></span>"Thinking of a pot…"</p> }
+    if board.make_surprise.running { <p><span class="spinner"></span>"Thinking of a pot…"</p> }
     if board.refusal is some(refusal) { <p class="refusal">{wording(refusal)}</p> }
     if workshop.shelf.is_full() { <p class="refusal">"Remove one of your orders first."</p> }
   </div>

@@ -155,7 +155,14 @@ test "the wheel is left as it was by the board's keys, by Cancel, and by Keep tr
   // The button that has the focus goes with its mark.
   tab.click("Delete mark 2")
   press_keys(tab, "f left p")
-  if each(true, false) { tab.click("Cancel") } else { tab.press("escape") }
+  if each(true, false) {
+    tab.click("Cancel")
+  } else {
+    tab.press("escape")
+    press_keys(tab, "h z y")
+    tab.click("Scrap it")
+  }
+
   expect figures(tab) == before and before[0] == "1" and held_pose(tab) == pose
 
   expect take_copy(tab, "Later") == ""

@@ -125,9 +125,16 @@ test "a second finger doesn't disturb a drag, and one that's cut short by Escape
 
   tab.press("escape")
   tab.finger_up()
-  tab.click("Draw an order")
+  is_kept = each(true, false)
+  if is_kept {
+    tab.click("Keep drawing")
+  } else {
+    for step in ["Scrap it", "Draw an order"] { tab.click(step) }
+  }
+
   drag_by_finger(tab, Point(26, 0), Point(30, 0))
-  expect marks_on_board(tab) == [(0, 30), (19, 38), (43, 39), (65, 34), (83, 40)]
+  top = if is_kept { (100, 50) } else { (83, 40) }
+  expect marks_on_board(tab) == [(0, 30), (19, 38), (43, 39), (65, 34), top]
 }
 
 test "in every window, the board fits, a finger can drag a mark, and each control can be reached" {
