@@ -111,6 +111,25 @@ test "a mouse drags marks within the limits, and adds one on the outline" {
   expect marks_on_board(tab) == [(0, 30), (55, 45), (100, 30)]
 }
 
+test "a dragged mark's neighbors count whatever their radii, and a missing height holds it level" {
+  set_time_limit(3m)
+  tab = open_workshop()
+  cases = [
+    ("Mark 1 radius", "85", 24.0, 43.0, ["24", "43"]),
+    ("Mark 1 radius", "", 24.0, 43.0, ["24", "43"]),
+    ("Mark 1 height", "", 24.0, 43.0, ["19", "43"]),
+    ("Mark 3 radius", "", 55.0, 38.0, ["38", "38"]),
+  ]
+
+  for (field, typed, height, radius, ends_at) in cases {
+    tab.click("Draw an order")
+    tab.type(field, typed)
+    drag_by_mouse(tab, Point(38, 19), Point(radius, height))
+    expect [tab.value("Mark 2 height"), tab.value("Mark 2 radius")] == ends_at
+    tab.click("Cancel")
+  }
+}
+
 test "a second finger doesn't disturb a drag, and one that's cut short by Escape is forgotten" {
   set_time_limit(3m)
   tab = open_workshop()
