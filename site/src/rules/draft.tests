@@ -50,3 +50,77 @@ test "a mark that was typed too close to its neighbors is only dragged in and ou
   draft.drag(1, (30, 33))
   expect draft.drawn_marks() == [(0, 20), (3, 33), (6, 40), (60, 30)]
 }
+
+// What a field may hold while it's being typed in.
+type Typed = sound(u8) | any_whole(Int) | blank | fraction
+
+fn Typed.text(self, limit: Int) -> Text {
+  match self {
+    :sound(number) => "{Int(number) % limit}"
+    :any_whole(number) => "{number}"
+    :blank => ""
+    :fraction => "2.5"
+  }
+}
+
+// The first mark can be drawn, and the rest have whatever was typed.
+fn draft_around(first: u8, rest: [(Typed, Typed)]) -> Draft {
+  var draft = draft_of([(Int(first) % 186, 30)])
+  for index, (height, radius) in rest {
+    draft.entries.push(Entry { id: index + 1, height: height.text(186), radius: radius.text(81) })
+  }
+
+  draft
+}
+
+// A slow model of a drag, which tries every height and never looks at a radius.
+fn nearest_free_height(from: Int, others: [Int], wanted: Int) -> Int {
+  // A mark that's level with this one is left behind, whichever way this goes.
+  below = others.filter(it => it < from or it == from < wanted)
+  above = others.filter(it => it > from or it == from > wanted)
+  if below.is_empty() { return 0 }
+  List
+      .filled_by(176, height => height)
+      .filter(height => below.all(it => it <= height - 5) and above.all(it => it >= height + 5))
+      .filter(height => height >= 40 or not above.is_empty())
+      .min_by(height => (height - wanted).abs())
+    else from
+}
+
+test "whatever is typed for the other marks, a drag goes as far as their heights allow" (
+  first: u8,
+  rest: List<(Typed, Typed)>,
+  wanted: u8,
+) {
+  for count in 0..=min(rest.size, 13) {
+    before = draft_around(first, rest[..count])
+    var draft = copy before
+    draft.drag(0, (Int(wanted) - 30, 44))
+
+    (from, others) = (Int(first) % 186, before.entries[1..].filter_map(it => it.height.to_int()))
+    to = if others.size < count {
+      from
+    } else {
+      nearest_free_height(from, others, Int(wanted) - 30)
+    }
+
+    expect draft.entries[0].mark() == (to, 44) and draft.entries[1..] == before.entries[1..]
+  }
+}
+
+test "whatever is typed for the radii, a new mark keeps clear of the others, and is listed among them" (
+  first: u8,
+  rest: List<(Typed, Typed)>,
+) {
+  var draft = draft_around(first, rest[..min(rest.size, 12)])
+  heights = draft.entries.filter_map(it => it.height.to_int())
+  for height in 0..=185 {
+    if draft.on_outline(height) is none { continue }
+    expect heights.all(it => it <= height - 5 or it >= height + 5)
+  }
+
+  var sound = copy draft
+  for edit entry in sound.entries { entry.radius = "30" }
+  (id, sound_id) = (draft.add(draft.spare_place()), sound.add(sound.spare_place()))
+  expect id == sound_id and draft.entries.map(it => it.height) == sound.entries.map(it => it.height)
+}
