@@ -84,6 +84,9 @@ and the browser asks before you leave. Escape at that question keeps the drawing
 calls off an answer that's still to come. Cancel never asks, and nothing asks about an unchanged
 drawing.
 
+- A dragged mark stops 5 mm short of its neighbors, and a new one goes where there's room. Every
+  mark with a height is a neighbor, whatever its radius. While any height is missing or isn't whole,
+  a drag only moves a mark in and out.
 - There are 2 to 14 marks, in whole millimeters. The lowest is at height 0, each is at least 5 mm
   above the last, and the highest is at 40 to 175 mm. They count by height, however they're listed.
 - The outline stays 8 to 70 mm from the axis, between the marks too.
@@ -243,6 +246,8 @@ presses that hints give, and par is its length.
 - The board: its refusals and red marks, its dragging by mouse and finger, drawing by keys alone,
   its fit in all 64 windows, asking before a removal, and what two tabs do to each other's orders.
   test/order_in_time.py times the largest drawings in Chromium, where they took half a second.
+- Where a dragged or added mark goes, whatever has been typed for the others. A drag is compared
+  with a slow model.
 - That the board asks exactly when its drawing is changed, and drops it only if you choose that,
   through random edits, Escapes and surprises.
 - That a rib stops on the outline and not short of it, that one at 125 mm is clear of every outline,

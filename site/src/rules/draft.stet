@@ -14,7 +14,9 @@ pub data Entry { key id: Int, height: Text, radius: Text }
 
 fn Entry.new(id: Int, mark: Mark) -> Entry { Entry { id, height: "{mark.0}", radius: "{mark.1}" } }
 
-pub fn Entry.mark(self) -> Mark? { (try @height.trim().to_int(), try @radius.trim().to_int()) }
+fn Entry.whole_height(self) -> Int? { @height.trim().to_int() }
+
+pub fn Entry.mark(self) -> Mark? { (try @whole_height(), try @radius.trim().to_int()) }
 
 pub data Draft { name: Text, entries: List<Entry>, ribs: List<Rib> }
 
@@ -39,6 +41,9 @@ pub fn Draft.toggle(edit self, rib: Rib) {
   if @ribs.has(rib) { @ribs.retain(it => it != rib) } else { @ribs.push(rib) }
 }
 
+// Every mark that has a height takes up room there, even if it can't be drawn.
+fn Draft.heights(self) -> List<Int> { @entries.filter_map(entry => entry.whole_height()).sorted() }
+
 // The marks that the pot can be drawn through, from the foot up. They're on the paper, and no two
 // are level.
 pub fn Draft.drawn_marks(self) -> List<Mark> {
@@ -61,46 +66,58 @@ pub fn Draft.drawn_outline(self) -> (Int, List<Radius>) {
 pub fn is_on_paper(mark: Mark) -> Bool { 0 <= mark.0 <= paper_top and 0 <= mark.1 <= paper_side }
 
 // A new mark goes on the outline, halfway up its longest gap. If that's too short to split, it goes
-// above the rim.
+// above the rim. Where there's no outline, it's as wide as the nearest mark.
 pub fn Draft.spare_place(self) -> Mark {
-  marks = @drawn_marks()
-  rim = marks.last() else return (0, 30)
-  gaps = List.filled_by(marks.size - 1, index => (marks[index].0, marks[index + 1].0))
+  heights = @heights().filter(it => 0 <= it <= paper_top)
+  rim = heights.last() else return (0, 30)
+  gaps = List.filled_by(heights.size - 1, index => (heights[index], heights[index + 1]))
   (low, high) = gaps.max_by(gap => gap.1 - gap.0) else (0, 0)
-  @on_outline((low + high) / 2) else (min(rim.0 + 2 * least_rise, highest_rim), rim.1)
+  can_split = high - low >= 2 * least_rise
+  height = if can_split { (low + high) / 2 } else { min(rim + 2 * least_rise, highest_rim) }
+  nearest = @drawn_marks().min_by(mark => (mark.0 - height).abs())
+  @on_outline(height) else (height, nearest?.1 else 30)
 }
 
 // The place on the outline at this height, if there's room for a mark there.
 pub fn Draft.on_outline(self, height: Int) -> Mark? {
   (foot, outline) = @drawn_outline()
   if not (foot <= height < foot + outline.size) { return none }
-  if @drawn_marks().any(mark => (mark.0 - height).abs() < least_rise) { return none }
+  if @heights().any(it => height - least_rise < it < height + least_rise) { return none }
   (height, ((outline[height - foot] + 5) / 10).clamp(narrowest, widest))
 }
 
 // Lists a mark by its height, and returns its id.
 pub fn Draft.add(edit self, mark: Mark) -> Int {
   id = (@entries.map(entry => entry.id).max() else -1) + 1
-  place = @entries.find_where(entry => entry.mark() is some(other) and other.0 > mark.0)
+  place = @entries.find_where(entry => entry.whole_height() is some(other) and other > mark.0)
   @entries.insert(place else @entries.size, Entry(id, mark))
   id
 }
 
-// A dragged mark stops at the limits, and 5 mm short of its neighbors. The lowest stays on the
-// ground, and one that has no room between its neighbors only moves in and out.
+// While a height is missing, there's no telling who the neighbors are, so a mark only moves in and
+// out.
 pub fn Draft.drag(edit self, id: Int, wanted: Mark) {
   index = @entries.find_where(entry => entry.id == id) else return
-  (height, _) = @entries[index].mark() else return
-  heights = @drawn_marks().map(mark => mark.0)
-  (below, above) = (heights.last_where(it => it < height), heights.first_where(it => it > height))
-  (low, high) = match (below, above) {
-    (none, _) => (0, 0)
-    (some(lower), none) => (max(lower + least_rise, lowest_rim), highest_rim)
-    (some(lower), some(upper)) => (lower + least_rise, upper - least_rise)
+  mark = @entries[index].mark() else return
+  if not is_on_paper(mark) { return }
+
+  others = @entries.filter(entry => entry.id != id).filter_map(entry => entry.whole_height())
+  knows_all = others.size == @entries.size - 1
+  height = if knows_all { dragged_height(mark.0, wanted.0, others) } else { mark.0 }
+  @entries[index] = Entry(id, (height, wanted.1.clamp(narrowest, widest)))
+}
+
+// A dragged mark stops at the limits, and 5 mm short of its neighbors. The lowest stays on the
+// ground, and one that has no room between its neighbors stays where it is.
+fn dragged_height(from: Int, wanted: Int, others: [Int]) -> Int {
+  // A mark that's level with it is on the side that it's leaving.
+  lower = others.filter(it => it < from or it == from < wanted).max() else return 0
+  (low, high) = match others.filter(it => it > from or it == from > wanted).min() {
+    none => (max(lower + least_rise, lowest_rim), highest_rim)
+    some(upper) => (max(lower + least_rise, 0), min(upper - least_rise, highest_rim))
   }
 
-  new_height = if low <= high { wanted.0.clamp(low, high) } else { height }
-  @entries[index] = Entry(id, (new_height, wanted.1.clamp(narrowest, widest)))
+  if low <= high { wanted.clamp(low, high) } else { from }
 }
 
 pub fn Draft.delete(edit self, id: Int) { @entries.retain(entry => entry.id != id) }
