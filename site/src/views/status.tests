@@ -1,6 +1,6 @@
 import codec
 import test_tabs { BrowserTab, TestColor, css, role, wait }
-import ../player { advice, color_at, drag, open_workshop, wheel }
+import ../player { advice, color_at, drag, figures, held_pose, open_workshop, press_keys, wheel }
 import ../rules/point { Point }
 
 with test_tabs
@@ -106,4 +106,22 @@ test "a rib that rests on a finished part of the line isn't said to stop short o
   set_time_limit(2m)
   tab = open_after(["3", "s", "p", "f"])
   expect advice(tab) == "This takes clay, but meets the line only where it's green."
+}
+
+test "a rib that's against the core, above a narrow rim, isn't said to stop short" {
+  set_time_limit(3m)
+  tab = open_workshop()
+  tab.resize(600, 400)  // A small wheel is quicker to paint.
+  tab.click("Plum vase")
+  press_keys(tab, "{"up ".repeat(105)} d d d d d s")
+  expect (held_pose(tab).rib, held_pose(tab).row, held_pose(tab).distance) == (:fin, 175, 251)
+  expect advice(tab) == "This takes clay, but the rib can't go any further in."
+
+  tab.press("right")
+  expect held_pose(tab).distance == 261
+  expect advice(tab) == "This takes clay, but stops short of the line."
+  tab.press("left")
+  expect advice(tab) == "This takes clay, but the rib can't go any further in."
+  tab.press("p")
+  expect figures(tab)[0] == "1" and figures(tab)[2] == "0%"
 }
