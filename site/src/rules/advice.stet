@@ -1,5 +1,7 @@
 // What the player most needs to know about the pot and the rib as they stand.
+import ./aim
 import ./clay { Edge }
+import ./pose { Pose }
 import ./pot { Pot }
 
 pub type Advice =
@@ -42,4 +44,14 @@ pub fn advise(pot: Pot, edge: Edge) -> Advice {
   if after.matches_order() { return :would_finish }
   if after.thick_rows() != pot.thick_rows() { return :gains(after.percent_right()) }
   if pot.clearance(edge) is some(gap) and gap > 0 { :roughs_out } else { :retraces }
+}
+
+// A rib that's said to stop short really goes further in, by a push or by To the line.
+pub proof fn short_rib_goes_in(pot: Pot, pose: Pose, move: aim.Move) {
+  require aim.can_be_held(pose, pot)
+  require move is :snug or (move is :push(tenths) and tenths > 0)
+
+  claim if advise(pot, pose.edge()) returns advice and aim.moved(pose, move, pot) returns next {
+    if advice == :roughs_out { next.distance < pose.distance }
+  }
 }
