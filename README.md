@@ -135,9 +135,9 @@ presses that hints give, and par is its length.
 - The red mark is worked out as just the clay that the press would take from inside the outline.
   There's some exactly when the banner warns.
 - With no warning to give, the banner calls a pot gouged or finished exactly when it is.
-- It should say that a rib stops short only if there's room to move it in. What's proved is that
-  the rib isn't touching the outline. Above a narrow rim, the core may still be in its way, which is
-  a bug in REVIEWS.md.
+- It says that a rib stops short only if it can go further in: Left and "To the line" both move it.
+  It says that a rib can't go any further in, which happens at the core, only if neither does. This
+  is for a rib that's in reach, and that it always is in reach is only tested.
 - "On the line" is 100% exactly when the pot is finished, with every row from 0 to 2 mm outside the
   outline.
 - A pot earns stars exactly when it's finished. It earns at least two exactly when it's also within

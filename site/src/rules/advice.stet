@@ -1,6 +1,6 @@
 // What the player most needs to know about the pot and the rib as they stand.
 import ./aim
-import ./clay { Edge }
+import ./clay { Edge, core_radius }
 import ./pose { Pose }
 import ./pot { Pot }
 
@@ -10,6 +10,7 @@ pub type Advice =
   | is_finished
   | misses_clay
   | roughs_out  // The press would take clay, but bring none of it to the outline.
+  | meets_core  // The same, but the core keeps the rib from going further in.
   | retraces  // The same, but the rib is already on the outline, where the clay is right.
   | gains(percent: Int)  // This is the progress that the pot would then have.
   | would_finish
@@ -22,9 +23,9 @@ pub fn advise(pot: Pot, edge: Edge) -> Advice {
   claim (result == :is_gouged) == (pot.is_gouged() and not pot.would_gouge(edge))
   claim (result == :is_finished) == (pot.matches_order() and not pot.would_gouge(edge))
 
-  // What it says of the next press is true. A rib that stops short of the line has room to go in.
+  // What it says of the next press is true. A rib that's said to be off the line is clear of it.
   claim if result == :misses_clay { pot.pressed(edge).clay == pot.clay }
-  claim if result == :roughs_out {
+  claim if result is :roughs_out | :meets_core {
     pot.clay.is_cut_by(edge) and (pot.clearance(edge) else 0) > 0
   }
 
@@ -43,15 +44,22 @@ pub fn advise(pot: Pot, edge: Edge) -> Advice {
   after = pot.pressed(edge)
   if after.matches_order() { return :would_finish }
   if after.thick_rows() != pot.thick_rows() { return :gains(after.percent_right()) }
-  if pot.clearance(edge) is some(gap) and gap > 0 { :roughs_out } else { :retraces }
+  is_clear_of_line = pot.clearance(edge) is some(gap) and gap > 0
+  if not is_clear_of_line { return :retraces }
+  if edge.distances.all(distance => distance > core_radius) { :roughs_out } else { :meets_core }
 }
 
-// A rib that's said to stop short really goes further in, by a push or by To the line.
-pub proof fn short_rib_goes_in(pot: Pot, pose: Pose, move: aim.Move) {
+// A rib that's said to stop short really goes further in, by a push or by To the line. One that's
+// said to be unable to doesn't.
+pub proof fn advice_on_going_in_is_true(pot: Pot, pose: Pose, move: aim.Move) {
   require aim.can_be_held(pose, pot)
   require move is :snug or (move is :push(tenths) and tenths > 0)
 
   claim if advise(pot, pose.edge()) returns advice and aim.moved(pose, move, pot) returns next {
     if advice == :roughs_out { next.distance < pose.distance }
+  }
+
+  claim if advise(pot, pose.edge()) returns advice and aim.moved(pose, move, pot) returns next {
+    if advice == :meets_core { next == pose }
   }
 }

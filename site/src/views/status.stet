@@ -31,6 +31,7 @@ fn wording(now: Advice, presses: Int) -> Text {
       "Drag the rib to the dashed line, and turn it until its edge fits."
     :misses_clay => "Move the rib to the clay that's still shaded."
     :roughs_out => "This takes clay, but stops short of the line."
+    :meets_core => "This takes clay, but the rib can't go any further in."
     :retraces => "This takes clay, but meets the line only where it's green."
     :gains(percent) => "Press here, and {percent}% will be on the line."
     :would_finish => "This press finishes the pot!"
