@@ -109,14 +109,23 @@ drawing.
 - Removing one takes its pot too, once you confirm. If it was on the wheel, the order that the page
   would open with takes its place, which is always one of the nine.
 - If another tab removes it, a pot that you've begun stays on the wheel, but can't go on the shelf.
-  Any new blank is then for the order that the page would open with.
+  "Next order" then goes to the first of your own, if you have one. Any other new blank in its place
+  is for the order that the page would open with.
 - They're saved with the shelf, each with its recipe. One that can't be read, breaks a limit or
   isn't made by that recipe is treated as an unreadable pot is, and its pot isn't shown. A tab
-  that still runs the version from before own orders would drop them when it saves.
+  that still runs the version from before own orders refuses to save, and doesn't drop them.
 
 Three rules always hold. Every order that you're offered, drawn or reloaded, can be made with its
 three ribs in par presses. Adding, making or removing one order never changes another, or its pot. A
 changed drawing is never dropped unless you choose that.
+
+## Limits
+
+- The letter keys need a Latin keyboard layout.
+- The board needs a window as large as those that are tested. The smallest are 320x480, 568x320 and
+  740x300.
+- A tab whose save has failed can't save again until it's reloaded, if another tab saves first.
+- Two tabs that save at the same instant may lose a pot.
 
 ## The rules
 
