@@ -270,7 +270,7 @@ presses that hints give, and par is its length.
   glazed pot's shape, where the red ends, the rib under it, and the mark of a 0.1 mm gouge.
 - Every picture is back, pixel for pixel, within three frames of a graphics reset.
   test/graphics_reset.py crashes Chromium's GPU process twice, and also wipes each canvas alone. Its
-  GPU is only software, and no real one has been tried.
+  GPU is only software, and takes a few seconds over those frames. No real one has been tried.
 
 **Only checked by eye** are the ribbons' shapes and the kiln. Nobody has listened to the sounds,
 and no test checks that a press or a Redo starts one, or that a Redo that stops short doesn't.

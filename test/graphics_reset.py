@@ -15,7 +15,9 @@ GPU_FLAGS = """--enable-gpu --use-gl=angle --use-angle=swiftshader --enable-unsa
 
 # This runs before the page does.
 WATCH = """
+window.lost = new Set();
 window.restored = new Set();
+document.addEventListener("contextlost", event => lost.add(event.target), true);
 document.addEventListener("contextrestored", event => restored.add(event.target), true);
 
 window.paintedFrom = new Set();
@@ -55,7 +57,8 @@ PLAY = """async names => {
 
 # The wait is counted in frames, since a GPU that's only software draws just a few in a second.
 RECOVER = """async () => {
-  await until(() => all("canvas").every(canvas => restored.has(canvas)));
+  await until(() => restored.has(all("#wheel")[0]) && restored.size == lost.size);
+  lost.clear();
   restored.clear();
   await afterFrames(3);
   return pictures();

@@ -17,7 +17,8 @@ pub table Finish | ambient: F64 | shine: F64 | sharpness: F64 | reflection: F64 
 
 pub type Light { pub readonly picture: OffscreenCanvas }
 
-pub fn Light.new(finish: Finish) -> Light {
+// A light is quickest if it's kept in the same place as the canvas that it falls on.
+pub fn Light.new(finish: Finish, is_off_gpu: Bool = false) -> Light {
   var pixels = List<u8>()
   for row in 0..leans {
     for column in 0..columns {
@@ -27,7 +28,8 @@ pub fn Light.new(finish: Finish) -> Light {
   }
 
   picture = OffscreenCanvas(columns, leans)
-  if picture.get_context("2d") is some(pen) {
+  if picture.get_context("2d", will_read_frequently: if is_off_gpu { true } else { none })
+      is some(pen) {
     pen.put_image_data(ImageData(Uint8ClampedArray(pixels), columns), 0, 0)
   }
 

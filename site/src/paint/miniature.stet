@@ -10,10 +10,12 @@ import ./pen { look_through, tilt }
 import ./wall { Wall }
 
 pub fn paint_miniature(canvas: HTMLCanvasElement, outline: [Radius], piece: Piece?) {
-  pen = canvas.get_context("2d") else return
+  // This keeps the canvas off the GPU, since a slow one takes a second for each pot on the shelf.
+  pen = canvas.get_context("2d", will_read_frequently: true) else return
   look_through(pen, frame(F64(canvas.width), F64(canvas.height), piece?.radii else outline))
   if piece is some(made) {
-    glazing.paint_glazed(pen, Wall(made.radii, outline), Light(:glossy), made.glaze, 0.0)
+    light = Light(:glossy, is_off_gpu: true)
+    glazing.paint_glazed(pen, Wall(made.radii, outline), light, made.glaze, 0.0)
     return
   }
 
