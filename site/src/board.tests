@@ -1,8 +1,10 @@
 // What the board asks before it drops a drawing. views/drawing_board.tests has the rest of it.
 import random
 import test_tabs { BrowserTab, css, wait }
-import ./drafter { answer, marks_on_board, ribs_on_board, take_order, wait_for_answer }
-import ./player { open_workshop, own_shelf, press_keys }
+import ./drafter {
+  answer, marks_on_board, ribs_on_board, take_copy, take_order, type_marks, wait_for_answer,
+}
+import ./player { figures, open_workshop, own_shelf, press_keys, title_on_wheel }
 
 with test_tabs
 
@@ -83,6 +85,43 @@ test "nothing asks about a drawing that's been changed back" {
   }
 
   expect not reload_asks(tab)
+}
+
+test "marks count by height however they're listed, and a name of spaces is no name" {
+  set_time_limit(2m)
+  swapped: List<Mark> = [(0, 26), (43, 39), (19, 38), (65, 34), (83, 40)]
+  tab = open_board()
+  tab.type("Name", "   ")
+  type_marks(tab, swapped)
+  tab.press("escape")
+  expect not has_board(tab) and not tab.is_visible(question)
+
+  tab.click("Draw an order")
+  tab.type("Name", "Swap")
+  type_marks(tab, swapped)
+  expect take_order(tab) == "" and title_on_wheel(tab) == "Swap" and figures(tab)[1] == "2"
+  tab.click("Draw an order")
+  expect marks_on_board(tab)[1] == (19, 38) and tab.value("Name") == ""
+}
+
+test "Escape closes only the question about a removal, and a removal leaves the drawing changed" {
+  set_time_limit(5m)
+  tab = open_workshop()
+  tab.resize(600, 400)
+  for number in 1..=12 { expect take_copy(tab, "Cup {number}") == "" }
+  for step in ["Draw an order", "Name = Mine", "Choose an order to remove"] { do_step(tab, step) }
+  (removal, removal_question) = (css(".board button", showing: "Remove Cup 12"), "Remove “Cup 12”?")
+  tab.click(removal)
+  expect tab.is_visible(removal_question)
+  tab.press("escape")
+  expect not tab.is_visible(removal_question) and not tab.is_visible(question)
+  expect tab.value("Name") == "Mine" and tab.count(css(".own > *")) == 12
+
+  for step in [removal, "Remove it"] { tab.click(step) }
+  expect tab.count(css(".own > *")) == 11 and title_on_wheel(tab) == "Tea cup"
+  expect tab.value("Name") == "Mine"
+  tab.press("escape")
+  expect tab.is_visible(question)
 }
 
 test "Cancel scraps a changed drawing at once, and Escape does once that's confirmed" {

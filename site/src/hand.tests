@@ -55,6 +55,15 @@ test "the knob and the mouse wheel turn the rib" {
   expect advice(tab).starts_with("Press here")
 }
 
+test "a trackpad's small steps add up to a notch, and a long scroll is just one" {
+  set_time_limit(2m)
+  tab = open_workshop()
+  for (pixels_down, degrees) in [(-10.0, 0), (-10.0, 0), (-10.0, 3), (500.0, 0)] {
+    tab.scroll_by(wheel, 0, pixels_down)
+    expect tab.name_of(wheel).starts_with("Kidney rib, turned {degrees}°")
+  }
+}
+
 test "a rib that's turned in the middle of a drag goes on resting on the outline" {
   set_time_limit(2m)
   tab = open_with_fin_on_line()

@@ -136,6 +136,23 @@ test "text that isn't a shelf gets the notice, and an empty or a sound shelf doe
   expect tab.stored(:local, "shelf.unread") == "not a shelf"
 }
 
+test "a second text that can't be read is set aside next to the first" {
+  set_time_limit(2m)
+  tab = open_workshop()
+  for text in ["first", "second"] {
+    tab.store(:local, "shelf", text)
+    tab.reload()
+    expect tab.texts(css(".ticket h2")) == ["Tea cup"]
+    expect shown(tab) == ["0 of 27 stars"] and tab.is_visible(notice)
+    press_keys(tab, "h p h p g")
+  }
+
+  tab.reload()
+  expect tab.stored(:local, "shelf.unread") == "first"
+  expect tab.stored(:local, "shelf.unread.2") == "second"
+  expect tab.texts(css("#tally")) == ["2 of 27 stars"] and not tab.is_visible(notice)
+}
+
 fn sound_piece(order: Order) -> Piece {
   Piece { radii: order.outline, glaze: :snow, presses: 9, grade: :sound }
 }

@@ -1,5 +1,6 @@
 // The player's own orders on the shelf and the wheel. drawing_board.tests draws them.
 import test_tabs { BrowserTab, css }
+import ../drafter { take_copy }
 import ../player {
   advice, fate, figures, fire_after, goes_on_shelf, keeps_better, open_with_own, open_workshop,
   own_shelf, press_keys, saved_orders, saved_piece, title_on_wheel,
@@ -66,6 +67,22 @@ test "an order is removed with its pot, once that's confirmed, and the others st
   tab.reload()
   expect own_shelf(tab) == ["Two, 2 of 3 stars", "2 of 3 stars"]
   expect tab.texts(css("#tally")) == ["2 of 27 stars"]
+}
+
+test "an order that's kept keeps its waiting press, and one that's removed takes its presses too" {
+  set_time_limit(2m)
+  tab = open_workshop()
+  expect take_copy(tab, "Twin") == ""
+  press_keys(tab, "h p h p z")
+  for step in ["Remove Twin", "Keep it"] { tab.click(step) }
+  press_keys(tab, "y")
+  expect figures(tab) == ["2", "2", "100%"]
+
+  press_keys(tab, "z")
+  remove(tab, "Twin")
+  expect tab.count(css("dialog[open]")) == 0
+  expect title_on_wheel(tab) == "Tea cup" and figures(tab)[0] == "0"
+  expect tab.is_disabled("Undo") and tab.is_disabled("Redo")
 }
 
 const not_on_shelf = "This one isn't on your shelf."

@@ -1,7 +1,7 @@
 import test_tabs { css, role, wait }
 import ../player {
   color_at, drag, fate, figures, fire_after, goes_on_shelf, hold_by_mouse, keeps_better,
-  open_workshop, saved_piece, wheel,
+  open_workshop, press_keys, saved_piece, title_on_wheel, wheel,
 }
 import ../rules/book
 import ../rules/point { Point }
@@ -103,6 +103,53 @@ test "a gouged pot earns no stars" {
   wait(5s)
   expect tab.texts(css(".verdict h2")) == ["Gouged"]
   expect tab.name_of(css(".verdict .stars")) == "0 of 3 stars"
+}
+
+test "a cup that's three presses over par earns one star, with nothing said of the hint" {
+  set_time_limit(2m)
+  tab = open_workshop()
+  steps = [
+    ("h right right right p", "0%"),
+    ("left p", "3%"),
+    ("left p", "67%"),
+    ("left p", "69%"),
+    ("h p", "100%"),
+  ]
+
+  for (keys, progress) in steps {
+    press_keys(tab, keys)
+    expect figures(tab)[2] == progress
+  }
+
+  press_keys(tab, "g")
+  wait(5s)
+  expect tab.texts(css(".verdict :is(h2, .score)")) == ["A sound pot", "5 presses, and par is 2."]
+  expect tab.texts(css("#tally")) == ["1 of 27 stars"]
+  tab.reload()
+  expect title_on_wheel(tab) == "Noodle bowl"
+}
+
+test "a gouged pot is glazed unasked, a thick one after a question, and each has its own remark" {
+  set_time_limit(2m)
+  tab = open_workshop()
+  press_keys(tab, "s left p")
+  expect figures(tab)[2] == "13%"
+  press_keys(tab, "g")
+  expect not tab.is_visible("Glaze it unfinished?")
+  wait(5s)
+  expect tab.texts(css(".verdict :is(h2, .remark, .score)"))
+    == ["Gouged", "“It isn't what I drew. It has character, I suppose.”", "1 press, and par is 2."]
+
+  tab.click("Try again")
+  press_keys(tab, "h p g")
+  expect tab.is_visible("Glaze it unfinished?")
+  tab.click("Glaze it anyway")
+  wait(5s)
+  expect tab.texts(css(".verdict :is(h2, .remark, .fate)")) == [
+    "Still thick",
+    "“I think that mine is still in there somewhere.”",
+    "This one goes on your shelf.",
+  ]
 }
 
 // Four ways to make the cup, from the worst to the best.
