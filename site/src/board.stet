@@ -11,6 +11,7 @@ import ./rules/ribs { Rib }
 import ./rules/runs { Run }
 import ./rules/sketch { Mark, outline_through }
 import ./rules/surprise { surprise }
+import ./storeroom
 import ./workshop
 
 pub type Refusal = not_whole | breaks(Fault) | out_of_reach(List<Run>)
@@ -149,7 +150,7 @@ pub action take_order() {
   if not own.is_sound() { panic("the planner's recipe doesn't make the pot") }
 
   // If there's no room, the board is already saying so.
-  if not workshop.add_order(own) { return }
+  if not storeroom.add_order(own) { return }
 
   // The board has to close first, since that moves the focus, which can scroll the page.
   @is_open = false

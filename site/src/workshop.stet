@@ -1,32 +1,23 @@
 // What's on the wheel, and everything that the player can do to it.
 import router
-import storage
 import extra/undo { History }
 import widgets/dialog
 import ./rules/aim { Move }
 import ./rules/firing { Firing }
 import ./rules/grade { judge }
 import ./rules/order { Order }
-import ./rules/own_order { OwnOrder }
 import ./rules/piece { Glaze, Piece }
 import ./rules/point { Point }
 import ./rules/pose { Pose }
 import ./rules/pot { Pot }
-import ./rules/shelf { Shelf, read_whole, salvage }
 import ./rules/stroke { Stroke }
 import ./sound
+import ./storeroom
 
 // A press that was made: the pot that it was made on, and how the rib was held.
 type Press { before: Pot, pose: Pose }
 
-// Only `saved` is written. If it can't read all of the shelf, it starts from the pots that can be
-// read, and sets the old text aside before it writes over that.
-live salvaged = storage.slot("shelf", Shelf(), from_text: salvage)
-live saved = storage.slot("shelf", @salvaged.value, from_text: read_whole)
-pub live shelf = @saved.value
-pub var had_unread_pots = false
-
-pub var order = @shelf.first_open_order()
+pub var order = storeroom.shelf.first_open_order()
 pub var pot = @order.blank()
 pub var pose = @order.first_pose()
 pub var stroke: Stroke? = none
@@ -77,7 +68,9 @@ pub action take_order(next: Order) {
   if @has_work and not await is_sure("Scrap this pot?", detail, "Scrap it") { return }
 
   // Another tab may have removed it.
-  put_on_wheel(if @shelf.has_order(next.id) { next } else { @shelf.first_open_order() })
+  put_on_wheel(
+    if storeroom.shelf.has_order(next.id) { next } else { storeroom.shelf.first_open_order() }
+  )
 }
 
 fn put_on_wheel(next: Order) {
@@ -101,16 +94,9 @@ fn set_out_blank(next: Order) {
   @waiting.clear()
 }
 
-// Returns false if there's no room for it.
-pub fn add_order(own: OwnOrder) -> Bool {
-  change_shelf(it => _ = it.add(own))
-  @shelf.has_order(own.id)
-}
-
 pub action remove_order(unwanted: Order) {
   skip if running
 
-  id = unwanted.id
   is_confirmed = await dialog.confirm(
     "Remove “{unwanted.title}”?",
     detail: "Its pot goes with it, and neither can be brought back.",
@@ -120,34 +106,27 @@ pub action remove_order(unwanted: Order) {
   )
 
   if not is_confirmed { return }
-  change_shelf(it => it.remove(id))
-  if @order.id == id { put_on_wheel(@shelf.first_open_order()) }
+  storeroom.remove_order(unwanted.id)
+  if @order.id == unwanted.id { put_on_wheel(storeroom.shelf.first_open_order()) }
 }
 
 // When another tab removes the order, a pot that has been begun isn't snatched away.
 task replace_removed_order {
-  run while not @shelf.has_order(@order.id)
+  run while not storeroom.shelf.has_order(@order.id)
 
-  if @pot.presses == 0 { put_on_wheel(@shelf.first_open_order()) }
+  if @pot.presses == 0 { put_on_wheel(storeroom.shelf.first_open_order()) }
 }
 
 // The pot on the wheel isn't saved, and nor is a shelf that the browser had no room for.
 task ask_before_leaving {
-  run while @has_work or @saved.has_failed
+  run while @has_work or storeroom.has_failed_to_save
 
   await router.ask_before_leaving("Leave, and lose your pot?")
 }
 
-// Any save mends the shelf, even a choice of glaze, so the notice is kept for the whole visit.
-task notice_unread_pots {
-  run while @saved.is_unreadable
-
-  @had_unread_pots = true
-}
-
 pub fn start_over() { take_order(@order) }
 
-pub fn next_order() { take_order(@shelf.order_after(@order)) }
+pub fn next_order() { take_order(storeroom.shelf.order_after(@order)) }
 
 pub fn move_rib(move: Move) {
   claim @pot == old @pot and @had_hint == old @had_hint and @waiting == old @waiting
@@ -300,7 +279,7 @@ pub action glaze() {
   }
 
   fire()
-  shelve()
+  if @firing is some(firing) { storeroom.offer(@order, firing.piece) }
 }
 
 fn fire() {
@@ -320,22 +299,9 @@ task ring_when_cool {
 }
 
 pub fn reglaze(choice: Glaze) {
-  (made_for, piece) = (@order, @firing?.piece else return)
+  piece = @firing?.piece else return
   if edit @firing is some(firing) { firing.piece.glaze = choice }
-  if @shelf.fate_of(made_for, piece) == :kept {
-    change_shelf(it => it.reglaze(made_for, piece, choice))
-  }
-}
-
-fn shelve() {
-  (made_for, piece) = (@order, @firing?.piece else return)
-  change_shelf(it => it.offer(made_for, piece))
-}
-
-fn change_shelf(change: pure fn(edit Shelf)) {
-  // A tab that was asleep may have missed another's save.
-  @salvaged.read_again()
-  @saved.change(change)
+  storeroom.reglaze(@order, piece, choice)
 }
 
 fn is_sure(question: Str, detail: Str, accept: Str) -> Bool {

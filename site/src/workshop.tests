@@ -1,4 +1,3 @@
-import json
 import random
 import test_tabs { BrowserTab, css, wait }
 import ./player { advice, figures, held_pose, open_order, saved_piece, wheel }
@@ -59,8 +58,7 @@ test "the warning, the figures and the saved pot follow a plain model through ra
 
   tab.click("Glaze")
   if tab.is_visible("Glaze it anyway") { tab.click("Glaze it anyway") }
-  kept = json.decode<Shelf>(tab.stored(:local, "shelf") else "").piece_for(ordered)
-  expect kept is some(made) and made.radii.map(it => Int(it)) == radii
+  expect saved_piece(tab, ordered) is some(made) and made.radii.map(it => Int(it)) == radii
 }
 
 // A plain model of Undo and Redo. It keeps no old pots, and works the clay out from the presses

@@ -7,6 +7,7 @@ import ../paint/miniature { paint_miniature }
 import ../rules/book
 import ../rules/order { Order }
 import ../rules/piece { Piece }
+import ../storeroom
 import ../workshop
 import ./stars { Stars }
 
@@ -14,9 +15,9 @@ pub view Cabinet() {
   <section class="cabinet">
     <h2>
       "Your shelf "
-      <small id="tally">"{workshop.shelf.stars()} of {3 * book.orders.size} stars"</small>
+      <small id="tally">"{storeroom.shelf.stars()} of {3 * book.orders.size} stars"</small>
     </h2>
-    if workshop.had_unread_pots { <p role="status">"Some saved pots couldn't be read."</p> }
+    if storeroom.had_unread_pots { <p role="status">"Some saved pots couldn't be read."</p> }
     <div class="niches">
       for order in book.orders { <Niche order={order}/> }
     </div>
@@ -28,13 +29,13 @@ pub view Cabinet() {
 }
 
 view OwnOrders() {
-  live orders = workshop.shelf.own_orders()
+  live orders = storeroom.shelf.own_orders()
 
   <section id="own-orders" tabindex="-1" aria-label="Your own orders">
     <h2>
       "Your own orders "
       if not @orders.is_empty() {
-        <small id="own-tally">"{workshop.shelf.own_stars()} of {3 * @orders.size} stars"</small>
+        <small id="own-tally">"{storeroom.shelf.own_stars()} of {3 * @orders.size} stars"</small>
       }
     </h2>
     if not @orders.is_empty() {
@@ -58,8 +59,8 @@ view OwnOrders() {
 }
 
 view Niche(order: Order) {
-  live piece = workshop.shelf.piece_for(order)
-  live stars = workshop.shelf.stars_for(order)
+  live piece = storeroom.shelf.piece_for(order)
+  live stars = storeroom.shelf.stars_for(order)
 
   <button
     class="plain"

@@ -6,6 +6,7 @@ import ../board { Refusal }
 import ../rules/draft { Entry }
 import ../rules/drawing { Fault }
 import ../rules/ribs { Rib }
+import ../storeroom
 import ../workshop
 import ./rib_shape { RibShape }
 import ./sheet { DrawingSheet }
@@ -38,7 +39,7 @@ pub view DrawingBoard() {
     </header>
     <DrawingSheet/>
     <div class="fields">
-      if workshop.shelf.is_full() { <MakeRoom/> }
+      if storeroom.shelf.is_full() { <MakeRoom/> }
       <label>
         "Name"
         <input autocomplete="off" value={board.draft.name} on.input={board.set_name(value)}/>
@@ -58,11 +59,11 @@ pub view DrawingBoard() {
 view MakeRoom() {
   <details>
     <summary>"Choose an order to remove"</summary>
-    for order in workshop.shelf.own_orders() {
+    for order in storeroom.shelf.own_orders() {
       <button class="small" on.click={workshop.remove_order(order)}>
         <span>"Remove {order.title}"</span>
         // Names may repeat.
-        <small>"par {order.par()}, {workshop.shelf.stars_for(order)} of 3 stars"</small>
+        <small>"par {order.par()}, {storeroom.shelf.stars_for(order)} of 3 stars"</small>
       </button>
     }
   </details>
@@ -140,7 +141,7 @@ view Answer() {
     }
     if board.make_surprise.running { <p><span class="spinner"></span>"Thinking of a pot…"</p> }
     if board.refusal is some(refusal) { <p class="refusal">{wording(refusal)}</p> }
-    if workshop.shelf.is_full() { <p class="refusal">"Remove one of your orders first."</p> }
+    if storeroom.shelf.is_full() { <p class="refusal">"Remove one of your orders first."</p> }
   </div>
 }
 

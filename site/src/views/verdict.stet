@@ -3,6 +3,7 @@ import browser
 import ../rules/order { Order }
 import ../rules/piece { Glaze, Piece }
 import ../rules/shelf { Fate }
+import ../storeroom
 import ../workshop
 import ./stars { Stars }
 
@@ -12,7 +13,7 @@ pub view Verdict(piece: Piece) {
     <h2>{piece.grade.title}</h2>
     <p class="remark">"“{remark(piece, workshop.order)}”"</p>
     <p class="score">{score(piece, workshop.order.par())}</p>
-    <p class="fate">{wording(workshop.shelf.fate_of(workshop.order, piece))}</p>
+    <p class="fate">{wording(storeroom.shelf.fate_of(workshop.order, piece))}</p>
   </section>
 }
 
