@@ -12,7 +12,7 @@ import ./views/ticket { Ticket }
 import ./views/tools { Tools }
 import ./views/verdict { GlazeTools, Verdict }
 import ./views/wheel { Wheel }
-import ./workshop
+import ./kiln
 
 view Page() {
   <main class="workshop dark" on.keydown={keys.handle(event)}>
@@ -25,7 +25,7 @@ view Page() {
     <div class="stage">
       <Wheel/>
       <div class="overlay">
-        if workshop.firing is some(firing) {
+        if kiln.firing is some(firing) {
           if firing.is_done() { <Verdict piece={firing.piece}/> }
         } else {
           <Status/>
@@ -33,7 +33,7 @@ view Page() {
         <div id="clearing"></div>
       </div>
     </div>
-    if workshop.firing is some(firing) { <GlazeTools piece={firing.piece}/> } else { <Tools/> }
+    if kiln.firing is some(firing) { <GlazeTools piece={firing.piece}/> } else { <Tools/> }
     <Cabinet/>
     if board.is_open { <DrawingBoard/> }
     <dialog.ConfirmDialog/>

@@ -12,6 +12,7 @@ import ./rules/runs { Run }
 import ./rules/sketch { Mark, outline_through }
 import ./rules/surprise { surprise }
 import ./storeroom
+import ./wheel
 import ./workshop
 
 pub type Refusal = not_whole | breaks(Fault) | out_of_reach(List<Run>)
@@ -31,7 +32,7 @@ pub live can_add = @draft.entries.size < most_marks
 pub live can_delete = @draft.entries.size > fewest_marks
 
 pub fn open() {
-  start_from(Drawing { name: "", marks: workshop.order.marks, ribs: workshop.order.ribs })
+  start_from(Drawing { name: "", marks: wheel.order.marks, ribs: wheel.order.ribs })
   @is_open = true
 }
 

@@ -5,7 +5,8 @@ import ./paint/knob
 import ./rules/point { Point }
 import ./rules/pose { degrees_per_notch }
 import ./stage
-import ./workshop
+import ./kiln
+import ./wheel
 
 type Slide {
   offset: Point,  // From the pointer to where it wants the rib's middle.
@@ -36,15 +37,15 @@ fn camera_for(event: PointerEvent) -> Camera { stage.camera_for(event.width, eve
 
 fn is_on_knob(event: PointerEvent) -> Bool {
   camera = camera_for(event)
-  middle = camera.to_pixel(knob.place(workshop.pose, knob.resting_bearing, camera))
+  middle = camera.to_pixel(knob.place(wheel.pose, knob.resting_bearing, camera))
   middle.minus(Point(event.x, event.y)).length() <= max(knob.radius * camera.scale + 4.0, 26.0)
 }
 
 pub fn take_hold(event: PointerEvent) {
   is_second_finger = @grip is some(grip) and grip.pointer != event.id
-  if event.button != 0 or is_second_finger or workshop.is_fired { return }
+  if event.button != 0 or is_second_finger or kiln.is_fired { return }
 
-  pivot = workshop.pose.middle()
+  pivot = wheel.pose.middle()
   at = camera_for(event).to_world(event.x, event.y)
   hold: Hold = if is_on_knob(event) {
     :turning(pivot, at.minus(pivot).bearing())
@@ -68,7 +69,7 @@ pub fn follow(event: PointerEvent) {
       at = camera_for(event).to_world(event.x, event.y)
       swing = (at.minus(pivot).bearing() - degrees + 180.0).floor_mod(360.0) - 180.0
       notches = (swing / F64(degrees_per_notch)).round().to_int_clamped()
-      workshop.move_rib(:turn(notches))
+      wheel.move_rib(:turn(notches))
       @grip = Grip { ..held, hold: :turning(pivot, degrees + F64(notches * degrees_per_notch)) }
     }
   }
@@ -78,14 +79,14 @@ pub fn follow(event: PointerEvent) {
 // there, as if the hand had just taken hold.
 fn slide_on(last: Slide, event: PointerEvent) -> Slide {
   camera = camera_for(event)
-  offset = if workshop.pose.middle() == last.middle {
+  offset = if wheel.pose.middle() == last.middle {
     last.offset
   } else {
-    workshop.pose.middle().minus(camera.to_world(last.pixel.x, last.pixel.y))
+    wheel.pose.middle().minus(camera.to_world(last.pixel.x, last.pixel.y))
   }
 
-  workshop.drag_rib(camera.to_world(event.x, event.y).plus(offset))
-  Slide { offset, pixel: Point(event.x, event.y), middle: workshop.pose.middle() }
+  wheel.drag_rib(camera.to_world(event.x, event.y).plus(offset))
+  Slide { offset, pixel: Point(event.x, event.y), middle: wheel.pose.middle() }
 }
 
 pub fn let_go(event: PointerEvent) {
@@ -95,11 +96,11 @@ pub fn let_go(event: PointerEvent) {
 // A mouse wheel's click is one notch. A trackpad sends many small steps, which are added up.
 pub fn scroll(event: PointerEvent) {
   is_zooming_page = event.ctrl or event.meta
-  if is_zooming_page or workshop.is_fired { return }
+  if is_zooming_page or kiln.is_fired { return }
 
   event.prevent_default()
   @scrolled += event.dy
   if @scrolled.abs() < 24.0 { return }
-  workshop.move_rib(:turn(if @scrolled < 0.0 { 1 } else { -1 }))
+  wheel.move_rib(:turn(if @scrolled < 0.0 { 1 } else { -1 }))
   @scrolled = 0.0
 }

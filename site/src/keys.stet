@@ -2,7 +2,8 @@
 import widgets/shortcuts { Command, Listener }
 import ./board
 import ./rules/aim { Move }
-import ./workshop
+import ./kiln
+import ./wheel
 
 pub type Wish = move(Move) | pick(slot: Int) | press | undo | redo | hint | glaze
 
@@ -28,15 +29,15 @@ pub const commands: List<Command<Wish>> = [
 var listener = Listener()
 
 pub fn handle(event: KeyEvent) {
-  if workshop.is_fired or board.is_open { return }
+  if kiln.is_fired or board.is_open { return }
   wish = @listener.press(event, commands) else return
   match wish {
-    :move(move) => workshop.move_rib(move)
-    :pick(slot) => workshop.move_rib(:swap(workshop.order.ribs[slot]))
-    :press => workshop.press()
-    :undo => workshop.undo_press()
-    :redo => workshop.redo_press()
-    :hint => workshop.take_hint()
-    :glaze => workshop.glaze()
+    :move(move) => wheel.move_rib(move)
+    :pick(slot) => wheel.move_rib(:swap(wheel.order.ribs[slot]))
+    :press => wheel.press()
+    :undo => wheel.undo_press()
+    :redo => wheel.redo_press()
+    :hint => wheel.take_hint()
+    :glaze => kiln.glaze()
   }
 }

@@ -8,6 +8,8 @@ import ../rules/book
 import ../rules/order { Order }
 import ../rules/piece { Piece }
 import ../storeroom
+import ../kiln
+import ../wheel
 import ../workshop
 import ./stars { Stars }
 
@@ -65,8 +67,8 @@ view Niche(order: Order) {
   <button
     class="plain"
     aria-label={if @piece is none { order.title } else { "{order.title}, {@stars} of 3 stars" }}
-    aria-current={order.id == workshop.order.id}
-    on.click={if order.id != workshop.order.id or workshop.is_fired { workshop.take_order(order) }}
+    aria-current={order.id == wheel.order.id}
+    on.click={if order.id != wheel.order.id or kiln.is_fired { workshop.take_order(order) }}
   >
     // A new key brings a new canvas, which is painted once, and again if the browser wipes it.
     <canvas

@@ -1,23 +1,23 @@
 // The line over the wheel that says what a press would do, and warns of a gouge.
 import icons { Icon }
 import ../rules/advice { Advice, advise }
-import ../workshop
+import ../wheel
 
 pub view Status() {
-  live now = advise(workshop.pot, workshop.edge)
+  live now = advise(wheel.pot, wheel.edge)
 
   // A screen reader needs the status to stay in place while its words come and go.
   <div role="status">
     <p
       id="advice"
-      class.hushed={workshop.is_cutting}
+      class.hushed={wheel.is_cutting}
       class.alarm={@now is :would_gouge}
       class.spoiled={@now is :is_gouged}
       class.promising={@now is :gains(_) | :would_finish}
       class.finished={@now is :is_finished}
     >
       if @now is :would_gouge { <Icon name={icons.triangle_alert}/> }
-      {wording(@now, workshop.pot.presses)}
+      {wording(@now, wheel.pot.presses)}
     </p>
   </div>
 }

@@ -2,13 +2,15 @@
 import icons { Icon }
 import ../rules/aim { Move }
 import ../rules/ribs { Rib }
+import ../kiln
+import ../wheel
 import ../workshop
 import ./rib_shape { RibShape }
 
 pub view Tools() {
   <div class="tools">
     <div class="group" role="group" aria-label="Ribs">
-      for rib in workshop.order.ribs { <RibButton rib={rib}/> }
+      for rib in wheel.order.ribs { <RibButton rib={rib}/> }
     </div>
     <div class="group" role="group" aria-label="Hold the rib">
       <MoveTool label="Turn left" icon={icons.rotate_ccw} letter="A" move={:turn(1)}/>
@@ -28,8 +30,8 @@ view SecondThoughts() {
       icon={icons.undo_2}
       data-tip="Take back a press"
       data-tip-keys="Z"
-      disabled={not workshop.can_undo}
-      on.click={workshop.undo_press()}
+      disabled={not wheel.can_undo}
+      on.click={wheel.undo_press()}
     />
     <Redo/>
     <Tool
@@ -37,8 +39,8 @@ view SecondThoughts() {
       icon={icons.lightbulb}
       data-tip="Places a rib, but costs the third star"
       data-tip-keys="H"
-      disabled={workshop.hint is none}
-      on.click={workshop.take_hint()}
+      disabled={wheel.hint is none}
+      on.click={wheel.take_hint()}
     />
     <Tool label="New blank" icon={icons.cylinder} on.click={workshop.start_over()}/>
   </div>
@@ -46,7 +48,7 @@ view SecondThoughts() {
 
 // The banner only warns once Redo has taken up the rib, so the button does so beforehand.
 view Redo() {
-  live is_gouge = workshop.redo_would_gouge
+  live is_gouge = wheel.redo_would_gouge
 
   <Tool
     label="Redo"
@@ -56,8 +58,8 @@ view Redo() {
       if @is_gouge { "Gouge! It would cut inside the outline" } else { "Make a press again" }
     }
     data-tip-keys="Y"
-    disabled={not workshop.can_redo}
-    on.click={workshop.redo_press()}
+    disabled={not wheel.can_redo}
+    on.click={wheel.redo_press()}
   />
 }
 
@@ -65,19 +67,19 @@ view PressAndGlaze() {
   <div class="group finish">
     <button
       class="large primary"
-      class.gouging={workshop.would_gouge}
+      class.gouging={wheel.would_gouge}
       data-tip="Press the rib in"
       data-tip-keys="P"
-      disabled={not workshop.would_cut}
-      on.click={workshop.press()}
+      disabled={not wheel.would_cut}
+      on.click={wheel.press()}
     >
-      if workshop.would_gouge { "Press anyway" } else { "Press" }
+      if wheel.would_gouge { "Press anyway" } else { "Press" }
     </button>
     <button
       class="large"
-      class.ready={workshop.pot.matches_order()}
-      disabled={not workshop.has_work}
-      on.click={workshop.glaze()}
+      class.ready={wheel.pot.matches_order()}
+      disabled={not kiln.can_fire}
+      on.click={kiln.glaze()}
     >
       "Glaze"
     </button>
@@ -94,15 +96,15 @@ view MoveTool(label: Str, icon: icons.Drawing, letter: Str, move: Move) {
     icon={icon}
     data-tip={label}
     data-tip-keys={letter}
-    on.click={workshop.move_rib(move)}
+    on.click={wheel.move_rib(move)}
   />
 }
 
 view RibButton(rib: Rib) {
   <button
     class="tool rib ghost"
-    aria-pressed={workshop.pose.rib == rib}
-    on.click={workshop.move_rib(:swap(rib))}
+    aria-pressed={wheel.pose.rib == rib}
+    on.click={wheel.move_rib(:swap(rib))}
   >
     <RibShape rib={rib}/>
     {rib.label}

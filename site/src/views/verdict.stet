@@ -4,6 +4,8 @@ import ../rules/order { Order }
 import ../rules/piece { Glaze, Piece }
 import ../rules/shelf { Fate }
 import ../storeroom
+import ../kiln
+import ../wheel
 import ../workshop
 import ./stars { Stars }
 
@@ -11,9 +13,9 @@ pub view Verdict(piece: Piece) {
   <section class="verdict" role="status">
     <Stars count={piece.grade.stars}/>
     <h2>{piece.grade.title}</h2>
-    <p class="remark">"“{remark(piece, workshop.order)}”"</p>
-    <p class="score">{score(piece, workshop.order.par())}</p>
-    <p class="fate">{wording(storeroom.shelf.fate_of(workshop.order, piece))}</p>
+    <p class="remark">"“{remark(piece, wheel.order)}”"</p>
+    <p class="score">{score(piece, wheel.order.par())}</p>
+    <p class="fate">{wording(storeroom.shelf.fate_of(wheel.order, piece))}</p>
   </section>
 }
 
@@ -45,7 +47,7 @@ pub view GlazeTools(piece: Piece) {
 
   // The kiln takes a while, so this leaves alone a player who has scrolled or moved the focus.
   task offer_next_order {
-    run while workshop.is_cool
+    run while kiln.is_cool
 
     await next_draw()
     if focused_button() is none or focused_button() == @focus_at_start {
@@ -56,11 +58,7 @@ pub view GlazeTools(piece: Piece) {
   <div class="tools">
     <div class="glazes" role="group" aria-label="Glazes">
       for glaze in Glaze.all {
-        <button
-          class="ghost"
-          aria-pressed={glaze == piece.glaze}
-          on.click={workshop.reglaze(glaze)}
-        >
+        <button class="ghost" aria-pressed={glaze == piece.glaze} on.click={kiln.reglaze(glaze)}>
           <span style.background-color={glaze.high} style.color={glaze.drip}></span>
           {glaze.label}
         </button>
@@ -69,13 +67,13 @@ pub view GlazeTools(piece: Piece) {
 
     // These wait for the kiln, so that a double click on Glaze doesn't skip it.
     <div class="onward">
-      <button class="large" disabled={not workshop.is_cool} on.click={workshop.start_over()}>
+      <button class="large" disabled={not kiln.is_cool} on.click={workshop.start_over()}>
         "Try again"
       </button>
       <button
         id="next-order"
         class="large primary"
-        disabled={not workshop.is_cool}
+        disabled={not kiln.is_cool}
         on.click={workshop.next_order()}
       >
         "Next order"

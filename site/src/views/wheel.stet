@@ -7,7 +7,8 @@ import ../paint/pen { match_screen, when_wiped }
 import ../paint/scene { Painter }
 import ../rules/pose { Pose }
 import ../stage
-import ../workshop
+import ../kiln
+import ../wheel
 
 pub view Wheel() {
   task keep_painted {
@@ -21,8 +22,8 @@ pub view Wheel() {
   <canvas
     id="wheel"
     role="img"
-    aria-label={if workshop.is_fired { "The glazed pot" } else { describe(workshop.pose) }}
-    class.fired={workshop.is_fired}
+    aria-label={if kiln.is_fired { "The glazed pot" } else { describe(wheel.pose) }}
+    class.fired={kiln.is_fired}
     class.holding={hand.is_holding}
     class.over-knob={hand.is_over_knob}
     on.pointerdown={hand.take_hold(event)}
@@ -49,29 +50,30 @@ fn animate(canvas: HTMLCanvasElement, edit painter: Painter) {
     now = await Window.next_frame()
     seconds = (now - last_frame) / 1000.0
     last_frame = now
-    workshop.advance(seconds)
+    wheel.advance(seconds)
+    kiln.advance(seconds)
     spin += seconds * radians_a_second()
   }
 }
 
 fn radians_a_second() -> F64 {
   if Window.matches_media("(prefers-reduced-motion: reduce)") { return 0.0 }
-  if workshop.is_fired { 0.6 } else { 5.0 }
+  if kiln.is_fired { 0.6 } else { 5.0 }
 }
 
 fn paint(edit painter: Painter, camera: Camera, spin: F64) {
   painter.paint_studio(camera, spin)
-  if workshop.firing is some(firing) {
-    painter.paint_firing(firing, workshop.pot.outline, camera, spin)
+  if kiln.firing is some(firing) {
+    painter.paint_firing(firing, wheel.pot.outline, camera, spin)
     return
   }
 
-  if workshop.stroke is some(stroke) and stroke.is_cutting() {
-    painter.paint_cutting(workshop.pot, stroke, spin)
+  if wheel.stroke is some(stroke) and stroke.is_cutting() {
+    painter.paint_cutting(wheel.pot, stroke, spin)
   } else {
-    painter.paint_aiming(workshop.pot, workshop.pose, spin)
-    knob.paint_knob(painter.pen, workshop.pose, hand.knob_bearing, camera)
+    painter.paint_aiming(wheel.pot, wheel.pose, spin)
+    knob.paint_knob(painter.pen, wheel.pose, hand.knob_bearing, camera)
   }
 
-  painter.paint_ribbons(workshop.pot.presses, workshop.stroke)
+  painter.paint_ribbons(wheel.pot.presses, wheel.stroke)
 }
