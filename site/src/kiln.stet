@@ -60,7 +60,7 @@ pub fn reglaze(choice: Glaze) {
 
 pub fn advance(seconds: F64) {
   claim wheel.pot == old wheel.pot and wheel.pose == old wheel.pose
-  claim wheel.had_hint == old wheel.had_hint and wheel.waiting == old wheel.waiting
+  claim wheel.had_hint == old wheel.had_hint and wheel.log.waiting == old wheel.log.waiting
 
   if not @is_cool and edit @firing is some(firing) { firing.seconds += seconds }
 }

@@ -1,36 +1,28 @@
 // The pot and the rib that are at the wheel, and each step of trimming.
-import extra/undo { History }
 import ./rules/aim { Move }
 import ./rules/order { Order }
 import ./rules/point { Point }
 import ./rules/pose { Pose }
-import ./rules/pot { Pot }
+import ./rules/press_log { MadePress, PressLog }
 import ./rules/stroke { Stroke }
 import ./sound
 import ./storeroom
-
-// A press that was made: the pot that it was made on, and how the rib was held.
-type Press { before: Pot, pose: Pose }
 
 pub var order = storeroom.shelf.first_open_order()
 pub var pot = @order.blank()
 pub var pose = @order.first_pose()
 pub var stroke: Stroke? = none
 pub var had_hint = false
-var history = History<Press>.new()
-
-// The presses that were undone, with the next to be redone last. The history's own redo won't do,
-// since it brings back the old pot, and is forgotten at a fresh press.
-pub var waiting = List<Pose>()
+pub var log = PressLog()
 
 pub live edge = @pose.edge()
 pub live would_cut = @pot.clay.is_cut_by(@edge)
 pub live would_gouge = @pot.would_gouge(@edge)
 pub live is_cutting = @stroke?.is_cutting() else false
 pub live hint = @order.hint(@pot)
-pub live can_undo = @history.can_undo()
-pub live can_redo = not @waiting.is_empty()
-pub live redo_would_gouge = would_next_gouge(@waiting, @pot)
+pub live can_undo = @log.made.can_undo()
+pub live can_redo = not @log.waiting.is_empty()
+pub live redo_would_gouge = @log.would_next_gouge(@pot)
 
 // The warning isn't shown while a cut plays out, so there must be nothing to warn of then.
 tested claim if @is_cutting { not @would_gouge }
@@ -51,19 +43,18 @@ pub fn set_out_blank(next: Order) {
   @pose = next.first_pose()
   @stroke = none
   @had_hint = false
-  @history.clear()
-  @waiting.clear()
+  @log = PressLog()
 }
 
 pub fn move_rib(move: Move) {
-  claim @pot == old @pot and @had_hint == old @had_hint and @waiting == old @waiting
+  claim @pot == old @pot and @had_hint == old @had_hint and @log.waiting == old @log.waiting
   claim if @pose != old @pose { not @is_cutting }
 
   hold_at(aim.moved(@pose, move, @pot))
 }
 
 pub fn drag_rib(middle: Point) {
-  claim @pot == old @pot and @had_hint == old @had_hint and @waiting == old @waiting
+  claim @pot == old @pot and @had_hint == old @had_hint and @log.waiting == old @log.waiting
   claim if @pose != old @pose { not @is_cutting }
 
   hold_at(aim.dragged(@pose.centered_on(middle), @pot))
@@ -72,7 +63,7 @@ pub fn drag_rib(middle: Point) {
 pub fn take_hint() {
   claim if @pose != old @pose or old @had_hint { @had_hint }
   claim if @pose != old @pose { not @is_cutting }
-  claim @pot == old @pot and @waiting == old @waiting
+  claim @pot == old @pot and @log.waiting == old @log.waiting
 
   hold_at(@hint else return)
   @had_hint = true
@@ -81,7 +72,7 @@ pub fn take_hint() {
 // A player who moves on isn't kept waiting for the last cut to play out.
 fn hold_at(next: Pose) {
   claim @pose == next and @pot == old @pot and @had_hint == old @had_hint
-  claim @waiting == old @waiting
+  claim @log.waiting == old @log.waiting
   claim if @pose != old @pose { not @is_cutting }
 
   if next == @pose { return }
@@ -90,84 +81,31 @@ fn hold_at(next: Pose) {
 }
 
 pub fn press() {
-  sound_cut(@pose)
-  cut_afresh()
-}
-
-pub fn redo_press() {
-  if not @redo_would_gouge { sound_cut(@waiting.last() else return) }
-  cut_again()
-}
-
-// This is kept out of the cuts, since a proof loses track of the vars at a call to the browser.
-fn sound_cut(held: Pose) {
-  steel = held.edge()
-  if @pot.clay.is_cut_by(steel) { sound.scrape(@pot.would_gouge(steel)) }
-}
-
-fn would_next_gouge(presses: [Pose], now: Pot) -> Bool {
-  presses.last() is some(next) and now.would_gouge(next.edge())
-}
-
-spec fn all_but_next(presses: [Pose]) -> [Pose] { presses[..max(presses.size - 1, 0)] }
-
-fn cut_afresh() {
+  claim (old @pot).pressed((old @pose).edge()) returns _
   claim @pot == (old @pot).pressed((old @pose).edge())
   claim @pose == old @pose and @had_hint == old @had_hint
 
   // It replaces the next press that's waiting, and only if it takes clay.
   spec takes_clay = (old @pot).clay.is_cut_by((old @pose).edge())
-  claim @waiting == if takes_clay { all_but_next(old @waiting) } else { old @waiting }
+  claim @log.waiting == if takes_clay { (old @log).all_but_next() } else { old @log.waiting }
+
+  // It's then the press that Undo will take back. The history has room for a thousand.
+  claim if takes_clay and @log.made.max_steps > 0 {
+    @log.last_made(@pot, @pose) == MadePress { before: old @pot, pose: old @pose }
+  }
 
   if not @would_cut { return }
-  cut()
-  _ = @waiting.pop()
-}
-
-fn cut_again() {
-  // It never takes clay from inside the outline, even of a pot that's already gouged.
-  claim @pot.outline == (old @pot).outline
-  claim every row, radius in (old @pot).clay.radii {
-    @pot.clay.radii[row] >= min(radius, @pot.outline[row])
-  }
-
-  // It takes up the next press that's waiting. Unless that would gouge, it's made as by hand, and
-  // only the rest still wait.
-  claim @pose == ((old @waiting).last() else old @pose)
-  claim if (old @waiting).is_empty() or (old @pot).would_gouge(@pose.edge()) {
-    @pot == old @pot and @waiting == old @waiting
-  } else {
-    @pot == (old @pot).pressed(@pose.edge()) and @waiting == all_but_next(old @waiting)
-  }
-
-  // It isn't a hint, and doesn't forgive one.
-  claim @had_hint == old @had_hint
-
-  // The button warns beforehand, exactly when it's going to stop short.
-  claim would_next_gouge(old @waiting, old @pot)
-    == (not @waiting.is_empty() and @waiting == old @waiting)
-
-  hold_at(@waiting.last() else return)
-
-  // The banner now warns of the rib in hand, and the choice is the player's.
-  if @would_gouge { return }
-  _ = @waiting.pop()
-  if @would_cut { cut() }
-}
-
-fn cut() {
-  claim (old @pot).pressed((old @pose).edge()) returns _
-  claim @pot == (old @pot).pressed((old @pose).edge())
-  claim @pose == old @pose and @had_hint == old @had_hint and @waiting == old @waiting
-
-  // This is the press that Undo will take back. The history has room for a thousand.
-  claim if @history.max_steps > 0 {
-    last_press(@history, @pot, @pose) == Press { before: old @pot, pose: old @pose }
-  }
-
-  @history.record(Press { before: @pot, pose: @pose })
-  @stroke = Stroke(@pot.clay, @pose)
+  @log.record(MadePress { before: @pot, pose: @pose })
+  @stroke = Stroke(@pot.clay, @pose, is_gouge: @would_gouge)
   @pot = @pot.pressed(@edge)
+}
+
+// `press` doesn't start the scrape, since a proof loses track of the vars at a call to the browser.
+task scrape_at_each_cut {
+  run while @is_cutting
+  restart on @pot
+
+  if @stroke is some(stroke) { sound.scrape(stroke.is_gouge) }
 }
 
 pub fn undo_press() {
@@ -177,23 +115,43 @@ pub fn undo_press() {
   claim @had_hint == old @had_hint
 
   // The rib stays where it is, and the only press that begins to wait is the one that's undone.
-  spec last = last_press(old @history, old @pot, old @pose)
+  spec last = (old @log).last_made(old @pot, old @pose)
   claim @pose == old @pose and @pot == last.before
-  claim @waiting
-    == if (old @history).can_undo() { old @waiting + [last.pose] } else { old @waiting }
+  claim @log.waiting
+    == if (old @log).made.can_undo() { old @log.waiting + [last.pose] } else { old @log.waiting }
 
   @stroke = none
-  var undone = Press { before: @pot, pose: @pose }
-  if not @history.undo(edit undone) { return }
-  @pot = undone.before
-  @waiting.push(undone.pose)
+  @log.undo(edit @pot, @pose)
 }
 
-// Lets a claim see the press that Undo would take back. If there's none, it's `now` and `held`.
-fn last_press(take steps: History<Press>, now: Pot, held: Pose) -> Press {
-  var last = Press { before: now, pose: held }
-  steps.undo(edit last)
-  last
+pub fn redo_press() {
+  // It never takes clay from inside the outline, even of a pot that's already gouged.
+  claim @pot.outline == (old @pot).outline
+  claim every row, radius in (old @pot).clay.radii {
+    @pot.clay.radii[row] >= min(radius, @pot.outline[row])
+  }
+
+  // It takes up the next press that's waiting. Unless that would gouge, it's made as by hand, and
+  // only the rest still wait.
+  claim @pose == ((old @log.waiting).last() else old @pose)
+  claim if (old @log.waiting).is_empty() or (old @pot).would_gouge(@pose.edge()) {
+    @pot == old @pot and @log.waiting == old @log.waiting
+  } else {
+    @pot == (old @pot).pressed(@pose.edge()) and @log.waiting == (old @log).all_but_next()
+  }
+
+  // It isn't a hint, and doesn't forgive one.
+  claim @had_hint == old @had_hint
+
+  // The button warns beforehand, exactly when it's going to stop short.
+  claim (old @log).would_next_gouge(old @pot)
+    == (not @log.waiting.is_empty() and @log.waiting == old @log.waiting)
+
+  hold_at(@log.waiting.last() else return)
+
+  // The banner now warns of the rib in hand, and the choice is the player's.
+  if @would_gouge { return }
+  if @would_cut { press() } else { @log.drop_next() }
 }
 
 // A pot that goes to the kiln is trimmed no more.
@@ -201,12 +159,12 @@ pub fn stop_trimming() {
   claim @pot == old @pot and @order == old @order and @had_hint == old @had_hint and not @can_redo
 
   @stroke = none
-  @waiting.clear()
+  @log.drop_waiting()
 }
 
 pub fn advance(seconds: F64) {
   claim @pot == old @pot and @pose == old @pose and @had_hint == old @had_hint
-  claim @waiting == old @waiting
+  claim @log.waiting == old @log.waiting
 
   if edit @stroke is some(stroke) { stroke.advance(seconds) }
   if @stroke?.is_over() == true { @stroke = none }

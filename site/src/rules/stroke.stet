@@ -13,13 +13,14 @@ pub type Stroke {
   before: Clay,
   target: Pose,
   pub readonly depths: List<Int>,  // How much comes off each row.
+  pub readonly is_gouge: Bool,
   seconds: F64 = 0.0,
 }
 
-pub fn Stroke.new(take before: Clay, target: Pose) -> Stroke {
+pub fn Stroke.new(take before: Clay, target: Pose, is_gouge: Bool = false) -> Stroke {
   after = before.pressed(target.edge())
   depths = List.filled_by(before.height(), row => before.radii[row] - after.radii[row])
-  Stroke { before, target, depths }
+  Stroke { before, target, depths, is_gouge }
 }
 
 pub fn Stroke.advance(edit self, seconds: F64) { @seconds += seconds }
