@@ -1,10 +1,11 @@
 import test_tabs { BoundingBox, BrowserTab, css, role, wait }
+import ./player {
+  camera_of, color_at, drag, every_window, figures, fire_after, gouge_red, held_pose, is_clay,
+  is_inside, open_order, open_with_own, open_workshop, press_keys, sixty_windows, title_on_wheel,
+  wheel,
+}
 import ./paint/knob
 import ./paint/pen { tilt }
-import ./player {
-  camera_of, color_at, drag, every_window, figures, fire_after, held_pose, is_clay, is_inside,
-  open_order, open_with_own, open_workshop, press_keys, sixty_windows, wheel,
-}
 import ./rules/book
 import ./rules/clay { to_mm }
 import ./rules/order { Order }
@@ -24,7 +25,7 @@ fn is_in_view(tab: BrowserTab, target: Str, width: Int, height: Int) -> Bool {
 test "the page opens at the first order" {
   set_time_limit(2m)
   tab = open_workshop()
-  expect tab.texts(css(".ticket h2")) == ["Tea cup"]
+  expect title_on_wheel(tab) == "Tea cup"
   expect figures(tab) == ["0", "2", "0%"]
 }
 
@@ -52,7 +53,7 @@ test "a phone that's on its side shows the gouge warning and Press together" {
   set_time_limit(2m)
   tab = open_workshop()
   tab.resize(740, 300)
-  for key in ["s", "left"] { tab.press(key) }
+  press_keys(tab, "s left")
   tab.focus("Press anyway")
   expect is_in_view(tab, css("#advice.alarm"), 740, 300)
 }
@@ -77,7 +78,7 @@ test "the wheel, its warning and the tools fit in the window, whichever way it's
   set_time_limit(5m)
   tab = open_workshop()
   tab.click("Candlestick")
-  for key in ["s", "left"] { tab.press(key) }
+  press_keys(tab, "s left")
   for (width, height) in sixty_windows() { expect_playable(tab, width, height) }
 }
 
@@ -136,7 +137,7 @@ test "on a small phone, the banner leaves the urn's rim, its red mark and the kn
 
   row = urn.blank().pressed(held_pose(tab).edge()).fits().find(:gouged) else panic("it's a gouge")
   mark = color_at(tab, 0.7 - to_mm(urn.outline[row]), F64(row) + 0.5)
-  expect row > 165 and (mark.r, mark.g, mark.b) == (240, 34, 43)
+  expect row > 165 and mark == gouge_red
 }
 
 test "on a small phone that's on its side, the verdict leaves the whole urn in sight" {

@@ -4,16 +4,14 @@ import test_tabs { BrowserTab, css, wait }
 import ./drafter {
   answer, marks_on_board, ribs_on_board, take_copy, take_order, type_marks, wait_for_answer,
 }
-import ./player { figures, open_workshop, own_shelf, press_keys, title_on_wheel }
+import ./player { figures, open_small, open_workshop, own_shelf, press_keys, title_on_wheel }
 
 with test_tabs
 
 const question = "Scrap this drawing?"
 
-// A small wheel is quicker to paint.
 fn open_board() -> BrowserTab {
-  tab = open_workshop()
-  tab.resize(600, 400)
+  tab = open_small()
   tab.click("Draw an order")
   tab
 }
@@ -106,8 +104,7 @@ test "marks count by height however they're listed, and a name of spaces is no n
 
 test "Escape closes only the question about a removal, and a removal leaves the drawing changed" {
   set_time_limit(5m)
-  tab = open_workshop()
-  tab.resize(600, 400)
+  tab = open_small()
   for number in 1..=12 { expect take_copy(tab, "Cup {number}") == "" }
   for step in ["Draw an order", "Name = Mine", "Choose an order to remove"] { do_step(tab, step) }
   (removal, removal_question) = (css(".board button", showing: "Remove Cup 12"), "Remove “Cup 12”?")

@@ -3,8 +3,6 @@ import test_tabs { BrowserTab, becomes_true, css }
 import ./rules/ribs { Rib }
 import ./rules/sketch { Mark }
 
-pub const groove: List<Mark> = [(0, 50), (25, 50), (30, 50), (35, 38), (40, 50), (45, 50), (70, 50)]
-
 pub fn marks_on_board(tab: BrowserTab) -> List<Mark> {
   List.filled_by(tab.count(css("#marks li")), index => {
     (number_in(tab, "Mark {index + 1} height"), number_in(tab, "Mark {index + 1} radius"))

@@ -1,9 +1,9 @@
 import test_tabs { BrowserTab, wait }
-import ./keys
 import ./player {
-  advice, color_at, drag, figures, held_pose, hold_by_mouse, open_order, open_workshop, pixel,
-  point_at, wheel,
+  advice, color_at, drag, figures, gouge_red, gouge_warning, held_pose, hold_by_mouse, open_order,
+  open_workshop, pixel, point_at, press_keys, wheel,
 }
+import ./keys
 import ./rules/book
 import ./rules/pose { Pose }
 
@@ -31,16 +31,15 @@ test "a rib that's forced through is warned of, and gouges if it's pressed anywa
   set_time_limit(2m)
   tab = open_with_fin_on_line()
   drag(tab, Point(60, 42), Point(48, 42))
-  expect advice(tab) == "Gouge! The rib would cut inside the outline."
-  red = color_at(tab, -34, 35)
-  expect (red.r, red.g, red.b) == (240, 34, 43)
+  expect advice(tab) == gouge_warning
+  expect color_at(tab, -34, 35) == gouge_red
 
   tab.click("Press anyway")
   wait(2s)
   expect advice(tab) == "The pot is gouged. Undo, or glaze it as it is."
   expect figures(tab) == ["1", "2", "0%"]
   tab.click("Undo")
-  expect advice(tab) == "Gouge! The rib would cut inside the outline."
+  expect advice(tab) == gouge_warning
 }
 
 test "the knob and the mouse wheel turn the rib" {
@@ -70,7 +69,7 @@ test "a rib that's turned in the middle of a drag goes on resting on the outline
   point_at(tab, Point(60, 42))
   tab.pointer_down()
   point_at(tab, Point(58, 42))
-  for _ in 0..8 { tab.press("a") }
+  press_keys(tab, "a ".repeat(8))
   expect tab.name_of(wheel) == "Fin rib, turned 24°, 42 mm up and 63.5 mm out"
 
   point_at(tab, Point(57.7, 42))

@@ -1,16 +1,10 @@
-import test_tabs { BrowserTab, css, wait }
-import ./player { advice, figures, open_workshop, wheel }
+import test_tabs { css, wait }
+import ./player { advice, figures, gouge_warning, open_workshop, press_keys, wheel }
 import ./rules/book
 import ./rules/pose { Pose }
 import ./rules/pot { Pot }
 
 with test_tabs
-
-fn type_keys(tab: BrowserTab, keys: [(Str, Int)]) {
-  for (key, times) in keys {
-    for _ in 0..times { tab.press(key) }
-  }
-}
 
 test "the cup can be made at par by keys alone, for three stars" {
   set_time_limit(2m)
@@ -19,8 +13,8 @@ test "the cup can be made at par by keys alone, for three stars" {
   // A hint on an earlier blank isn't held against this one.
   tab.press("h")
   tab.click("New blank")
-  type_keys(tab, [("2", 1), ("f", 1), ("d", 2), ("up", 42), ("s", 1), ("p", 2)])
-  type_keys(tab, [("1", 1), ("down", 59), ("a", 58), ("p", 1), ("g", 1)])
+  press_keys(tab, "2 f d d {"up ".repeat(42)} s p p")
+  press_keys(tab, "1 {"down ".repeat(59)} {"a ".repeat(58)} p g")
   wait(5s)
   expect tab.texts(css(".verdict :is(h2, .score)")) == ["A masterwork", "2 presses, and par is 2."]
   expect tab.texts(css("#tally")) == ["3 of 27 stars"]
@@ -53,18 +47,18 @@ test "every order can be made at par by the moves that the keys stand for" {
 test "one step in from the line brings the warning, and one step out clears it" {
   set_time_limit(2m)
   tab = open_workshop()
-  for key in ["3", "s", "left"] { tab.press(key) }
-  expect advice(tab) == "Gouge! The rib would cut inside the outline."
+  press_keys(tab, "3 s left")
+  expect advice(tab) == gouge_warning
   tab.press("right")
   expect advice(tab) == "Press here, and 39% will be on the line."
-  type_keys(tab, [("right", 3)])
+  press_keys(tab, "right right right")
   expect advice(tab) == "This takes clay, but stops short of the line."
 }
 
 test "keys don't glaze a blank, or change a pot that's fired" {
   set_time_limit(2m)
   tab = open_workshop()
-  for key in ["g", "p", "z", "h", "p", "h", "p", "g", "z", "left", "p", "g"] { tab.press(key) }
+  press_keys(tab, "g p z h p h p g z left p g")
   expect figures(tab) == ["2", "2", "100%"]
   expect tab.name_of(wheel) == "The glazed pot"
 }
@@ -73,9 +67,9 @@ test "keys do nothing behind the instructions" {
   set_time_limit(2m)
   tab = open_workshop()
   tab.click("How to play")
-  for key in ["s", "p"] { tab.press(key) }
+  press_keys(tab, "s p")
   tab.click("Back to the wheel")
   expect figures(tab)[0] == "0"
-  for key in ["s", "p"] { tab.press(key) }
+  press_keys(tab, "s p")
   expect figures(tab)[0] == "1"
 }

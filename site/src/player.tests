@@ -15,10 +15,22 @@ import ./rules/shelf { Shelf }
 
 pub const wheel = css("#wheel")
 
+pub const gouge_warning = "Gouge! The rib would cut inside the outline."
+pub const gouge_red = TestColor { r: 240, g: 34, b: 43, a: 255 }
+
 // The page opens at the tea cup.
 pub fn open_workshop() -> BrowserTab {
   tab = open_tab("/")
   tab.set_frame_rate(5)
+  tab
+}
+
+// A small wheel is quicker to paint.
+pub fn make_small(tab: BrowserTab) { tab.resize(600, 400) }
+
+pub fn open_small() -> BrowserTab {
+  tab = open_workshop()
+  make_small(tab)
   tab
 }
 
@@ -43,13 +55,24 @@ pub fn saved_orders(tab: BrowserTab) -> List<Order> {
 
 pub fn title_on_wheel(tab: BrowserTab) -> Text { tab.texts(css(".ticket h2"))[0] }
 
-// The name of each place under "Your own orders", and then their tally.
-pub fn own_shelf(tab: BrowserTab) -> List<Text> {
-  List.filled_by(tab.count(css(".own > *")), index => tab.name_of(own_niche(index)))
-    + tab.texts(css("#own-tally"))
+// The name of each niche in a row, which has its stars if it has a pot.
+fn niche_names(tab: BrowserTab, niche: fn(Int) -> Text, count: Int) -> List<Text> {
+  List.filled_by(count, index => tab.name_of(niche(index)))
 }
 
+fn book_niche(index: Int) -> Text { css(".niches > :nth-child({index + 1})") }
+
 pub fn own_niche(index: Int) -> Text { css(".own > :nth-child({index + 1}) > :first-child") }
+
+// The name of each of the nine that has a pot, and then their tally.
+pub fn book_shelf(tab: BrowserTab) -> List<Text> {
+  niche_names(tab, book_niche, 9).filter(name => name.ends_with("stars")) + tab.texts(css("#tally"))
+}
+
+// The name of each order under "Your own orders", and then their tally.
+pub fn own_shelf(tab: BrowserTab) -> List<Text> {
+  niche_names(tab, own_niche, tab.count(css(".own > *"))) + tab.texts(css("#own-tally"))
+}
 
 pub fn camera_of(tab: BrowserTab) -> Camera {
   title = title_on_wheel(tab)
@@ -128,11 +151,16 @@ pub fn press_keys(tab: BrowserTab, keys: Str) {
   for key in keys.words() { tab.press(key) }
 }
 
-// Presses those keys, glazes the pot whether or not it's finished, and waits for the verdict.
-pub fn fire_after(tab: BrowserTab, keys: Str) {
-  press_keys(tab, keys)
+// Glazes the pot, whether or not it's finished.
+pub fn glaze_anyway(tab: BrowserTab) {
   tab.click("Glaze")
   if tab.is_visible("Glaze it anyway") { tab.click("Glaze it anyway") }
+}
+
+// Presses those keys, glazes the pot, and waits for the verdict.
+pub fn fire_after(tab: BrowserTab, keys: Str) {
+  press_keys(tab, keys)
+  glaze_anyway(tab)
   tab.set_frame_rate(1)
   wait(5s)
   tab.set_frame_rate(5)

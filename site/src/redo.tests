@@ -1,9 +1,9 @@
 // Redoing presses on the page. workshop.tests also compares it with a model, through random keys.
-import test_tabs { BoundingBox, BrowserTab, TestColor, css }
+import test_tabs { BoundingBox, BrowserTab, css }
 import ./drafter { draw, take_copy, take_order }
 import ./player {
-  advice, color_at, figures, fire_after, held_pose, is_inside, open_order, open_workshop,
-  press_keys, saved_piece, wheel,
+  advice, color_at, figures, fire_after, gouge_red, gouge_warning, held_pose, is_inside, open_order,
+  open_workshop, press_keys, saved_piece, wheel,
 }
 import ./rules/book
 
@@ -150,8 +150,6 @@ test "Redo works on an own order, and isn't a hint" {
   expect verdict(tab) == ["A masterwork"]
 }
 
-const gouge_warning = "Gouge! The rib would cut inside the outline."
-
 // The second press lies within the first one's gouge, so it's harmless until that's replaced.
 test "Redo stops short of a gouge, even by a press that needed no warning when it was made" {
   set_time_limit(2m)
@@ -166,7 +164,7 @@ test "Redo stops short of a gouge, even by a press that needed no warning when i
   expect tab.attribute("Redo", "data-tip") == "Gouge! It would cut inside the outline"
   expect score_after(tab, "y") == "1 and 69%" and advice(tab) == gouge_warning
   expect tab.name_of(wheel) == "Fin rib, turned 0°, 41 mm up and 52.9 mm out"
-  expect color_at(tab, -39.4, 31) == TestColor { r: 240, g: 34, b: 43, a: 255 }
+  expect color_at(tab, -39.4, 31) == gouge_red
 
   held = held_pose(tab)
   tab.press("y")

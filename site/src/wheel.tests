@@ -1,6 +1,8 @@
 import random
 import test_tabs { BrowserTab, css, wait }
-import ./player { advice, figures, held_pose, open_order, saved_piece, wheel }
+import ./player {
+  advice, book_shelf, figures, glaze_anyway, held_pose, open_order, press_keys, saved_piece, wheel,
+}
 import ./rules/book
 import ./rules/clay { Radius }
 
@@ -56,8 +58,7 @@ test "the warning, the figures and the saved pot follow a plain model through ra
 
   expect 5 <= warnings <= 55 and undos >= 2
 
-  tab.click("Glaze")
-  if tab.is_visible("Glaze it anyway") { tab.click("Glaze it anyway") }
+  glaze_anyway(tab)
   expect saved_piece(tab, ordered) is some(made) and made.radii.map(it => Int(it)) == radii
 }
 
@@ -132,23 +133,22 @@ test "Undo and Redo follow a plain model through random keys" {
   }
 
   expect seen == Set.of(["replaced", "redone", "used up", "warned", "stopped"])
-  tab.click("Glaze")
-  if tab.is_visible("Glaze it anyway") { tab.click("Glaze it anyway") }
+  glaze_anyway(tab)
   expect saved_piece(tab, ordered) is some(made) and made.radii.map(it => Int(it)) == model.radii()
 }
 
 test "the browser asks before a reload scraps a finished pot that isn't glazed" {
   set_time_limit(2m)
   tab = open_order(book.orders[0])
-  for key in ["h", "p", "h", "p"] { tab.press(key) }
+  press_keys(tab, "h p h p")
   tab.reload()
   expect tab.browser_messages() == ["Leave site?"]
 }
 
-// The presses on the wheel, and what each place on the shelf holds.
+// The presses on the wheel, and the pots on the shelf.
 fn things_made(tab: BrowserTab) -> List<Text> {
   presses: Text = if tab.name_of(wheel) == "The glazed pot" { "0" } else { figures(tab)[0] }
-  [presses] + List.filled_by(9, index => tab.name_of(css(".niches > :nth-child({index + 1})")))
+  [presses] + book_shelf(tab)
 }
 
 test "at each stage of a pot, a reload asks first exactly when it would lose something" {
@@ -156,7 +156,7 @@ test "at each stage of a pot, a reload asks first exactly when it would lose som
   keys = ["h", "p", "z", "p", "h", "p", "g"]
   tab = open_order(book.orders[0])
   tab.set_storage_full(each(false, true))
-  for key in keys[..each(1..=keys.size)] { tab.press(key) }
+  press_keys(tab, keys[..each(1..=keys.size)].join(" "))
 
   before = things_made(tab)
   tab.reload()

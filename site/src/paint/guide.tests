@@ -1,12 +1,13 @@
 import test_tabs { BrowserTab, TestColor, wait }
-import ../player { advice, camera_of, held_pose, open_order, open_workshop, press_keys, wheel }
+import ../player {
+  advice, camera_of, gouge_red, held_pose, open_order, open_workshop, press_keys, wheel,
+}
 import ../rules/book
 import ./camera { Camera }
 
 with test_tabs
 
 const cup = book.orders[0]
-const solid_red = TestColor { r: 240, g: 34, b: 43, a: 255 }
 
 // The wheel as it's painted at one moment. The rib is on the side where x is positive.
 type Picture { tab: BrowserTab, camera: Camera }
@@ -24,7 +25,7 @@ fn Picture.at(self, x: F64, row: Int) -> TestColor {
 fn redness(color: TestColor) -> Int { color.r - color.g }
 
 // Red that's seen through steel is still red, but a good deal lighter.
-fn is_tinted_steel(color: TestColor) -> Bool { redness(color) > 100 and color.g > solid_red.g + 25 }
+fn is_tinted_steel(color: TestColor) -> Bool { redness(color) > 100 and color.g > gouge_red.g + 25 }
 
 // The outline is at 39.1 mm in row 42. The kidney's middle is level with it, and 12.7 mm behind its
 // edge, which rests at 39.1 mm too.
@@ -34,11 +35,11 @@ test "a rib that's deep in the cup shows through the red" {
   press_keys(tab, "s {"left ".repeat(25)}")
   picture = picture_of(tab)
   expect advice(tab).starts_with("Gouge!")
-  expect [-16.0, -26.0, -38.0].all(x => picture.at(x, 42) == solid_red)
+  expect [-16.0, -26.0, -38.0].all(x => picture.at(x, 42) == gouge_red)
 
   // The red beyond the rib's back is solid, which is how that side of its shape shows.
   expect [16.0, 22.0, 31.0].all(x => is_tinted_steel(picture.at(x, 42)))
-  expect picture.at(36, 42) == solid_red
+  expect picture.at(36, 42) == gouge_red
 }
 
 test "on a gouged cup, the red is only the 5 mm that would go next" {
@@ -47,8 +48,8 @@ test "on a gouged cup, the red is only the 5 mm that would go next" {
   press_keys(tab, "s {"left ".repeat(10)} p {"left ".repeat(5)}")
   wait(1s)
   picture = picture_of(tab)
-  expect [-24.5, -26.5, -28.7].all(x => picture.at(x, 42) == solid_red)
-  expect [-23.7, -29.5].all(x => picture.at(x, 42) != solid_red)
+  expect [-24.5, -26.5, -28.7].all(x => picture.at(x, 42) == gouge_red)
+  expect [-23.7, -29.5].all(x => picture.at(x, 42) != gouge_red)
   expect is_tinted_steel(picture.at(26.5, 42))
 
   // What has gone is paler than that on both sides, but redder than what's outside the outline.
@@ -77,10 +78,10 @@ test "in every order, red marks the clay to be gouged and stops at its end, and 
   ends = List.filled_by(clay.height(), row => to_mm(min(clay.radii[row], order.outline[row])))
   var marked_rows = 0
   for row in 1..clay.height() - 1 by 4 {
-    expect picture.at(-0.4 - (ends[row - 1..row + 2].max() else 0.0), row) != solid_red
+    expect picture.at(-0.4 - (ends[row - 1..row + 2].max() else 0.0), row) != gouge_red
     start = to_mm(edge.reach(row) else continue)
     if ends[row] - start < 4.0 { continue }
-    expect picture.at(-(start + ends[row]) / 2.0, row) == solid_red
+    expect picture.at(-(start + ends[row]) / 2.0, row) == gouge_red
 
     // A rib's tips are too thin to have steel 2 mm behind the edge.
     if not (2 <= row - edge.bottom < edge.distances.size - 2) { continue }
@@ -105,6 +106,6 @@ test "a gouge of a tenth of a millimeter has a solid mark that's 1.3 mm wide, on
     across = List.filled_by(41, tenth => side * to_mm(cup.outline[row] - 20 + tenth))
 
     // A blurred pixel is lost at each side of the mark.
-    expect across.count(x => picture.at(x, row) == solid_red) >= 11
+    expect across.count(x => picture.at(x, row) == gouge_red) >= 11
   }
 }

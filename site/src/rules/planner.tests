@@ -3,6 +3,7 @@ import ./book
 import ./drawing { Drawing }
 import ./order { Order }
 import ./pot { Pot }
+import ./samples { beads, groove }
 import ./search
 import ./sketch { Mark, outline_through }
 
@@ -23,9 +24,6 @@ fn checked_par(marks: [Mark], ribs: [Rib; 3]) -> Int {
   expect order.can_be_made() and pot.matches_order() and pot.presses == order.par()
   order.par()
 }
-
-const groove: List<Mark> = [(0, 50), (25, 50), (30, 50), (35, 38), (40, 50), (45, 50), (70, 50)]
-const beads: List<Mark> = List.filled_by(12, index => (15 * index, 30 - 10 * (index % 2)))
 
 test "known drawings get their pars" {
   set_time_limit(2m)

@@ -1,8 +1,8 @@
 import json
 import test_tabs { BrowserTab, TestColor, css, wait }
 import ../player {
-  fate, figures, fire_after, goes_on_shelf, keeps_better, open_order, open_workshop, press_keys,
-  saved_piece,
+  book_shelf, fate, figures, fire_after, goes_on_shelf, keeps_better, open_order, open_workshop,
+  press_keys, saved_piece, title_on_wheel,
 }
 import ../rules/piece { Piece }
 import ../rules/shelf { Shelf }
@@ -35,7 +35,7 @@ test "a fired pot goes on the shelf in its glaze, and is there after a reload" {
   tab.reload()
   expect color_of_cup(tab).r > 2 * color_of_cup(tab).g
   expect tab.is_visible("Tea cup, 2 of 3 stars")
-  expect tab.texts(css(".ticket h2")) == ["Noodle bowl"]
+  expect title_on_wheel(tab) == "Noodle bowl"
 }
 
 test "the shelf shows the lump that was left on a pot, until a better one is made" {
@@ -90,14 +90,6 @@ test "every order can be made at par on the page" {
 
 const notice = "Some saved pots couldn't be read."
 
-// The name of each place on the shelf that has a pot, and then the tally.
-fn shown(tab: BrowserTab) -> List<Text> {
-  List
-      .filled_by(9, index => tab.name_of(css(".niches > :nth-child({index + 1})")))
-      .filter(name => name.ends_with("stars"))
-    + tab.texts(css("#tally"))
-}
-
 fn saved_text(tab: BrowserTab) -> Text { tab.stored(:local, "shelf") else panic("none is saved") }
 
 test "a pot whose glaze is unknown is set aside, and the others stay on the shelf" {
@@ -109,16 +101,16 @@ test "a pot whose glaze is unknown is set aside, and the others stay on the shel
   damaged = saved_text(tab).replace("tenmoku", "shino")
   tab.store(:local, "shelf", damaged)
   tab.reload()
-  expect shown(tab) == ["Tea cup, 2 of 3 stars", "2 of 27 stars"]
+  expect book_shelf(tab) == ["Tea cup, 2 of 3 stars", "2 of 27 stars"]
   expect tab.texts(css(".cabinet p")) == [notice]
-  expect tab.texts(css(".ticket h2")) == ["Noodle bowl"]
+  expect title_on_wheel(tab) == "Noodle bowl"
 
   tab.click("Honey jar")
   press_keys(tab, "h p h p h p")
   expect tab.is_visible(notice)
   tab.click("Glaze")
   tab.reload()
-  expect shown(tab) == ["Tea cup, 2 of 3 stars", "Honey jar, 2 of 3 stars", "4 of 27 stars"]
+  expect book_shelf(tab) == ["Tea cup, 2 of 3 stars", "Honey jar, 2 of 3 stars", "4 of 27 stars"]
   expect tab.stored(:local, "shelf.unread") == damaged
 }
 
@@ -128,11 +120,12 @@ test "text that isn't a shelf gets the notice, and an empty or a sound shelf doe
   expect not tab.is_visible(notice)
   tab.store(:local, "shelf", "not a shelf")
   tab.reload()
-  expect shown(tab) == ["0 of 27 stars"] and tab.is_visible(notice)
+  expect book_shelf(tab) == ["0 of 27 stars"] and tab.is_visible(notice)
 
   make_with_hints(tab)
   tab.reload()
-  expect shown(tab) == ["Tea cup, 2 of 3 stars", "2 of 27 stars"] and not tab.is_visible(notice)
+  expect book_shelf(tab) == ["Tea cup, 2 of 3 stars", "2 of 27 stars"]
+    and not tab.is_visible(notice)
   expect tab.stored(:local, "shelf.unread") == "not a shelf"
 }
 
@@ -142,8 +135,8 @@ test "a second text that can't be read is set aside next to the first" {
   for text in ["first", "second"] {
     tab.store(:local, "shelf", text)
     tab.reload()
-    expect tab.texts(css(".ticket h2")) == ["Tea cup"]
-    expect shown(tab) == ["0 of 27 stars"] and tab.is_visible(notice)
+    expect title_on_wheel(tab) == "Tea cup"
+    expect book_shelf(tab) == ["0 of 27 stars"] and tab.is_visible(notice)
     press_keys(tab, "h p h p g")
   }
 
@@ -192,11 +185,11 @@ test "whichever pot is damaged, and however, every other one is shown and outlas
   tab = open_workshop()
   tab.store(:local, "shelf", text, is_heard: is_heard)
   if is_heard {
-    expect shown(tab) == names + ["7 of 27 stars"] and tab.is_visible(notice)
+    expect book_shelf(tab) == names + ["7 of 27 stars"] and tab.is_visible(notice)
   }
 
   press_keys(tab, "h p h p g")
-  expect shown(tab) == ["Tea cup, 2 of 3 stars"] + names + ["9 of 27 stars"]
+  expect book_shelf(tab) == ["Tea cup, 2 of 3 stars"] + names + ["9 of 27 stars"]
   kept = json.decode<Shelf>(saved_text(tab))
   expect others.all(order => kept.piece_for(order) == sound_piece(order))
   expect tab.stored(:local, "shelf.unread") == text
@@ -280,5 +273,5 @@ test "a cup that took more presses isn't kept, a masterwork is, and the verdict 
   press_keys(tab, "f {"a ".repeat(56)} {"down ".repeat(17)} s p")
   fire_after(tab, "2 {"d ".repeat(58)} {"up ".repeat(59)} s p")
   expect tab.texts(css(".verdict h2")) == ["A masterwork"] and fate(tab) == goes_on_shelf
-  expect shown(tab) == ["Tea cup, 3 of 3 stars", "3 of 27 stars"]
+  expect book_shelf(tab) == ["Tea cup, 3 of 3 stars", "3 of 27 stars"]
 }

@@ -1,24 +1,18 @@
 import test_tabs { BrowserTab, css, wait }
 import ../drafter {
-  answer, choose_ribs, draw, groove, marks_on_board, ribs_on_board, take_copy, take_order,
-  type_marks, wait_for_answer,
+  answer, choose_ribs, draw, marks_on_board, ribs_on_board, take_copy, take_order, type_marks,
+  wait_for_answer,
 }
 import ../player {
-  figures, fire_after, held_pose, open_with_own, open_workshop, own_niche, own_shelf, press_keys,
-  saved_orders, saved_piece, title_on_wheel, wheel,
+  figures, fire_after, held_pose, make_small, open_small, open_with_own, open_workshop, own_niche,
+  own_shelf, press_keys, saved_orders, saved_piece, title_on_wheel, wheel,
 }
 import ../rules/book
 import ../rules/own_order { twin }
+import ../rules/samples { beads, groove }
 import ../rules/sketch { Mark }
 
 with test_tabs
-
-// A small wheel is quicker to paint.
-fn open_small() -> BrowserTab {
-  tab = open_workshop()
-  tab.resize(600, 400)
-  tab
-}
 
 test "a twin of the tea cup is taken, made and kept, and drawing from it makes another" {
   set_time_limit(3m)
@@ -131,7 +125,6 @@ test "marks can be added up to 14, and deleted down to 2" {
 
 test "tall orders that take many presses are accepted, and hints finish them at par" {
   set_time_limit(3m)
-  beads: List<Mark> = List.filled_by(12, index => (15 * index, 30 - 10 * (index % 2)))
   tube: List<Mark> = [(0, 35), (175, 35)]
   (marks, most) = each((beads, 11), (tube, 6))
   tab = open_small()
@@ -223,7 +216,7 @@ const no_room = "Remove one of your orders first."
 test "a thirteenth order waits on the board until another is removed, and then stands last" {
   set_time_limit(3m)
   tab = open_with_own([twin("Later")] + List.filled_by(10, index => twin("{index + 2}")))
-  tab.resize(600, 400)
+  make_small(tab)
   expect take_copy(tab, "12") == ""
   saved = tab.stored(:local, "shelf")
   expect take_copy(tab, "13") == no_room and tab.stored(:local, "shelf") == saved
@@ -240,7 +233,7 @@ test "two tabs that take orders at once keep both, unless there's only room for 
   set_time_limit(3m)
   count = each(0, 11)
   (first, second) = (open_with_own(List.filled_by(count, index => twin("{index}"))), open_small())
-  first.resize(600, 400)
+  make_small(first)
   for (tab, name) in [(first, "Left"), (second, "Right")] {
     tab.click("Draw an order")
     tab.type("Name", name)

@@ -2,10 +2,12 @@
 import test_tabs { BrowserTab, css }
 import ../drafter { take_copy }
 import ../player {
-  advice, fate, figures, fire_after, goes_on_shelf, keeps_better, open_with_own, open_workshop,
-  own_shelf, press_keys, saved_orders, saved_piece, title_on_wheel,
+  advice, fate, figures, fire_after, goes_on_shelf, gouge_warning, keeps_better, make_small,
+  open_small, open_with_own, open_workshop, own_shelf, press_keys, saved_orders, saved_piece,
+  title_on_wheel,
 }
 import ../rules/own_order { planned, twin }
+import ../rules/samples { groove }
 
 with test_tabs
 
@@ -26,7 +28,7 @@ test "an own order is warned of, judged and shelved as the nine are, with its ow
 
   for step in ["Try again", "Fin"] { tab.click(step) }
   press_keys(tab, "s left")
-  expect advice(tab) == "Gouge! The rib would cut inside the outline."
+  expect advice(tab) == gouge_warning
   fire_after(tab, "p")
   expect fate(tab) == keeps_better
   tab.reload()
@@ -90,8 +92,8 @@ const not_on_shelf = "This one isn't on your shelf."
 test "a pot whose order another tab removed is never shelved, and doesn't bring it back" {
   set_time_limit(3m)
   (onward, next) = each(("Try again", "Tea cup"), ("Next order", "Right"))
-  (first, second) = (open_with_own([twin("Left"), twin("Right")]), open_workshop())
-  for tab in [first, second] { tab.resize(600, 400) }  // Two large wheels are slow to paint.
+  (first, second) = (open_with_own([twin("Left"), twin("Right")]), open_small())
+  make_small(first)
   first.click("Left")
   press_keys(first, "h p")
   remove(second, "Left")
@@ -118,8 +120,8 @@ test "nor is it shelved by a tab that slept through the removal" {
 
 test "a removal in another tab replaces an untouched blank, and corrects an open verdict" {
   set_time_limit(3m)
-  (first, second) = (open_with_own([twin("Left"), twin("Right")]), open_workshop())
-  for tab in [first, second] { tab.resize(600, 400) }
+  (first, second) = (open_with_own([twin("Left"), twin("Right")]), open_small())
+  make_small(first)
   first.click("Right")
   remove(second, "Right")
   expect title_on_wheel(first) == "Tea cup"
@@ -133,13 +135,7 @@ test "a removal in another tab replaces an untouched blank, and corrects an open
 
 test "a saved order that can't be made is set aside, and the rest stay" {
   set_time_limit(3m)
-  groove = planned(
-    "Groove",
-    [(0, 50), (25, 50), (30, 50), (35, 38), (40, 50), (45, 50), (70, 50)],
-    [:kidney, :wave, :comma],
-  )
-
-  tab = open_with_own([twin("Twin"), groove])
+  tab = open_with_own([twin("Twin"), planned("Groove", groove, [:kidney, :wave, :comma])])
   press_keys(tab, "h p h p g")
   tab.click("Twin")
   press_keys(tab, "h p h p g")

@@ -1,7 +1,8 @@
 import test_tabs { BoundingBox, BrowserTab, TestColor, css, wait }
-import ../drafter { draw, groove, marks_on_board, take_order, type_marks }
-import ../player { every_window, is_inside, open_workshop }
+import ../drafter { draw, marks_on_board, take_order, type_marks }
+import ../player { every_window, gouge_red, is_inside, open_workshop }
 import ../rules/point { Point }
+import ../rules/samples { groove }
 
 with test_tabs
 
@@ -22,7 +23,7 @@ fn color_at(tab: BrowserTab, x: F64, y: F64) -> TestColor {
 // Celadon is green, and the paper is cream.
 fn is_pot(color: TestColor) -> Bool { color.g > color.r + 8 }
 
-fn is_red(color: TestColor) -> Bool { (color.r, color.g, color.b) == (240, 34, 43) }
+fn is_red(color: TestColor) -> Bool { color == gouge_red }
 
 test "the pot is redrawn as its numbers are typed, with a smooth curve" {
   set_time_limit(2m)

@@ -1,6 +1,9 @@
 import codec
 import test_tabs { BrowserTab, TestColor, css, role, wait }
-import ../player { advice, color_at, drag, figures, held_pose, open_workshop, press_keys, wheel }
+import ../player {
+  advice, color_at, drag, figures, gouge_red, gouge_warning, held_pose, open_small, open_workshop,
+  press_keys, wheel,
+}
 import ../rules/point { Point }
 
 with test_tabs
@@ -28,31 +31,25 @@ test "the banner's rule gives it pale letters on a solid red ground" {
 
 test "the first rib, one step inside the line, brings up the banner" {
   set_time_limit(2m)
-  tab = open_after(["s", "left"])
-  expect tab.texts(css("#advice.alarm")) == ["Gouge! The rib would cut inside the outline."]
+  tab = open_workshop()
+  press_keys(tab, "s left")
+  expect tab.texts(css("#advice.alarm")) == [gouge_warning]
 }
-
-const gouge_red = TestColor { r: 240, g: 34, b: 43, a: 255 }
 
 // Says whether the banner, the Press button and the mark on the cup's belly each warn of a gouge.
 fn warnings(tab: BrowserTab, mark_at: F64 = -39.4) -> [Bool; 3] {
   [
-    tab.texts(css("#advice.alarm")) == ["Gouge! The rib would cut inside the outline."],
+    tab.texts(css("#advice.alarm")) == [gouge_warning],
     tab.texts(css("button.gouging")) == ["Press anyway"],
     color_at(tab, mark_at, 31) == gouge_red,
   ]
 }
 
-fn open_after(keys: [Str]) -> BrowserTab {
-  tab = open_workshop()
-  for key in keys { tab.press(key) }
-  tab
-}
-
 test "the whole warning is in view for as long as the danger lasts, on a phone or a laptop" {
   set_time_limit(2m)
   (width, height) = each((360, 700), (1280, 800))
-  tab = open_after(["3", "s"])
+  tab = open_workshop()
+  press_keys(tab, "3 s")
   tab.resize(width, height)
   expect warnings(tab) == [false; 3]
   tab.press("left")
@@ -74,7 +71,8 @@ test "the whole warning is in view for as long as the danger lasts, on a phone o
 
 test "the advice is hidden only while a cut plays" {
   set_time_limit(2m)
-  tab = open_after(["3", "s", "p"])
+  tab = open_workshop()
+  press_keys(tab, "3 s p")
   wait(1s)
   expect advice(tab) == ""
   wait(1s)
@@ -83,7 +81,8 @@ test "the advice is hidden only while a cut plays" {
 
 test "a rib that's pushed or dragged into a gouge while a cut plays is warned of at once" {
   set_time_limit(2m)
-  tab = open_after(["3", "s", "p"])
+  tab = open_workshop()
+  press_keys(tab, "3 s p")
   expect advice(tab) == ""
   if each(true, false) { tab.press("left") } else { drag(tab, Point(60, 42), Point(48, 42)) }
   expect warnings(tab) == [true; 3]
@@ -91,7 +90,8 @@ test "a rib that's pushed or dragged into a gouge while a cut plays is warned of
 
 test "undoing a gouge while it's being cut brings the warning back at once" {
   set_time_limit(2m)
-  tab = open_after(["3", "s", "left", "p"])
+  tab = open_workshop()
+  press_keys(tab, "3 s left p")
   expect warnings(tab) == [false; 3]
   tab.press("z")
   expect warnings(tab) == [true; 3]
@@ -99,19 +99,21 @@ test "undoing a gouge while it's being cut brings the warning back at once" {
 
 test "a pot that's already gouged is warned of a deeper gouge" {
   set_time_limit(2m)
-  expect warnings(open_after(["3", "s", "left", "p", "left"]), mark_at: -38.4) == [true; 3]
+  tab = open_workshop()
+  press_keys(tab, "3 s left p left")
+  expect warnings(tab, mark_at: -38.4) == [true; 3]
 }
 
 test "a rib that rests on a finished part of the line isn't said to stop short of it" {
   set_time_limit(2m)
-  tab = open_after(["3", "s", "p", "f"])
+  tab = open_workshop()
+  press_keys(tab, "3 s p f")
   expect advice(tab) == "This takes clay, but meets the line only where it's green."
 }
 
 test "a rib that's against the core, above a narrow rim, isn't said to stop short" {
   set_time_limit(3m)
-  tab = open_workshop()
-  tab.resize(600, 400)  // A small wheel is quicker to paint.
+  tab = open_small()
   tab.click("Plum vase")
   press_keys(tab, "{"up ".repeat(105)} d d d d d s")
   expect (held_pose(tab).rib, held_pose(tab).row, held_pose(tab).distance) == (:fin, 175, 251)

@@ -1,6 +1,6 @@
 import test_tabs { css, role, wait }
 import ../player {
-  color_at, drag, fate, figures, fire_after, goes_on_shelf, hold_by_mouse, keeps_better,
+  color_at, drag, fate, figures, fire_after, goes_on_shelf, hold_by_mouse, keeps_better, open_small,
   open_workshop, press_keys, saved_piece, title_on_wheel, wheel,
 }
 import ../rules/book
@@ -26,14 +26,14 @@ test "a finished pot is fired and judged, and the next order follows" {
 
   expect tab.is_focused("Next order")
   tab.click("Next order")
-  expect tab.texts(css(".ticket h2")) == ["Noodle bowl"]
+  expect title_on_wheel(tab) == "Noodle bowl"
   expect figures(tab) == ["0", "3", "0%"]
 }
 
 test "Enter chooses the glaze that was tabbed to, even if the kiln has cooled since" {
   set_time_limit(2m)
   tab = open_workshop()
-  for key in ["h", "p", "h", "p", "g"] { tab.press(key) }
+  press_keys(tab, "h p h p g")
   tab.focus("Cobalt")
   wait(5s)
   tab.press("enter")
@@ -46,7 +46,7 @@ test "a firing never scrolls the page, and gives Next order the focus unless the
   tab = open_workshop()
   tab.resize(320, 480)
   tab.focus("Turn sound off")
-  for key in ["h", "p", "h", "p", "g"] { tab.press(key) }
+  press_keys(tab, "h p h p g")
   if control != "" { tab.focus(control) }
 
   before = tab.bounding_box(wheel)
@@ -73,7 +73,7 @@ test "a hint costs the third star, whatever is done to that blank afterward" {
 test "undoing all the way back to the blank doesn't forgive a hint" {
   set_time_limit(3m)
   tab = open_workshop()
-  for key in ["h", "p", "z", "z", "p"] { tab.press(key) }
+  press_keys(tab, "h p z z p")
   hold_by_mouse(tab, book.orders[0].recipe[1])
   for step in ["Press", "Glaze"] { tab.click(step) }
   expect figures(tab) == ["2", "2", "100%"] and tab.is_visible("Tea cup, 2 of 3 stars")
@@ -158,8 +158,7 @@ const tries: List<Text> = ["s left p", "h p", "s p h p h p", "h p h p"]
 test "with a verdict open in two tabs, each tells the truth, and only the kept pot is reglazed" {
   set_time_limit(3m)
   (earlier, later) = each((0, 1), (1, 0), (1, 1), (1, 2), (2, 1), (3, 2), (3, 3))
-  (first, second) = (open_workshop(), open_workshop())
-  for tab in [first, second] { tab.resize(600, 400) }  // Two large wheels are slow to paint.
+  (first, second) = (open_small(), open_small())
   fire_after(first, tries[earlier])
   first.click("Honey")
   expect fate(first) == goes_on_shelf
