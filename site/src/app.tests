@@ -1,8 +1,8 @@
 import test_tabs { BoundingBox, BrowserTab, css, role, wait }
+import ./canvases { gouge_red, is_clay, knob_middle, niche_color, wheel_color, wheel_picture }
 import ./player {
-  camera_of, color_at, drag, every_window, figures, fire_after, gouge_red, held_pose, is_clay,
-  is_inside, open_order, open_with_own, open_workshop, press_keys, sixty_windows, title_on_wheel,
-  wheel,
+  every_window, figures, fire_after, held_pose, is_inside, open_order, open_with_own, open_workshop,
+  press_keys, sixty_windows, title_on_wheel, wheel_canvas,
 }
 import ./paint/knob
 import ./paint/pen { tilt }
@@ -33,8 +33,8 @@ test "the page opens at the first order" {
 test "the blank is drawn, and is shaded outside the outline" {
   set_time_limit(2m)
   tab = open_workshop()
-  expect is_clay(color_at(tab, -47, 43)) and not is_clay(color_at(tab, -52, 43))
-  expect color_at(tab, -41, 43).r < color_at(tab, -37, 43).r - 30
+  expect is_clay(wheel_color(tab, -47, 43)) and not is_clay(wheel_color(tab, -52, 43))
+  expect wheel_color(tab, -41, 43).r < wheel_color(tab, -37, 43).r - 30
 }
 
 test "the wheel and Press are in view together, on a phone or a small laptop" {
@@ -45,7 +45,7 @@ test "the wheel and Press are in view together, on a phone or a small laptop" {
   tab.click("Prize urn")
   wait(400ms)
   press = tab.bounding_box("Press")
-  expect tab.bounding_box(wheel).y >= 0.0 and press.y + press.height <= F64(height)
+  expect tab.bounding_box(wheel_canvas).y >= 0.0 and press.y + press.height <= F64(height)
   expect not tab.overflows_horizontally(css("html"))
 }
 
@@ -61,7 +61,7 @@ test "a phone that's on its side shows the gouge warning and Press together" {
 fn expect_playable(tab: BrowserTab, width: Int, height: Int) {
   tab.resize(width, height)
   tab.focus(role(:button, "How to play"))  // This scrolls to the top.
-  (stage, tools) = (tab.bounding_box(wheel), tab.bounding_box(css(".tools")))
+  (stage, tools) = (tab.bounding_box(wheel_canvas), tab.bounding_box(css(".tools")))
   expect max(stage.y + stage.height, tools.y + tools.height) - stage.y <= F64(height)
   expect not stage.overlaps(tools) and not tab.overflows_horizontally(css("html"))
 
@@ -70,7 +70,7 @@ fn expect_playable(tab: BrowserTab, width: Int, height: Int) {
 
   // The banner lets the pointer through to the wheel, so this fails if anything else is there.
   banner = tab.bounding_box(css("#advice.alarm"))
-  tab.point_at(wheel, banner.x - stage.x + banner.width / 2.0, banner.y - stage.y + 10.0)
+  tab.point_at(wheel_canvas, banner.x - stage.x + banner.width / 2.0, banner.y - stage.y + 10.0)
   expect is_in_view(tab, css("#advice.alarm"), width, height)
 }
 
@@ -84,7 +84,7 @@ test "the wheel, its warning and the tools fit in the window, whichever way it's
 
 // Where a rectangle of the wheel's picture is in the window.
 fn box_in_window(tab: BrowserTab, top_left: Point, bottom_right: Point) -> BoundingBox {
-  (camera, stage) = (camera_of(tab), tab.bounding_box(wheel))
+  (camera, stage) = (wheel_picture(tab).camera, tab.bounding_box(wheel_canvas))
   (from, to) = (camera.to_pixel(top_left), camera.to_pixel(bottom_right))
   BoundingBox {
     x: stage.x + from.x,
@@ -103,24 +103,20 @@ fn pot_box(tab: BrowserTab, order: Order) -> BoundingBox {
   box_in_window(tab, Point(-widest, top), Point(widest, -tilt * widest))
 }
 
-fn knob_middle(tab: BrowserTab) -> Point {
-  knob.place(held_pose(tab), knob.resting_bearing, camera_of(tab))
-}
-
 fn knob_box(tab: BrowserTab) -> BoundingBox {
   (middle, corner) = (knob_middle(tab), Point(knob.radius, -knob.radius))
   box_in_window(tab, middle.minus(corner), middle.plus(corner))
 }
 
 fn expect_apart_on_stage(tab: BrowserTab, words: Str, things: [BoundingBox]) {
-  (cover, stage) = (tab.bounding_box(words), tab.bounding_box(wheel))
+  (cover, stage) = (tab.bounding_box(words), tab.bounding_box(wheel_canvas))
   expect is_inside(cover, stage)
   for thing in things { expect is_inside(thing, stage) and not thing.overlaps(cover) }
 }
 
 fn is_knob_painted(tab: BrowserTab) -> Bool {
   middle = knob_middle(tab)
-  color = color_at(tab, middle.x, middle.y)
+  color = wheel_color(tab, middle.x, middle.y)
   (color.r, color.g, color.b) == (244, 234, 214)
 }
 
@@ -132,11 +128,11 @@ test "on a small phone, the banner leaves the urn's rim, its red mark and the kn
   tab.resize(320, 568)
   press_keys(tab, "{"up ".repeat(90)} s left")
   tab.resize(320, 568, pixel_ratio: 2.0)  // The mark is read on a phone's finer screen.
-  expect is_in_view(tab, wheel, 320, 568) and is_knob_painted(tab)
+  expect is_in_view(tab, wheel_canvas, 320, 568) and is_knob_painted(tab)
   expect_apart_on_stage(tab, css("#advice.alarm"), [pot_box(tab, urn), knob_box(tab)])
 
   row = urn.blank().pressed(held_pose(tab).edge()).fits().find(:gouged) else panic("it's a gouge")
-  mark = color_at(tab, 0.7 - to_mm(urn.outline[row]), F64(row) + 0.5)
+  mark = wheel_color(tab, 0.7 - to_mm(urn.outline[row]), F64(row) + 0.5)
   expect row > 165 and mark == gouge_red
 }
 
@@ -145,7 +141,7 @@ test "on a small phone that's on its side, the verdict leaves the whole urn in s
   tab = open_order(urn)
   tab.resize(568, 320)
   fire_after(tab, "h p ".repeat(6))
-  expect is_in_view(tab, wheel, 568, 320)
+  expect is_in_view(tab, wheel_canvas, 568, 320)
   expect_apart_on_stage(tab, css(".verdict"), [pot_box(tab, urn)])
 }
 
@@ -155,7 +151,7 @@ test "in every window and order, the banner covers neither the pot nor the knob"
   pick = each(0..book.orders.size)
   order = book.orders[pick]
   tab = open_order(order)
-  drag(tab, held_pose(tab).middle(), Point(10, F64(order.outline.size)))
+  wheel_picture(tab).drag(held_pose(tab).middle(), Point(10, F64(order.outline.size)))
   tab.press("left")  // At a narrow neck, the drag stops on the outline.
   for index, (width, height) in every_window() {
     tab.resize(width, height)
@@ -169,10 +165,10 @@ test "the pot holds still, however many lines the advice takes" {
   (width, height) = each((568, 320), (667, 375), (320, 568), (932, 545))
   tab = open_workshop()
   tab.resize(width, height)
-  before = camera_of(tab)
+  before = wheel_picture(tab).camera
   for keys in ["3 s", "left", "right p f", "left p", "z z h p h p"] {
     press_keys(tab, keys)
-    expect camera_of(tab) == before
+    expect wheel_picture(tab).camera == before
   }
 }
 
@@ -185,8 +181,8 @@ fn expect_verdict_off_pot(tab: BrowserTab, order: Order, pick: Int) {
     expect max(pot.width, pot.height) >= 90.0 and not tab.overflows_horizontally(css(".verdict"))
     if index % book.orders.size == pick {
       side = to_mm(order.outline[10])
-      expect is_clay(color_at(tab, side - 4.0, 10))
-        and not is_clay(color_at(tab, pot_reach(order) + 2.0, 10))
+      expect is_clay(wheel_color(tab, side - 4.0, 10))
+        and not is_clay(wheel_color(tab, pot_reach(order) + 2.0, 10))
     }
   }
 }
@@ -224,7 +220,7 @@ test "in every window, the banner and the verdict stay off the extremes of the p
   pick = each(0..4)
   (tab, order) = open_extreme(pick)
   windows = if pick < 2 { every_window() } else { [(320, 568), (568, 320)] }
-  drag(tab, held_pose(tab).middle(), Point(10, F64(order.outline.size)))
+  wheel_picture(tab).drag(held_pose(tab).middle(), Point(10, F64(order.outline.size)))
   tab.press("left")
   for (width, height) in windows {
     tab.resize(width, height)
@@ -241,9 +237,7 @@ test "in every window, the banner and the verdict stay off the extremes of the p
 
 // Returns how opaque the shelf's picture is at its top, at its bottom, and just above the foot.
 fn miniature_opacities(tab: BrowserTab) -> List<Int> {
-  canvas = css(".own canvas")
-  box = tab.bounding_box(canvas)
-  [0.001, 0.999, 0.9].map(share => tab.color_at(canvas, box.width / 2.0, box.height * share).a)
+  [0.001, 0.999, 0.9].map(down => niche_color(tab, css(".own canvas"), 0.5, down).a)
 }
 
 test "on a small phone, the smallest and the largest pots are whole on the wheel and the shelf" {
@@ -256,7 +250,7 @@ test "on a small phone, the smallest and the largest pots are whole on the wheel
   expect miniature_opacities(tab)[..2] == [0, 0]
   press_keys(tab, "s left")
   expect_playable(tab, width, height)
-  expect is_in_view(tab, wheel, width, height)
+  expect is_in_view(tab, wheel_canvas, width, height)
 
   fire_after(tab, "h p ".repeat(order.par()))
   expect miniature_opacities(tab) == [0, 0, 255] and not tab.overflows_horizontally(css("html"))

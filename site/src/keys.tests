@@ -1,5 +1,5 @@
 import test_tabs { css, wait }
-import ./player { advice, figures, gouge_warning, open_workshop, press_keys, wheel }
+import ./player { advice, figures, gouge_warning, open_workshop, press_keys, wheel_canvas }
 import ./rules/book
 import ./rules/pose { Pose }
 import ./rules/pot { Pot }
@@ -60,7 +60,7 @@ test "keys don't glaze a blank, or change a pot that's fired" {
   tab = open_workshop()
   press_keys(tab, "g p z h p h p g z left p g")
   expect figures(tab) == ["2", "2", "100%"]
-  expect tab.name_of(wheel) == "The glazed pot"
+  expect tab.name_of(wheel_canvas) == "The glazed pot"
 }
 
 test "keys do nothing behind the instructions" {

@@ -1,22 +1,18 @@
-// What the page tests share. Places on the wheel are in millimeters from the middle of the foot.
+// How the page tests play the game, and read the page. canvases.tests reads its pictures.
 import json
-import test_tabs { BoundingBox, BrowserTab, TestColor, css, open_tab, wait }
-import ./paint/camera { Camera, Cover }
-import ./paint/knob
-import ./rules/book
+import test_tabs { BoundingBox, BrowserTab, css, open_tab, wait }
 import ./rules/clay { to_tenths }
 import ./rules/order { Order }
 import ./rules/own_order { OwnOrder }
 import ./rules/piece { Piece }
-import ./rules/point { Point }
 import ./rules/pose { Pose }
 import ./rules/ribs { Rib }
 import ./rules/shelf { Shelf }
 
-pub const wheel = css("#wheel")
+pub const wheel_canvas = css("#wheel")
+pub const sheet_canvas = css("#sheet")
 
 pub const gouge_warning = "Gouge! The rib would cut inside the outline."
-pub const gouge_red = TestColor { r: 240, g: 34, b: 43, a: 255 }
 
 // The page opens at the tea cup.
 pub fn open_workshop() -> BrowserTab {
@@ -74,21 +70,9 @@ pub fn own_shelf(tab: BrowserTab) -> List<Text> {
   niche_names(tab, own_niche, tab.count(css(".own > *"))) + tab.texts(css("#own-tally"))
 }
 
-pub fn camera_of(tab: BrowserTab) -> Camera {
-  title = title_on_wheel(tab)
-  order = book.orders.first_where(it => it.title == title)
-    else saved_orders(tab).first_where(it => it.title == title)
-    else panic("there's no such order")
-  (box, clearing) = (tab.bounding_box(wheel), tab.bounding_box(css("#clearing")))
-  cover = Cover { top: 1.0 - clearing.height / box.height, right: 1.0 - clearing.width / box.width }
-  Camera(box.width, box.height, order.blank(), cover: cover)
-}
-
-pub fn pixel(tab: BrowserTab, x: F64, y: F64) -> Point { camera_of(tab).to_pixel(Point(x, y)) }
-
 // Reads a label such as "Fin rib, flipped and turned 6°, 42 mm up and 53.9 mm out".
 pub fn held_pose(tab: BrowserTab) -> Pose {
-  label = tab.name_of(wheel).replace("°,", "")
+  label = tab.name_of(wheel_canvas).replace("°,", "")
   numbers = label.words().list().filter_map(word => word.to_float())
   Pose {
     rib: Rib.all.first_where(rib => label.starts_with(rib.label)) else panic("no rib is held"),
@@ -99,15 +83,6 @@ pub fn held_pose(tab: BrowserTab) -> Pose {
   }
 }
 
-pub fn color_at(tab: BrowserTab, x: F64, y: F64) -> TestColor {
-  wait(400ms)
-  at = pixel(tab, x, y)
-  tab.color_at(wheel, at.x, at.y)
-}
-
-// The wall is a bluish green, and clay is reddish however it's shaded.
-pub fn is_clay(color: TestColor) -> Bool { color.r > color.g + 10 }
-
 // Returns the presses, the par and the progress.
 pub fn figures(tab: BrowserTab) -> List<Text> { tab.texts(css(".ticket dd")) }
 
@@ -116,34 +91,6 @@ pub fn advice(tab: BrowserTab) -> Text { tab.texts(css("#advice")).join("") }
 
 pub fn click_times(tab: BrowserTab, target: Str, times: Int) {
   for _ in 0..times { tab.click(target) }
-}
-
-pub fn point_at(tab: BrowserTab, place: Point) {
-  at = pixel(tab, place.x, place.y)
-  tab.point_at(wheel, at.x, at.y)
-}
-
-pub fn drag(tab: BrowserTab, from: Point, to: Point) {
-  point_at(tab, from)
-  tab.pointer_down()
-  point_at(tab, to)
-  tab.pointer_up()
-}
-
-fn turn_by_knob(tab: BrowserTab, notch: Int) {
-  held = held_pose(tab)
-  start = knob.place(held, knob.resting_bearing, camera_of(tab))
-  arm = start.minus(held.middle()).turned(F64(3 * (notch - held.notch)))
-  drag(tab, start, held.middle().plus(arm))
-}
-
-// Takes a rib to a pose that rests on the outline, with a drag that goes 4 mm too far.
-pub fn hold_by_mouse(tab: BrowserTab, wanted: Pose) {
-  tab.click(wanted.rib.label)
-  if held_pose(tab).is_flipped != wanted.is_flipped { tab.click("Flip") }
-  turn_by_knob(tab, wanted.notch)
-  drag(tab, held_pose(tab).middle(), wanted.middle().minus(Point(4, 0)))
-  expect held_pose(tab) == wanted
 }
 
 // Presses keys that are written as in "s left p".

@@ -1,9 +1,10 @@
 // Redoing presses on the page. workshop.tests also compares it with a model, through random keys.
 import test_tabs { BoundingBox, BrowserTab, css }
+import ./canvases { gouge_red, wheel_color }
 import ./drafter { draw, take_copy, take_order }
 import ./player {
-  advice, color_at, figures, fire_after, gouge_red, gouge_warning, held_pose, is_inside, open_order,
-  open_workshop, press_keys, saved_piece, wheel,
+  advice, figures, fire_after, gouge_warning, held_pose, is_inside, open_order, open_workshop,
+  press_keys, saved_piece, wheel_canvas,
 }
 import ./rules/book
 
@@ -35,10 +36,11 @@ test "Redo holds each rib as it was held, and doesn't forgive a hint" {
   expect score_after(tab, "z z") == "0 and 0%" and held_pose(tab) == last_held
 
   expect score_after(tab, "up up up up up y") == "1 and 69%"
-  expect tab.name_of(wheel) == "Kidney rib, flipped and turned 348°, 25 mm up and 47.0 mm out"
+  expect tab.name_of(wheel_canvas)
+    == "Kidney rib, flipped and turned 348°, 25 mm up and 47.0 mm out"
   tab.click("Redo")
   expect score_after(tab, "") == "2 and 100%"
-  expect tab.name_of(wheel) == "Wave rib, flipped and turned 174°, 84 mm up and 53.1 mm out"
+  expect tab.name_of(wheel_canvas) == "Wave rib, flipped and turned 174°, 84 mm up and 53.1 mm out"
   expect_none_waiting(tab)
 
   // The keys still work, though the button that had the focus is now dimmed.
@@ -72,7 +74,8 @@ test "a redone press that takes no clay moves the rib, isn't counted, and is use
   expect score_after(tab, "h right right p left p") == "2 and 67%"
   expect score_after(tab, "z z h p") == "1 and 69%"
   expect score_after(tab, "y") == "1 and 69%"
-  expect tab.name_of(wheel) == "Kidney rib, flipped and turned 348°, 25 mm up and 48.0 mm out"
+  expect tab.name_of(wheel_canvas)
+    == "Kidney rib, flipped and turned 348°, 25 mm up and 48.0 mm out"
   expect_none_waiting(tab)
   expect score_after(tab, "z") == "0 and 0%"
   expect score_after(tab, "y") == "1 and 69%"
@@ -131,7 +134,7 @@ test "no press is redone after a firing, on that pot or the next" {
   set_time_limit(2m)
   tab = open_workshop()
   fire_after(tab, "h p h p z")
-  expect score_after(tab, "y") == "1 and 69%" and tab.name_of(wheel) == "The glazed pot"
+  expect score_after(tab, "y") == "1 and 69%" and tab.name_of(wheel_canvas) == "The glazed pot"
   tab.click("Try again")
   expect_none_waiting(tab)
 }
@@ -163,8 +166,8 @@ test "Redo stops short of a gouge, even by a press that needed no warning when i
   expect score_after(tab, "z h p") == "1 and 69%" and tab.is_visible(warning)
   expect tab.attribute("Redo", "data-tip") == "Gouge! It would cut inside the outline"
   expect score_after(tab, "y") == "1 and 69%" and advice(tab) == gouge_warning
-  expect tab.name_of(wheel) == "Fin rib, turned 0°, 41 mm up and 52.9 mm out"
-  expect color_at(tab, -39.4, 31) == gouge_red
+  expect tab.name_of(wheel_canvas) == "Fin rib, turned 0°, 41 mm up and 52.9 mm out"
+  expect wheel_color(tab, -39.4, 31) == gouge_red
 
   held = held_pose(tab)
   tab.press("y")

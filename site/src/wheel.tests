@@ -1,7 +1,8 @@
 import random
 import test_tabs { BrowserTab, css, wait }
 import ./player {
-  advice, book_shelf, figures, glaze_anyway, held_pose, open_order, press_keys, saved_piece, wheel,
+  advice, book_shelf, figures, glaze_anyway, held_pose, open_order, press_keys, saved_piece,
+  wheel_canvas,
 }
 import ./rules/book
 import ./rules/clay { Radius }
@@ -147,7 +148,7 @@ test "the browser asks before a reload scraps a finished pot that isn't glazed" 
 
 // The presses on the wheel, and the pots on the shelf.
 fn things_made(tab: BrowserTab) -> List<Text> {
-  presses: Text = if tab.name_of(wheel) == "The glazed pot" { "0" } else { figures(tab)[0] }
+  presses: Text = if tab.name_of(wheel_canvas) == "The glazed pot" { "0" } else { figures(tab)[0] }
   [presses] + book_shelf(tab)
 }
 

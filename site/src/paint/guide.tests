@@ -1,26 +1,11 @@
-import test_tabs { BrowserTab, TestColor, wait }
-import ../player {
-  advice, camera_of, gouge_red, held_pose, open_order, open_workshop, press_keys, wheel,
-}
+import test_tabs { TestColor, wait }
+import ../canvases { gouge_red, wait_for_paint, wheel_picture }
+import ../player { advice, held_pose, open_order, open_workshop, press_keys }
 import ../rules/book
-import ./camera { Camera }
 
 with test_tabs
 
 const cup = book.orders[0]
-
-// The wheel as it's painted at one moment. The rib is on the side where x is positive.
-type Picture { tab: BrowserTab, camera: Camera }
-
-fn picture_of(tab: BrowserTab) -> Picture {
-  wait(400ms)
-  Picture { tab, camera: camera_of(tab) }
-}
-
-fn Picture.at(self, x: F64, row: Int) -> TestColor {
-  place = @camera.to_pixel(Point(x, F64(row)))
-  @tab.color_at(wheel, place.x, place.y)
-}
 
 fn redness(color: TestColor) -> Int { color.r - color.g }
 
@@ -33,13 +18,14 @@ test "a rib that's deep in the cup shows through the red" {
   set_time_limit(2m)
   tab = open_workshop()
   press_keys(tab, "s {"left ".repeat(25)}")
-  picture = picture_of(tab)
+  wait_for_paint()
+  picture = wheel_picture(tab)
   expect advice(tab).starts_with("Gouge!")
-  expect [-16.0, -26.0, -38.0].all(x => picture.at(x, 42) == gouge_red)
+  expect [-16.0, -26.0, -38.0].all(x => picture.color_at(x, 42) == gouge_red)
 
   // The red beyond the rib's back is solid, which is how that side of its shape shows.
-  expect [16.0, 22.0, 31.0].all(x => is_tinted_steel(picture.at(x, 42)))
-  expect picture.at(36, 42) == gouge_red
+  expect [16.0, 22.0, 31.0].all(x => is_tinted_steel(picture.color_at(x, 42)))
+  expect picture.color_at(36, 42) == gouge_red
 }
 
 test "on a gouged cup, the red is only the 5 mm that would go next" {
@@ -47,15 +33,16 @@ test "on a gouged cup, the red is only the 5 mm that would go next" {
   tab = open_workshop()
   press_keys(tab, "s {"left ".repeat(10)} p {"left ".repeat(5)}")
   wait(1s)
-  picture = picture_of(tab)
-  expect [-24.5, -26.5, -28.7].all(x => picture.at(x, 42) == gouge_red)
-  expect [-23.7, -29.5].all(x => picture.at(x, 42) != gouge_red)
-  expect is_tinted_steel(picture.at(26.5, 42))
+  wait_for_paint()
+  picture = wheel_picture(tab)
+  expect [-24.5, -26.5, -28.7].all(x => picture.color_at(x, 42) == gouge_red)
+  expect [-23.7, -29.5].all(x => picture.color_at(x, 42) != gouge_red)
+  expect is_tinted_steel(picture.color_at(26.5, 42))
 
   // What has gone is paler than that on both sides, but redder than what's outside the outline.
   for side in [-1.0, 1.0] {
-    gone = redness(picture.at(side * 32.0, 42))
-    expect redness(picture.at(side * 42.0, 42)) + 30 < gone < 80
+    gone = redness(picture.color_at(side * 32.0, 42))
+    expect redness(picture.color_at(side * 42.0, 42)) + 30 < gone < 80
   }
 }
 
@@ -74,18 +61,19 @@ test "in every order, red marks the clay to be gouged and stops at its end, and 
 
   press_keys(tab, "left ".repeat(5 + pick))
   wait(3s)
-  (picture, edge) = (picture_of(tab), held_pose(tab).edge())
+  wait_for_paint()
+  (picture, edge) = (wheel_picture(tab), held_pose(tab).edge())
   ends = List.filled_by(clay.height(), row => to_mm(min(clay.radii[row], order.outline[row])))
   var marked_rows = 0
   for row in 1..clay.height() - 1 by 4 {
-    expect picture.at(-0.4 - (ends[row - 1..row + 2].max() else 0.0), row) != gouge_red
+    expect picture.color_at(-0.4 - (ends[row - 1..row + 2].max() else 0.0), F64(row)) != gouge_red
     start = to_mm(edge.reach(row) else continue)
     if ends[row] - start < 4.0 { continue }
-    expect picture.at(-(start + ends[row]) / 2.0, row) == gouge_red
+    expect picture.color_at(-(start + ends[row]) / 2.0, F64(row)) == gouge_red
 
     // A rib's tips are too thin to have steel 2 mm behind the edge.
     if not (2 <= row - edge.bottom < edge.distances.size - 2) { continue }
-    expect is_tinted_steel(picture.at(start + 2.0, row))
+    expect is_tinted_steel(picture.color_at(start + 2.0, F64(row)))
     marked_rows += 1
   }
 
@@ -101,11 +89,12 @@ test "a gouge of a tenth of a millimeter has a solid mark that's 1.3 mm wide, on
   expect cup.blank().clearance(edge) == -1
 
   row = cup.blank().pressed(edge).fits().find(:gouged) else panic("it's a gouge")
-  picture = picture_of(tab)
+  wait_for_paint()
+  picture = wheel_picture(tab)
   for side in [-1.0, 1.0] {
     across = List.filled_by(41, tenth => side * to_mm(cup.outline[row] - 20 + tenth))
 
     // A blurred pixel is lost at each side of the mark.
-    expect across.count(x => picture.at(x, row) == gouge_red) >= 11
+    expect across.count(x => picture.color_at(x, F64(row)) == gouge_red) >= 11
   }
 }

@@ -1,8 +1,8 @@
-import test_tabs { BrowserTab, wait }
-import ../player { advice, camera_of, color_at, held_pose, is_clay, open_order, press_keys, wheel }
+import test_tabs { BrowserTab, TestColor, wait }
+import ../canvases { is_clay, wait_for_paint, wheel_color, wheel_picture }
+import ../player { advice, held_pose, open_order, press_keys }
 import ../rules/book
 import ../rules/clay { to_mm }
-import ../rules/point { Point }
 import ../rules/ribs { Rib }
 
 with test_tabs
@@ -10,19 +10,15 @@ with test_tabs
 const cup = book.orders[0]
 
 // Steel is a pale, cool gray, whatever is behind it.
-fn shows_steel(tab: BrowserTab, at: Point) -> Bool {
-  color = tab.color_at(wheel, at.x, at.y)
-  color.b > 120 and color.b > max(color.r, color.g) - 10
-}
+fn is_steel(color: TestColor) -> Bool { color.b > 120 and color.b > max(color.r, color.g) - 10 }
 
 // Looks a millimeter to each side of the edge that cuts, in five rows.
 fn expect_steel_along_edge(tab: BrowserTab, pose: Pose) {
-  (camera, edge) = (camera_of(tab), pose.edge())
+  (picture, edge) = (wheel_picture(tab), pose.edge())
   for sixth in 1..=5 {
     index = edge.distances.size * sixth / 6
-    place = Point(to_mm(edge.distances[index]), F64(edge.bottom + index))
-    expect shows_steel(tab, camera.to_pixel(place.plus(Point(1, 0))))
-    expect not shows_steel(tab, camera.to_pixel(place.minus(Point(1, 0))))
+    (x, y) = (to_mm(edge.distances[index]), F64(edge.bottom + index))
+    expect is_steel(picture.color_at(x + 1.0, y)) and not is_steel(picture.color_at(x - 1.0, y))
   }
 }
 
@@ -33,11 +29,11 @@ test "each rib is drawn where its edge cuts, when it's turned and when it's flip
 
   // The rib stays off the line, where the forecast's glow would tint it.
   for step in [rib.label, "Turn left", "Turn left"] { tab.click(step) }
-  wait(400ms)
+  wait_for_paint()
   expect_steel_along_edge(tab, held_pose(tab))
 
   tab.click("Flip")
-  wait(400ms)
+  wait_for_paint()
   expect_steel_along_edge(tab, held_pose(tab))
 }
 
@@ -55,8 +51,8 @@ test "a flipped rib is drawn flipped as it cuts, and leaves that edge in the cla
   wait(3s)
   for row in [14, 26, 56, 70] {
     radius = to_mm(pose.edge().reach(row) else panic("the rib covers that row"))
-    expect is_clay(color_at(tab, 1.0 - radius, F64(row)))
-    expect not is_clay(color_at(tab, -1.0 - radius, F64(row)))
+    expect is_clay(wheel_color(tab, 1.0 - radius, F64(row)))
+    expect not is_clay(wheel_color(tab, -1.0 - radius, F64(row)))
   }
 }
 
@@ -67,26 +63,24 @@ test "after a press, the shading covers the excess that's left, and no more" {
   tab = open_order(cup)
   for step in ["Fin", "To the line", "Press"] { tab.click(step) }
   wait(3s)
-  expect color_at(tab, -36, 65).r < color_at(tab, -32, 65).r - 30
-  expect color_at(tab, -35, 10).r < color_at(tab, -31, 10).r - 30
+  expect wheel_color(tab, -36, 65).r < wheel_color(tab, -32, 65).r - 30
+  expect wheel_color(tab, -35, 10).r < wheel_color(tab, -31, 10).r - 30
 
-  (trimmed_away, bare_wall) = (color_at(tab, -46, 65), color_at(tab, -54, 65))
+  (trimmed_away, bare_wall) = (wheel_color(tab, -46, 65), wheel_color(tab, -54, 65))
   expect (trimmed_away.g - bare_wall.g).abs() <= 4
 }
 
 // Looks up a line that's 10 mm outside the cup's blank.
 fn shows_ribbon(tab: BrowserTab) -> Bool {
-  camera = camera_of(tab)
-  List
-    .filled_by(25, step => camera.to_pixel(Point(60, F64(10 + 4 * step))))
-    .any(at => is_clay(tab.color_at(wheel, at.x, at.y)))
+  picture = wheel_picture(tab)
+  List.filled_by(25, step => F64(10 + 4 * step)).any(y => is_clay(picture.color_at(60, y)))
 }
 
 test "a ribbon curls away from a press, and then falls" {
   set_time_limit(2m)
   tab = open_order(cup)
   for step in ["Fin", "To the line"] { tab.click(step) }
-  wait(400ms)
+  wait_for_paint()
   expect not shows_ribbon(tab)
   tab.click("Press")
   wait(1400ms)
@@ -109,5 +103,5 @@ test "taking another order in the middle of a cut shows the new blank at once" {
   set_time_limit(2m)
   tab = open_order(cup)
   for step in ["Fin", "To the line", "Press", "Noodle bowl", "Scrap it"] { tab.click(step) }
-  expect is_clay(color_at(tab, -70, 40)) and advice(tab).starts_with("Drag the rib")
+  expect is_clay(wheel_color(tab, -70, 40)) and advice(tab).starts_with("Drag the rib")
 }

@@ -1,5 +1,6 @@
 import json
 import test_tabs { BrowserTab, TestColor, css, wait }
+import ../canvases { niche_color }
 import ../player {
   book_shelf, fate, figures, fire_after, goes_on_shelf, keeps_better, open_order, open_workshop,
   press_keys, saved_piece, title_on_wheel,
@@ -20,9 +21,7 @@ fn make_with_hints(tab: BrowserTab) {
 
 // Reads the shelf's picture of the cup, low down and a share of the way across.
 fn color_of_cup(tab: BrowserTab, across: F64 = 0.5) -> TestColor {
-  canvas = css(".niches > :first-child canvas")
-  box = tab.bounding_box(canvas)
-  tab.color_at(canvas, box.width * across, box.height * 0.88)
+  niche_color(tab, css(".niches > :first-child canvas"), across, 0.88)
 }
 
 test "a fired pot goes on the shelf in its glaze, and is there after a reload" {

@@ -5,7 +5,7 @@ import ../drafter {
 }
 import ../player {
   figures, fire_after, held_pose, make_small, open_small, open_with_own, open_workshop, own_niche,
-  own_shelf, press_keys, saved_orders, saved_piece, title_on_wheel, wheel,
+  own_shelf, press_keys, saved_orders, saved_piece, title_on_wheel, wheel_canvas,
 }
 import ../rules/book
 import ../rules/own_order { twin }
@@ -300,7 +300,7 @@ test "an order can be drawn by keys alone, and a phone then shows it on the whee
   [drawn] = saved_orders(tab) else panic("one order is saved")
   expect drawn.title == "ash" and drawn.ribs == [:kidney, :fin, :comma]
   expect drawn.marks == [(0, 28), (20, 35), (43, 39), (65, 34), (83, 40)]
-  expect 0.0 <= tab.bounding_box(wheel).y < 200.0
+  expect 0.0 <= tab.bounding_box(wheel_canvas).y < 200.0
   press_keys(tab, "h p")
   expect figures(tab)[0] == "1"
 }

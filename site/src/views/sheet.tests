@@ -1,24 +1,11 @@
-import test_tabs { BoundingBox, BrowserTab, TestColor, css, wait }
+import test_tabs { BoundingBox, TestColor, css }
+import ../canvases { gouge_red, sheet_color, sheet_picture }
 import ../drafter { draw, marks_on_board, take_order, type_marks }
-import ../player { every_window, gouge_red, is_inside, open_workshop }
+import ../player { every_window, is_inside, open_workshop, sheet_canvas }
 import ../rules/point { Point }
 import ../rules/samples { groove }
 
 with test_tabs
-
-const paper = css("#sheet")
-
-// Places are a radius and a height, in millimeters.
-fn pixel(tab: BrowserTab, x: F64, y: F64) -> Point {
-  box = tab.bounding_box(paper)
-  sheet_camera(box.width, box.height).to_pixel(Point(x, y))
-}
-
-fn color_at(tab: BrowserTab, x: F64, y: F64) -> TestColor {
-  wait(400ms)
-  at = pixel(tab, x, y)
-  tab.color_at(paper, at.x, at.y)
-}
 
 // Celadon is green, and the paper is cream.
 fn is_pot(color: TestColor) -> Bool { color.g > color.r + 8 }
@@ -29,11 +16,11 @@ test "the pot is redrawn as its numbers are typed, with a smooth curve" {
   set_time_limit(2m)
   tab = open_workshop()
   tab.click("Draw an order")
-  expect is_pot(color_at(tab, -37, 31)) and not is_pot(color_at(tab, -42, 31))
+  expect is_pot(sheet_color(tab, -37, 31)) and not is_pot(sheet_color(tab, -42, 31))
 
   // Straight lines would be at 40 mm in row 20, where the curve is at 45.
   type_marks(tab, [(0, 20), (40, 60), (80, 20)])
-  expect is_pot(color_at(tab, -43, 20)) and not is_pot(color_at(tab, -47, 20))
+  expect is_pot(sheet_color(tab, -43, 20)) and not is_pot(sheet_color(tab, -47, 20))
 }
 
 test "every stretch that's out of reach is marked, until the drawing changes" {
@@ -45,15 +32,15 @@ test "every stretch that's out of reach is marked, until the drawing changes" {
     groove[..6] + [(70, 50), (75, 50), (80, 38), (85, 50), (90, 50), (110, 50)],
     [:kidney, :wave, :ginkgo],
   )
-  expect not is_red(color_at(tab, -38, 35))
+  expect not is_red(sheet_color(tab, -38, 35))
   expect take_order(tab) == "These ribs can't reach the outline from 33 to 37 mm up."
-  expect tab.name_of(paper)
+  expect tab.name_of(sheet_canvas)
     == "Your drawing, out of reach from 33 to 37 mm up and from 78 to 82 mm up"
-  for height in [35.0, 80.0] { expect is_red(color_at(tab, -38, height)) }
-  for height in [30.0, 40.0, 75.0] { expect not is_red(color_at(tab, -50, height)) }
+  for height in [35.0, 80.0] { expect is_red(sheet_color(tab, -38, height)) }
+  for height in [30.0, 40.0, 75.0] { expect not is_red(sheet_color(tab, -50, height)) }
 
   tab.type("Mark 1 radius", "49")
-  expect not is_red(color_at(tab, -38, 35)) and tab.name_of(paper) == "Your drawing"
+  expect not is_red(sheet_color(tab, -38, 35)) and tab.name_of(sheet_canvas) == "Your drawing"
 }
 
 test "a single row that's out of reach is marked, even on a small phone" {
@@ -62,7 +49,7 @@ test "a single row that's out of reach is marked, even on a small phone" {
   tab.resize(320, 568)
   draw(tab, "Groove", groove, [:kidney, :wave, :anvil])
   expect take_order(tab) == "These ribs can't reach the outline at 35 mm up."
-  expect is_red(color_at(tab, -38, 35)) and not is_red(color_at(tab, -50, 25))
+  expect is_red(sheet_color(tab, -38, 35)) and not is_red(sheet_color(tab, -50, 25))
 }
 
 test "an outline that's too wide is red there, and no numbers stop the painting" {
@@ -71,44 +58,29 @@ test "an outline that's too wide is red there, and no numbers stop the painting"
   tab.click("Draw an order")
   for marks in [[(0, 0), (1, 0)], [(9, 80), (9, 3)], [(-4, 30), (999_999_999, 30)]] {
     type_marks(tab, marks)
-    expect not is_pot(color_at(tab, -20, 31))
+    expect not is_pot(sheet_color(tab, -20, 31))
   }
 
   type_marks(tab, [(0, 40), (10, 60), (50, 60), (60, 40)])
-  expect is_red(color_at(tab, -76, 30)) and not is_red(color_at(tab, -60, 10))
-}
-
-fn drag_by_mouse(tab: BrowserTab, from: Point, to: Point) {
-  (start, end) = (pixel(tab, from.x, from.y), pixel(tab, to.x, to.y))
-  tab.point_at(paper, start.x, start.y)
-  tab.pointer_down()
-  tab.point_at(paper, end.x, end.y)
-  tab.pointer_up()
-}
-
-fn drag_by_finger(tab: BrowserTab, from: Point, to: Point) {
-  (start, end) = (pixel(tab, from.x, from.y), pixel(tab, to.x, to.y))
-  tab.finger_down(paper, start.x, start.y)
-  tab.finger_move(paper, end.x, end.y)
-  tab.finger_up()
+  expect is_red(sheet_color(tab, -76, 30)) and not is_red(sheet_color(tab, -60, 10))
 }
 
 test "a mouse drags marks within the limits, and adds one on the outline" {
   set_time_limit(3m)
   tab = open_workshop()
   tab.click("Draw an order")
-  drag_by_mouse(tab, Point(41, 44), Point(61, 49))
-  expect is_pot(color_at(tab, -55, 48)) and tab.texts(css(".chosen .pin")) == ["3"]
-  drag_by_mouse(tab, Point(26, 0), Point(-30, 30))
-  drag_by_mouse(tab, Point(40, 83), Point(79, 184))
-  drag_by_mouse(tab, Point(34, 65), Point(30, 10))
+  sheet_picture(tab).drag(Point(41, 44), Point(61, 49))
+  expect is_pot(sheet_color(tab, -55, 48)) and tab.texts(css(".chosen .pin")) == ["3"]
+  sheet_picture(tab).drag(Point(26, 0), Point(-30, 30))
+  sheet_picture(tab).drag(Point(40, 83), Point(79, 184))
+  sheet_picture(tab).drag(Point(34, 65), Point(30, 10))
   expect marks_on_board(tab) == [(0, 8), (19, 38), (48, 59), (53, 30), (175, 70)]
 
   type_marks(tab, [(0, 30), (100, 30)])
-  drag_by_mouse(tab, Point(50, 50), Point(60, 60))
-  drag_by_mouse(tab, Point(30, 130), Point(60, 60))
+  sheet_picture(tab).drag(Point(50, 50), Point(60, 60))
+  sheet_picture(tab).drag(Point(30, 130), Point(60, 60))
   expect marks_on_board(tab) == [(0, 30), (100, 30)]
-  drag_by_mouse(tab, Point(30, 50), Point(45, 55))
+  sheet_picture(tab).drag(Point(30, 50), Point(45, 55))
   expect marks_on_board(tab) == [(0, 30), (55, 45), (100, 30)]
 }
 
@@ -125,7 +97,7 @@ test "a dragged mark's neighbors count whatever their radii, and a missing heigh
   for (field, typed, height, radius, ends_at) in cases {
     tab.click("Draw an order")
     tab.type(field, typed)
-    drag_by_mouse(tab, Point(38, 19), Point(radius, height))
+    sheet_picture(tab).drag(Point(38, 19), Point(radius, height))
     expect [tab.value("Mark 2 height"), tab.value("Mark 2 radius")] == ends_at
     tab.click("Cancel")
   }
@@ -135,12 +107,13 @@ test "a second finger doesn't disturb a drag, and one that's cut short by Escape
   set_time_limit(3m)
   tab = open_workshop()
   tab.click("Draw an order")
-  (rim, foot, away) = (pixel(tab, 40, 83), pixel(tab, 26, 0), pixel(tab, 50, 100))
-  tab.finger_down(paper, rim.x, rim.y)
-  tab.finger_down(paper, foot.x, foot.y, finger: 2)
-  tab.finger_move(paper, rim.x, foot.y, finger: 2)
+  picture = sheet_picture(tab)
+  (rim, foot, away) = (picture.pixel(40, 83), picture.pixel(26, 0), picture.pixel(50, 100))
+  tab.finger_down(sheet_canvas, rim.x, rim.y)
+  tab.finger_down(sheet_canvas, foot.x, foot.y, finger: 2)
+  tab.finger_move(sheet_canvas, rim.x, foot.y, finger: 2)
   tab.finger_up(finger: 2)
-  tab.finger_move(paper, away.x, away.y)
+  tab.finger_move(sheet_canvas, away.x, away.y)
   expect marks_on_board(tab) == [(0, 26), (19, 38), (43, 39), (65, 34), (100, 50)]
 
   tab.press("escape")
@@ -152,7 +125,7 @@ test "a second finger doesn't disturb a drag, and one that's cut short by Escape
     for step in ["Scrap it", "Draw an order"] { tab.click(step) }
   }
 
-  drag_by_finger(tab, Point(26, 0), Point(30, 0))
+  sheet_picture(tab).drag_by_finger(Point(26, 0), Point(30, 0))
   top = if is_kept { (100, 50) } else { (83, 40) }
   expect marks_on_board(tab) == [(0, 30), (19, 38), (43, 39), (65, 34), top]
 }
@@ -166,14 +139,14 @@ test "in every window, the board fits, a finger can drag a mark, and each contro
     if index % 4 != share { continue }
     tab.resize(width, height)
     tab.type("Mark 7 radius", "54")
-    drag_by_finger(tab, Point(54, 95), Point(44, 95))
+    sheet_picture(tab).drag_by_finger(Point(54, 95), Point(44, 95))
     expect tab.value("Mark 7 radius") == "44"
 
     // The longest refusal leaves the least room.
     tab.type("Mark 7 radius", "71")
     tab.click("Take the order")
     window = BoundingBox { x: 0, y: 0, width: F64(width), height: F64(height) }
-    (sheet, fields) = (tab.bounding_box(paper), tab.bounding_box(css(".fields")))
+    (sheet, fields) = (tab.bounding_box(sheet_canvas), tab.bounding_box(css(".fields")))
     expect min(sheet.width, sheet.height) >= 200.0 and fields.height >= 110.0
     expect is_inside(sheet, window) and is_inside(fields, window) and not sheet.overlaps(fields)
     for box in tab.bounding_boxes(css(".board > :is(header, footer) :is(button, p)")) {

@@ -1,8 +1,8 @@
 import codec
 import test_tabs { BrowserTab, TestColor, css, role, wait }
+import ../canvases { gouge_red, wheel_color, wheel_picture }
 import ../player {
-  advice, color_at, drag, figures, gouge_red, gouge_warning, held_pose, open_small, open_workshop,
-  press_keys, wheel,
+  advice, figures, gouge_warning, held_pose, open_small, open_workshop, press_keys, wheel_canvas,
 }
 import ../rules/point { Point }
 
@@ -41,7 +41,7 @@ fn warnings(tab: BrowserTab, mark_at: F64 = -39.4) -> [Bool; 3] {
   [
     tab.texts(css("#advice.alarm")) == [gouge_warning],
     tab.texts(css("button.gouging")) == ["Press anyway"],
-    color_at(tab, mark_at, 31) == gouge_red,
+    wheel_color(tab, mark_at, 31) == gouge_red,
   ]
 }
 
@@ -55,7 +55,7 @@ test "the whole warning is in view for as long as the danger lasts, on a phone o
   tab.press("left")
   expect warnings(tab) == [true; 3] and tab.has_text(role(:status), "Gouge!")
 
-  (banner, stage) = (tab.bounding_box(css("#advice")), tab.bounding_box(wheel))
+  (banner, stage) = (tab.bounding_box(css("#advice")), tab.bounding_box(wheel_canvas))
   expect banner.width >= 200.0 and banner.height >= 20.0
   expect banner.x >= stage.x and banner.x + banner.width <= F64(width)
   expect banner.y >= stage.y >= 0.0 and banner.y + banner.height <= stage.y + stage.height / 4.0
@@ -84,7 +84,12 @@ test "a rib that's pushed or dragged into a gouge while a cut plays is warned of
   tab = open_workshop()
   press_keys(tab, "3 s p")
   expect advice(tab) == ""
-  if each(true, false) { tab.press("left") } else { drag(tab, Point(60, 42), Point(48, 42)) }
+  if each(true, false) {
+    tab.press("left")
+  } else {
+    wheel_picture(tab).drag(Point(60, 42), Point(48, 42))
+  }
+
   expect warnings(tab) == [true; 3]
 }
 

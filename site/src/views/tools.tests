@@ -1,7 +1,7 @@
 import test_tabs { BrowserTab, css, open_blank_tab, wait }
+import ../canvases { is_clay, wheel_color, wheel_picture }
 import ../player {
-  advice, click_times, color_at, drag, every_window, figures, is_clay, is_inside, open_workshop,
-  press_keys, wheel,
+  advice, click_times, every_window, figures, is_inside, open_workshop, press_keys, wheel_canvas,
 }
 import ../rules/point { Point }
 
@@ -14,9 +14,9 @@ test "the bench has the order's three ribs, and each tool moves the one in hand"
   tab.click("Fin")
   click_times(tab, "Turn left", 3)
   tab.click("Turn right")
-  expect tab.name_of(wheel).starts_with("Fin rib, turned 6°")
+  expect tab.name_of(wheel_canvas).starts_with("Fin rib, turned 6°")
   tab.click("Flip")
-  expect tab.name_of(wheel).starts_with("Fin rib, flipped and turned 174°")
+  expect tab.name_of(wheel_canvas).starts_with("Fin rib, flipped and turned 174°")
 }
 
 // The fin's straight side covers rows 16 to 80, and rests on the cup's belly at 39.9 mm. The
@@ -27,18 +27,18 @@ test "a press does what the page forecast, and can't be made twice" {
   expect tab.is_disabled("Press")
   tab.click("Fin")
   tab.click("To the line")
-  expect tab.name_of(wheel) == "Fin rib, turned 0°, 42 mm up and 53.9 mm out"
+  expect tab.name_of(wheel_canvas) == "Fin rib, turned 0°, 42 mm up and 53.9 mm out"
   expect advice(tab) == "Press here, and 39% will be on the line."
-  gold = color_at(tab, -39.9, 31)
+  gold = wheel_color(tab, -39.9, 31)
   expect (gold.r, gold.g, gold.b) == (255, 210, 31)
 
   tab.click("Press")
   expect figures(tab) == ["1", "2", "39%"]
   expect tab.is_disabled("Press")
   wait(3s)
-  green = color_at(tab, -39.9, 31)
+  green = wheel_color(tab, -39.9, 31)
   expect (green.r, green.g, green.b) == (111, 240, 176)
-  expect not is_clay(color_at(tab, -43, 43)) and is_clay(color_at(tab, -43, 12))
+  expect not is_clay(wheel_color(tab, -43, 43)) and is_clay(wheel_color(tab, -43, 12))
 }
 
 test "Undo takes back one press, and a new blank takes back all of them" {
@@ -63,8 +63,8 @@ test "Undo in the middle of a cut leaves the blank whole" {
   tab.click("Turn left")
   wait(3s)
   expect figures(tab) == ["0", "2", "0%"]
-  drag(tab, Point(60, 42), Point(100, 42))
-  expect is_clay(color_at(tab, -47, 43))
+  wheel_picture(tab).drag(Point(60, 42), Point(100, 42))
+  expect is_clay(wheel_color(tab, -47, 43))
 }
 
 fn expect_redo_beside_undo(tab: BrowserTab) {

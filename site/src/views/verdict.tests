@@ -1,7 +1,8 @@
 import test_tabs { css, role, wait }
+import ../canvases { hold_by_mouse, wheel_color, wheel_picture }
 import ../player {
-  color_at, drag, fate, figures, fire_after, goes_on_shelf, hold_by_mouse, keeps_better, open_small,
-  open_workshop, press_keys, saved_piece, title_on_wheel, wheel,
+  fate, figures, fire_after, goes_on_shelf, keeps_better, open_small, open_workshop, press_keys,
+  saved_piece, title_on_wheel, wheel_canvas,
 }
 import ../rules/book
 import ../rules/point { Point }
@@ -49,9 +50,9 @@ test "a firing never scrolls the page, and gives Next order the focus unless the
   press_keys(tab, "h p h p g")
   if control != "" { tab.focus(control) }
 
-  before = tab.bounding_box(wheel)
+  before = tab.bounding_box(wheel_canvas)
   wait(10s)
-  expect tab.bounding_box(wheel) == before
+  expect tab.bounding_box(wheel_canvas) == before
   expect tab.is_focused(role(:button, if control == "" { "Next order" } else { control }))
 }
 
@@ -63,7 +64,7 @@ test "a hint costs the third star, whatever is done to that blank afterward" {
   }
 
   for step in ["Tea cup", "Hint", "Press", "Undo", "Turn left", "Turn right"] { tab.click(step) }
-  drag(tab, Point(60, 42), Point(58, 42))
+  wheel_picture(tab).drag(Point(60, 42), Point(58, 42))
   for step in ["Press", "Glaze", "Cobalt"] { tab.click(step) }
   wait(5s)
   expect tab.texts(css(".verdict .score")) == ["2 presses, and par is 2. The hint cost a star."]
@@ -90,7 +91,7 @@ test "an unfinished pot is glazed as it is, after a question" {
   wait(5s)
   expect tab.texts(css(".verdict h2")) == ["Still thick"]
 
-  (lump, hollow) = (color_at(tab, -44, 10), color_at(tab, -44, 30))
+  (lump, hollow) = (wheel_color(tab, -44, 10), wheel_color(tab, -44, 30))
   expect lump.r > 2 * lump.g and hollow.r < hollow.g
 }
 
@@ -98,7 +99,7 @@ test "a gouged pot earns no stars" {
   set_time_limit(2m)
   tab = open_workshop()
   for step in ["Fin", "To the line"] { tab.click(step) }
-  drag(tab, Point(60, 42), Point(45, 42))
+  wheel_picture(tab).drag(Point(60, 42), Point(45, 42))
   for step in ["Press anyway", "Glaze"] { tab.click(step) }
   wait(5s)
   expect tab.texts(css(".verdict h2")) == ["Gouged"]
