@@ -3,6 +3,7 @@ import widgets/dialog
 import widgets/tooltips
 import ./board
 import ./keys
+import ./kiln
 import ./sound
 import ./views/cabinet { Cabinet }
 import ./views/drawing_board { DrawingBoard }
@@ -12,7 +13,6 @@ import ./views/ticket { Ticket }
 import ./views/tools { Tools }
 import ./views/verdict { GlazeTools, Verdict }
 import ./views/wheel { Wheel }
-import ./kiln
 
 view Page() {
   <main class="workshop dark" on.keydown={keys.handle(event)}>

@@ -1,10 +1,10 @@
 // How the page tests look at a canvas, and point at it. A place is in millimeters from the middle
 // of the pot's foot. The rib and the marks are on the side where x is positive.
 import test_tabs { BrowserTab, TestColor, css, wait }
-import ./player { held_pose, saved_orders, sheet_canvas, title_on_wheel, wheel_canvas }
 import ./paint/camera { Camera, Cover }
 import ./paint/knob
 import ./paint/sheet { sheet_camera }
+import ./player { held_pose, saved_orders, sheet_canvas, title_on_wheel, wheel_canvas }
 import ./rules/book
 import ./rules/point { Point }
 import ./rules/pose { Pose }

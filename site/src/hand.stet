@@ -1,11 +1,11 @@
 // What a mouse or a finger does on the wheel. A drag on the rib's knob turns it, and a drag
 // anywhere else slides it, so a finger needn't cover what it's moving.
+import ./kiln
 import ./paint/camera { Camera }
 import ./paint/knob
 import ./rules/point { Point }
 import ./rules/pose { degrees_per_notch }
 import ./stage
-import ./kiln
 import ./wheel
 
 type Slide {

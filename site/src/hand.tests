@@ -1,9 +1,9 @@
 import test_tabs { BrowserTab, wait }
 import ./canvases { gouge_red, hold_by_mouse, wheel_color, wheel_picture }
+import ./keys
 import ./player {
   advice, figures, gouge_warning, held_pose, open_order, open_workshop, press_keys, wheel_canvas,
 }
-import ./keys
 import ./rules/book
 import ./rules/pose { Pose }
 

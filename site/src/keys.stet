@@ -1,8 +1,8 @@
 // The keyboard. One list feeds both the keys and the help sheet.
 import widgets/shortcuts { Command, Listener }
 import ./board
-import ./rules/aim { Move }
 import ./kiln
+import ./rules/aim { Move }
 import ./wheel
 
 pub type Wish = move(Move) | pick(slot: Int) | press | undo | redo | hint | glaze

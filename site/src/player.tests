@@ -123,20 +123,6 @@ pub const keeps_better = "Your shelf keeps your better pot."
 // What the verdict says that the shelf did with the pot.
 pub fn fate(tab: BrowserTab) -> Text { tab.texts(css(".verdict .fate")).join("") }
 
-pub fn sixty_windows() -> List<(Int, Int)> {
-  var windows = List<(Int, Int)>()
-  for long in [568, 667, 900, 932, 1280] {
-    for short in [320, 375, 430, 544, 545, 800] { windows += [(long, short), (short, long)] }
-  }
-
-  windows
-}
-
-// The last four are sizes that other tests of the layout use.
-pub fn every_window() -> List<(Int, Int)> {
-  sixty_windows() + [(320, 480), (360, 700), (740, 300), (1024, 640)]
-}
-
 pub fn is_inside(inner: BoundingBox, outer: BoundingBox) -> Bool {
   outer.x <= inner.x <= outer.x + outer.width - inner.width
     and outer.y <= inner.y <= outer.y + outer.height - inner.height

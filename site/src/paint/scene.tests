@@ -1,6 +1,6 @@
 import test_tabs { BrowserTab, TestColor, wait }
 import ../canvases { is_clay, wait_for_paint, wheel_color, wheel_picture }
-import ../player { advice, held_pose, open_order, press_keys }
+import ../player { advice, held_pose, open_order, open_workshop, press_keys }
 import ../rules/book
 import ../rules/clay { to_mm }
 import ../rules/ribs { Rib }
@@ -8,6 +8,14 @@ import ../rules/ribs { Rib }
 with test_tabs
 
 const cup = book.orders[0]
+
+// At 43 mm up, the cup's outline has a radius of 39 mm, and its blank has one of about 49 mm.
+test "the blank is drawn, and is shaded outside the outline" {
+  set_time_limit(2m)
+  tab = open_workshop()
+  expect is_clay(wheel_color(tab, -47, 43)) and not is_clay(wheel_color(tab, -52, 43))
+  expect wheel_color(tab, -41, 43).r < wheel_color(tab, -37, 43).r - 30
+}
 
 // Steel is a pale, cool gray, whatever is behind it.
 fn is_steel(color: TestColor) -> Bool { color.b > 120 and color.b > max(color.r, color.g) - 10 }

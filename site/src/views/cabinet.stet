@@ -3,12 +3,12 @@ import browser
 import icons { Icon }
 import json
 import ../board
+import ../kiln
 import ../paint/miniature { paint_miniature }
 import ../rules/book
 import ../rules/order { Order }
 import ../rules/piece { Piece }
 import ../storeroom
-import ../kiln
 import ../wheel
 import ../workshop
 import ./stars { Stars }

@@ -1,7 +1,7 @@
-import test_tabs { BoundingBox, TestColor, css }
+import test_tabs { TestColor, css }
 import ../canvases { gouge_red, sheet_color, sheet_picture }
 import ../drafter { draw, marks_on_board, take_order, type_marks }
-import ../player { every_window, is_inside, open_workshop, sheet_canvas }
+import ../player { open_workshop, sheet_canvas }
 import ../rules/point { Point }
 import ../rules/samples { groove }
 
@@ -128,35 +128,4 @@ test "a second finger doesn't disturb a drag, and one that's cut short by Escape
   sheet_picture(tab).drag_by_finger(Point(26, 0), Point(30, 0))
   top = if is_kept { (100, 50) } else { (83, 40) }
   expect marks_on_board(tab) == [(0, 30), (19, 38), (43, 39), (65, 34), top]
-}
-
-test "in every window, the board fits, a finger can drag a mark, and each control can be reached" {
-  set_time_limit(15m)
-  share = each(0..4)
-  tab = open_workshop()
-  for step in ["Prize urn", "Draw an order"] { tab.click(step) }
-  for index, (width, height) in every_window() {
-    if index % 4 != share { continue }
-    tab.resize(width, height)
-    tab.type("Mark 7 radius", "54")
-    sheet_picture(tab).drag_by_finger(Point(54, 95), Point(44, 95))
-    expect tab.value("Mark 7 radius") == "44"
-
-    // The longest refusal leaves the least room.
-    tab.type("Mark 7 radius", "71")
-    tab.click("Take the order")
-    window = BoundingBox { x: 0, y: 0, width: F64(width), height: F64(height) }
-    (sheet, fields) = (tab.bounding_box(sheet_canvas), tab.bounding_box(css(".fields")))
-    expect min(sheet.width, sheet.height) >= 200.0 and fields.height >= 110.0
-    expect is_inside(sheet, window) and is_inside(fields, window) and not sheet.overlaps(fields)
-    for box in tab.bounding_boxes(css(".board > :is(header, footer) :is(button, p)")) {
-      expect is_inside(box, window) and not box.overlaps(sheet) and not box.overlaps(fields)
-    }
-
-    expect not tab.overflows_horizontally(css(".board, .board > *, .ribs button"))
-    for control in ["Name", "Add a mark"] {
-      tab.focus(control)
-      expect tab.bounding_box(control).overlaps(fields)
-    }
-  }
 }

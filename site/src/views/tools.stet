@@ -1,8 +1,8 @@
 // The bench under the wheel: the three ribs, the ways to hold one, and Press.
 import icons { Icon }
+import ../kiln
 import ../rules/aim { Move }
 import ../rules/ribs { Rib }
-import ../kiln
 import ../wheel
 import ../workshop
 import ./rib_shape { RibShape }

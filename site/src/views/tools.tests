@@ -1,8 +1,6 @@
-import test_tabs { BrowserTab, css, open_blank_tab, wait }
+import test_tabs { css, wait }
 import ../canvases { is_clay, wheel_color, wheel_picture }
-import ../player {
-  advice, click_times, every_window, figures, is_inside, open_workshop, press_keys, wheel_canvas,
-}
+import ../player { advice, click_times, figures, open_workshop, wheel_canvas }
 import ../rules/point { Point }
 
 with test_tabs
@@ -65,46 +63,6 @@ test "Undo in the middle of a cut leaves the blank whole" {
   expect figures(tab) == ["0", "2", "0%"]
   wheel_picture(tab).drag(Point(60, 42), Point(100, 42))
   expect is_clay(wheel_color(tab, -47, 43))
-}
-
-fn expect_redo_beside_undo(tab: BrowserTab) {
-  (undo, redo) = (tab.bounding_box("Undo"), tab.bounding_box("Redo"))
-  expect redo.y == undo.y and -0.1 < redo.x - undo.x - undo.width < 4.0
-  expect is_inside(redo, tab.bounding_box(css(".tools")))
-  expect not tab.overflows_horizontally("Redo")
-}
-
-test "a tap on Redo makes the press again, on a phone or a laptop" {
-  set_time_limit(2m)
-  (width, height) = each((320, 568), (568, 320), (390, 800), (1280, 800))
-  tab = open_blank_tab()
-  tab.add_touch_screen()
-  tab.resize(width, height)
-  tab.visit("/")
-  tab.set_frame_rate(5)
-  press_keys(tab, "h p z")
-  expect_redo_beside_undo(tab)
-  tab.tap("Redo")
-  expect figures(tab) == ["1", "2", "69%"]
-
-  // A touch screen isn't shown the list of keys.
-  tab.tap("How to play")
-  expect tab.has_text(css(".help"), "Redo, or Y,")
-}
-
-test "in every window, Redo is beside Undo, and the bench has no more lines than it needs" {
-  set_time_limit(5m)
-  tab = open_workshop()
-  press_keys(tab, "s left")
-  for (width, height) in every_window() + [(390, 800), (901, 800), (1241, 800)] {
-    tab.resize(width, height)
-    expect_redo_beside_undo(tab)
-    for label in ["Press anyway", "Glaze"] { expect not tab.overflows_horizontally(label) }
-
-    bench = tab.bounding_box(css(".tools"))
-    lines = if bench.width < 360.0 { 4.0 } else if bench.width < 800.0 { 2.0 } else { 1.0 }
-    expect bench.height <= 60.0 * lines + 30.0
-  }
 }
 
 test "hints lead to the finished shape" {

@@ -1,10 +1,10 @@
 // What's shown once a pot is fired: the customer's verdict, and a choice of glazes.
 import browser
+import ../kiln
 import ../rules/order { Order }
 import ../rules/piece { Glaze, Piece }
 import ../rules/shelf { Fate }
 import ../storeroom
-import ../kiln
 import ../wheel
 import ../workshop
 import ./stars { Stars }

@@ -1,13 +1,13 @@
 // The canvas that shows the wheel.
 import browser
 import ../hand
+import ../kiln
 import ../paint/camera { Camera }
 import ../paint/knob
 import ../paint/pen { match_screen, when_wiped }
 import ../paint/scene { Painter }
 import ../rules/pose { Pose }
 import ../stage
-import ../kiln
 import ../wheel
 
 pub view Wheel() {
