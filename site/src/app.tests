@@ -11,14 +11,6 @@ test "the page opens at the first order" {
   expect figures(tab) == ["0", "2", "0%"]
 }
 
-test "nothing that's done at random on the drawing board breaks the page" {
-  set_time_limit(5m)
-  tab = open_workshop()
-  tab.set_frame_rate(1)
-  tab.click("Draw an order")
-  expect tab.run_random_steps(60) succeeds
-}
-
 test "nothing that's done at random breaks the page" {
   set_time_limit(5m)
   tab = open_workshop()

@@ -14,6 +14,9 @@ pub const gouge_red = TestColor { r: 240, g: 34, b: 43, a: 255 }
 // The wall is a bluish green, and clay is reddish however it's shaded.
 pub fn is_clay(color: TestColor) -> Bool { color.r > color.g + 10 }
 
+// Celadon is green, and the sheet's paper is cream.
+pub fn is_celadon(color: TestColor) -> Bool { color.g > color.r + 8 }
+
 // A canvas, as it's laid out at one moment.
 pub data Picture { tab: BrowserTab, canvas: Text, camera: Camera }
 

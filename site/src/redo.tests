@@ -1,4 +1,4 @@
-// Redoing presses on the page. workshop.tests also compares it with a model, through random keys.
+// Redoing presses on the page. wheel.tests also compares it with a model, through random keys.
 import test_tabs { BoundingBox, BrowserTab, css }
 import ./canvases { gouge_red, wheel_color }
 import ./drafter { draw, take_copy, take_order }

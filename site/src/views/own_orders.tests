@@ -1,4 +1,4 @@
-// The player's own orders on the shelf and the wheel. drawing_board.tests draws them.
+// The player's own orders on the shelf and the wheel. board.tests draws them.
 import test_tabs { BrowserTab, css }
 import ../drafter { take_copy }
 import ../player {
