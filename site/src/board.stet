@@ -5,6 +5,7 @@ import worker
 import widgets/dialog
 import ./rules/draft { Draft }
 import ./rules/drawing { Drawing, Fault, fewest_marks, most_marks }
+import ./rules/order { Order }
 import ./rules/own_order { OwnOrder }
 import ./rules/planner { plan }
 import ./rules/ribs { Rib }
@@ -15,9 +16,17 @@ import ./storeroom
 import ./wheel
 import ./workshop
 
+// The board is in one state at a time. Leaving one calls off the answer that it was waiting for.
+pub type State =
+  | closed
+  | editing
+  | asking(if_scrapped: State)  // "Scrap this drawing?" is up.
+  | inventing                   // A surprise is being made up.
+  | planning(Drawing)           // The ribs are being tried against a drawing that's to be taken.
+
 pub type Refusal = not_whole | breaks(Fault) | out_of_reach(List<Run>)
 
-pub var is_open = false
+pub var state = State.closed
 pub var draft = Draft("", [], [])
 pub var refusal: Refusal? = none
 pub var chosen: Int? = none  // The id of the mark that's being worked on.
@@ -25,15 +34,14 @@ pub var chosen: Int? = none  // The id of the mark that's being worked on.
 // What the board opened with, or else the last surprise since then.
 var original = Drawing { name: "", marks: [], ribs: [] }
 
+pub live is_open = @state is not :closed
 live is_changed = @is_open and not @draft.shows(@original)
-pub live is_asking = escape.running or surprise_me.running
 pub live out_of_reach: List<Run> = if @refusal is some(:out_of_reach(runs)) { runs } else { [] }
 pub live can_add = @draft.entries.size < most_marks
 pub live can_delete = @draft.entries.size > fewest_marks
 
 pub fn open() {
   start_from(Drawing { name: "", marks: wheel.order.marks, ribs: wheel.order.ribs })
-  @is_open = true
 }
 
 fn start_from(fresh: Drawing) {
@@ -41,24 +49,55 @@ fn start_from(fresh: Drawing) {
   @draft = Draft(fresh.name, fresh.marks, fresh.ribs)
   @refusal = none
   @chosen = none
+  @state = :editing
 }
 
-pub fn cancel() {
-  stop_working()
-  @is_open = false
+pub fn cancel() { @state = :closed }
+
+pub fn escape() {
+  if @state is :asking(_) { @state = :editing } else { scrap_for(:closed) }
 }
 
-pub action escape() {
-  skip if running
+pub fn surprise_me() {
+  if @state is not :inventing { scrap_for(:inventing) }
+}
 
-  if await may_scrap() { cancel() }
+// Goes to a state that loses the drawing, by way of the question if it's changed.
+fn scrap_for(next: State) {
+  @state = if @is_changed { :asking(next) } else { next }
+}
+
+pub fn take_order() {
+  drawn = @draft.drawing() else return refuse(:not_whole)
+  if drawn.fault() is some(fault) { return refuse(:breaks(fault)) }
+  @refusal = none
+  @state = :planning(drawn)
+}
+
+fn refuse(reason: Refusal) {
+  @refusal = reason
+  @state = :editing
+}
+
+task await_answer {
+  restart on @state
+
+  match @state {
+    :closed | :editing => {}
+    :asking(next) => if await may_scrap() { @state = next }
+    :inventing => await invent_drawing()
+    :planning(drawn) => await plan_order(drawn)
+  }
+}
+
+// A wait may lead to no other state: the drawing is kept, the shelf is full, or the work panics.
+task resume_editing {
+  run while @is_open and @state is not :editing and not await_answer.running
+
+  @state = :editing
 }
 
 fn may_scrap() -> Bool {
-  if not @is_changed { return true }
-
-  // Or an answer that's still to come would take or replace the drawing behind the question.
-  stop_working()
   await dialog.confirm(
     "Scrap this drawing?",
     accept: "Scrap it",
@@ -67,10 +106,37 @@ fn may_scrap() -> Bool {
   )
 }
 
-// The question goes with whatever asked it.
-pub fn keep_drawing() {
-  escape.stop()
-  surprise_me.stop()
+fn invent_drawing() {
+  @refusal = none
+
+  // A page that has gone offline can't load a worker, and does the work itself.
+  (seed, stale) = (Random.below(1 << 48), @draft.drawn_marks())
+  made = await worker.run(() => surprise(seed, stale)) else surprise(seed, stale)
+  start_from(made.drawing)
+}
+
+fn plan_order(drawn: Drawing) {
+  (outline, ribs) = (outline_through(drawn.marks), drawn.ribs)
+  match await worker.run(() => plan(outline, ribs)) else plan(outline, ribs) {
+    :recipe(recipe) => save_order(OwnOrder { id: page.uuid(), drawing: drawn, recipe })
+    :out_of_reach(stretches) => refuse(:out_of_reach(stretches))
+  }
+}
+
+fn save_order(own: OwnOrder) {
+  if not own.is_sound() { panic("the planner's recipe doesn't make the pot") }
+
+  // If there's no room, the board is already saying so.
+  if storeroom.add_order(own) { close_for(own.order()) }
+}
+
+// The board has to close first, since that moves the focus, which can scroll the page.
+action close_for(order: Order) {
+  restart if running
+
+  @state = :closed
+  await next_draw()
+  workshop.take_order(order)
 }
 
 task ask_before_leaving {
@@ -79,18 +145,13 @@ task ask_before_leaving {
   await router.ask_before_leaving("Leave, and lose your drawing?")
 }
 
-fn stop_working() {
-  take_order.stop()
-  make_surprise.stop()
-}
-
 // An answer is about the drawing as it was, so a change drops it, even one that's still to come.
 fn revise(change: fn(edit Draft)) {
   var revised = copy @draft
   change(edit revised)
   if revised == @draft { return }
 
-  stop_working()
+  if @state is :inventing | :planning(_) { @state = :editing }
   @refusal = none
   @draft = revised
 }
@@ -114,49 +175,3 @@ pub fn add_mark(mark: Mark) -> Int {
 pub fn drag_mark(id: Int, to: Mark) { revise(it => it.drag(id, to)) }
 
 pub fn delete_mark(id: Int) { revise(it => it.delete(id)) }
-
-pub action surprise_me() {
-  skip if running
-
-  if not make_surprise.running and await may_scrap() { make_surprise() }
-}
-
-pub action make_surprise() {
-  skip if running
-
-  take_order.stop()
-  @refusal = none
-
-  // A page that has gone offline can't load a worker, and does the work itself.
-  (seed, stale) = (Random.below(1 << 48), @draft.drawn_marks())
-  made = await worker.run(() => surprise(seed, stale)) else surprise(seed, stale)
-  start_from(made.drawing)
-}
-
-pub action take_order() {
-  skip if running
-
-  make_surprise.stop()
-  @refusal = none
-  drawn = @draft.drawing() else return refuse(:not_whole)
-  if drawn.fault() is some(fault) { return refuse(:breaks(fault)) }
-
-  (outline, ribs) = (outline_through(drawn.marks), drawn.ribs)
-  recipe = match await worker.run(() => plan(outline, ribs)) else plan(outline, ribs) {
-    :recipe(poses) => poses
-    :out_of_reach(stretches) => return refuse(:out_of_reach(stretches))
-  }
-
-  own = OwnOrder { id: page.uuid(), drawing: drawn, recipe }
-  if not own.is_sound() { panic("the planner's recipe doesn't make the pot") }
-
-  // If there's no room, the board is already saying so.
-  if not storeroom.add_order(own) { return }
-
-  // The board has to close first, since that moves the focus, which can scroll the page.
-  @is_open = false
-  await next_draw()
-  workshop.take_order(own.order())
-}
-
-fn refuse(reason: Refusal) { @refusal = reason }

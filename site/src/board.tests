@@ -3,7 +3,7 @@
 import random
 import test_tabs { BrowserTab, css, wait }
 import ./drafter {
-  answer, choose_ribs, draw, marks_on_board, ribs_on_board, take_copy, take_order, type_marks,
+  answer, choose_ribs, draw, marks_on_board, ribs_on_board, take_copy, try_order, type_marks,
   wait_for_answer,
 }
 import ./player {
@@ -77,7 +77,7 @@ test "a twin of the tea cup is taken, made and kept, and drawing from it makes a
   expect tab.value("Name") == ""
   tab.type("Name", "Twin")
   choose_ribs(tab, [:fin, :wave, :anvil])
-  expect take_order(tab) == "" and figures(tab) == ["0", "3", "0%"]
+  expect try_order(tab) == "" and figures(tab) == ["0", "3", "0%"]
   expect own_shelf(tab) == ["Twin, 2 of 3 stars", "Twin", "2 of 6 stars"]
   expect saved_orders(tab)[0] == first and saved_piece(tab, first) == piece
 
@@ -90,14 +90,14 @@ test "a groove is refused until there's a rib that reaches it" {
   set_time_limit(3m)
   tab = open_small()
   draw(tab, "Groove", groove, [:kidney, :wave, :ginkgo])
-  expect take_order(tab) == "These ribs can't reach the outline from 33 to 37 mm up."
+  expect try_order(tab) == "These ribs can't reach the outline from 33 to 37 mm up."
   choose_ribs(tab, [:kidney, :wave, :anvil])
   expect answer(tab) == ""
-  expect take_order(tab) == "These ribs can't reach the outline at 35 mm up."
+  expect try_order(tab) == "These ribs can't reach the outline at 35 mm up."
   expect marks_on_board(tab) == groove and tab.stored(:local, "shelf") is none
 
   choose_ribs(tab, [:kidney, :wave, :comma])
-  expect take_order(tab) == ""
+  expect try_order(tab) == ""
   press_keys(tab, "h p h p h p h p")
   expect figures(tab) == ["4", "4", "100%"]
 }
@@ -123,25 +123,25 @@ test "a refusal says which limit is broken, saves nothing, and keeps the drawing
   tab = open_board()
   for name in ["", "   ", "a".repeat(21)] {
     tab.type("Name", name)
-    expect take_order(tab) == "The name has to have 1 to 20 characters, without outer spaces."
+    expect try_order(tab) == "The name has to have 1 to 20 characters, without outer spaces."
     expect tab.value("Name") == name
   }
 
   tab.type("Name", "Mug")
   for count in [2, 4] {
     choose_ribs(tab, Rib.all[..count])
-    expect take_order(tab) == "Choose three different ribs." and ribs_on_board(tab).size == count
+    expect try_order(tab) == "Choose three different ribs." and ribs_on_board(tab).size == count
   }
 
   choose_ribs(tab, Rib.all[..3])
   for typed in ["", "30.5"] {
     tab.type("Mark 2 radius", typed)
-    expect take_order(tab) == "Each mark needs a height and a radius, in whole millimeters."
+    expect try_order(tab) == "Each mark needs a height and a radius, in whole millimeters."
   }
 
   for (marks, refusal) in bad_shapes {
     type_marks(tab, marks)
-    expect take_order(tab) == refusal and marks_on_board(tab) == marks
+    expect try_order(tab) == refusal and marks_on_board(tab) == marks
   }
 
   expect tab.stored(:local, "shelf") is none
@@ -159,7 +159,7 @@ test "marks count by height however they're listed, and a name of spaces is no n
   tab.click("Draw an order")
   tab.type("Name", "Swap")
   type_marks(tab, swapped)
-  expect take_order(tab) == "" and title_on_wheel(tab) == "Swap" and figures(tab)[1] == "2"
+  expect try_order(tab) == "" and title_on_wheel(tab) == "Swap" and figures(tab)[1] == "2"
   tab.click("Draw an order")
   expect marks_on_board(tab)[1] == (19, 38) and tab.value("Name") == ""
 }
@@ -183,7 +183,7 @@ test "tall orders that take many presses are accepted, and hints finish them at 
   (marks, most) = each((beads, 11), (tube, 6))
   tab = open_small()
   draw(tab, "Tall", marks, [:kidney, :ginkgo, :comma])
-  expect take_order(tab) == ""
+  expect try_order(tab) == ""
   par = saved_orders(tab)[0].par()
   press_keys(tab, "h p ".repeat(par))
   expect par <= most and figures(tab) == ["{par}", "{par}", "100%"]
@@ -244,7 +244,7 @@ test "Surprise me fills the board afresh each time, with an order that's taken a
     outlines.add(marks_on_board(tab))
     if round % 5 == 0 {
       name = tab.value("Name")
-      expect take_order(tab) == "" and title_on_wheel(tab) == name
+      expect try_order(tab) == "" and title_on_wheel(tab) == name
       expect figures(tab)[1] is "3" | "4" | "5" | "6"
       tab.click("Draw an order")
     }
@@ -305,7 +305,7 @@ test "a thirteenth order waits on the board until another is removed, and then s
   expect tab.texts(css("details small"))[0] == "par 2, 0 of 3 stars"
   tab.click(css(".board button", showing: "Remove Later"))
   tab.click("Remove it")
-  expect answer(tab) == "" and take_order(tab) == ""
+  expect answer(tab) == "" and try_order(tab) == ""
   expect own_shelf(tab).join(" ") == "2 3 4 5 6 7 8 9 10 11 12 13 0 of 36 stars"
 }
 
@@ -460,7 +460,7 @@ test "Escape closes only the question about a removal, and a removal leaves the 
 
   for step in [removal, "Remove it"] { tab.click(step) }
   expect tab.count(css(".own > *")) == 11 and title_on_wheel(tab) == "Tea cup"
-  expect tab.value("Name") == "Mine"
+  expect tab.value("Name") == "Mine" and tab.is_focused(css(".board"))
   tab.press("escape")
   expect tab.is_visible(question)
 }
@@ -543,12 +543,12 @@ test "a refusal stays with a drawing that's kept, and a taken one leaves nothing
   set_time_limit(2m)
   tab = open_board()
   tab.type("Mark 2 radius", "39")
-  said = take_order(tab)
+  said = try_order(tab)
   for step in ["Surprise me", "Keep drawing"] { tab.click(step) }
   expect answer(tab) == said and said != ""
 
   tab.type("Name", "Mine")
-  expect take_order(tab) == "" and not reload_asks(tab)
+  expect try_order(tab) == "" and not reload_asks(tab)
 }
 
 test "the browser still asks about a pot once a drawing has gone" {

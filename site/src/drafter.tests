@@ -44,8 +44,8 @@ pub fn wait_for_answer(tab: BrowserTab) {
   expect becomes_true(5s, () => tab.count(css("#answer .spinner")) == 0)
 }
 
-// Returns the refusal, which is empty if there's none.
-pub fn take_order(tab: BrowserTab) -> Text {
+// Chooses "Take the order", and returns the refusal, which is empty if there's none.
+pub fn try_order(tab: BrowserTab) -> Text {
   tab.click("Take the order")
   wait_for_answer(tab)
   answer(tab)
@@ -55,5 +55,5 @@ pub fn take_order(tab: BrowserTab) -> Text {
 pub fn take_copy(tab: BrowserTab, name: Str) -> Text {
   tab.click("Draw an order")
   tab.type("Name", name)
-  take_order(tab)
+  try_order(tab)
 }

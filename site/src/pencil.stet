@@ -68,7 +68,7 @@ pub fn let_go(event: PointerEvent) {
 
 // Escape can close the board, or bring up a question, in the middle of a drag.
 task drop_grip {
-  run while board.is_asking or not board.is_open
+  run while board.state is :closed | :asking(_)
 
   @grip = none
 }

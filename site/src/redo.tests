@@ -1,7 +1,7 @@
 // Redoing presses on the page. wheel.tests also compares it with a model, through random keys.
 import test_tabs { BoundingBox, BrowserTab, css }
 import ./canvases { gouge_red, wheel_color }
-import ./drafter { draw, take_copy, take_order }
+import ./drafter { draw, take_copy, try_order }
 import ./player {
   advice, figures, fire_after, gouge_warning, held_pose, is_inside, open_order, open_workshop,
   press_keys, saved_piece, wheel_canvas,
@@ -143,7 +143,7 @@ test "Redo works on an own order, and isn't a hint" {
   set_time_limit(3m)
   tab = open_workshop()
   draw(tab, "Tumbler", [(0, 35), (60, 35)], [:fin, :kidney, :comma])
-  expect take_order(tab) == ""
+  expect try_order(tab) == ""
   tab.click("Fin")
   press_keys(tab, "{"down ".repeat(6)} s p z")
   tab.click("Comma")

@@ -12,25 +12,28 @@ import ./rib_shape { RibShape }
 import ./sheet { DrawingSheet }
 
 pub view DrawingBoard() {
-  // A browser lets a dialog refuse only one Escape in a row. After that, one press closes both the
-  // question and the board, which would ask again. So the browser isn't left to act on that key.
-  task decline_by_escape {
-    run while board.is_asking
+  // A browser lets a dialog refuse only one Escape in a row. After that, one press would close both
+  // the board and its question, so the board hears that key itself. It leaves it to the browser
+  // while a removal is being asked about.
+  task hear_escape {
+    run while not workshop.remove_order.running
 
     document.on_keydown(key => {
-      if key.key != "Escape" { return }
+      if key.key != "Escape" or key.is_composing { return }
       key.prevent_default()
-      board.keep_drawing()
+      board.escape()
     }, capture: true)
 
     await sleep(forever)
   }
 
   // A stray click outside an AlertDialog doesn't close it, and so doesn't lose the drawing.
+  // `on.close` hears the browser's other ways out, such as a phone's Back. The `tabindex` lets the
+  // board take the focus when a control that had it goes.
   <dialog.AlertDialog
     class="board"
+    tabindex="-1"
     aria-label="The drawing board"
-    on.keydown.escape.prevent={board.escape()}
     on.close={board.escape()}
   >
     <header>
@@ -136,10 +139,10 @@ view MarkRow(index: Int, entry: Entry) {
 // A screen reader needs this to stay in place while its words come and go.
 view Answer() {
   <div id="answer" role="status">
-    if board.take_order.running {
+    if board.state is :planning(_) {
       <p><span class="spinner"></span>"Trying the ribs against your outline…"</p>
     }
-    if board.make_surprise.running { <p><span class="spinner"></span>"Thinking of a pot…"</p> }
+    if board.state is :inventing { <p><span class="spinner"></span>"Thinking of a pot…"</p> }
     if board.refusal is some(refusal) { <p class="refusal">{wording(refusal)}</p> }
     if storeroom.shelf.is_full() { <p class="refusal">"Remove one of your orders first."</p> }
   </div>

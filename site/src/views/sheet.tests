@@ -1,6 +1,6 @@
 import test_tabs { TestColor }
 import ../canvases { gouge_red, is_celadon, sheet_color }
-import ../drafter { draw, take_order, type_marks }
+import ../drafter { draw, try_order, type_marks }
 import ../player { open_workshop, sheet_canvas }
 import ../rules/samples { groove }
 
@@ -29,7 +29,7 @@ test "every stretch that's out of reach is marked, until the drawing changes" {
     [:kidney, :wave, :ginkgo],
   )
   expect not is_red(sheet_color(tab, -38, 35))
-  expect take_order(tab) == "These ribs can't reach the outline from 33 to 37 mm up."
+  expect try_order(tab) == "These ribs can't reach the outline from 33 to 37 mm up."
   expect tab.name_of(sheet_canvas)
     == "Your drawing, out of reach from 33 to 37 mm up and from 78 to 82 mm up"
   for height in [35.0, 80.0] { expect is_red(sheet_color(tab, -38, height)) }
@@ -44,7 +44,7 @@ test "a single row that's out of reach is marked, even on a small phone" {
   tab = open_workshop()
   tab.resize(320, 568)
   draw(tab, "Groove", groove, [:kidney, :wave, :anvil])
-  expect take_order(tab) == "These ribs can't reach the outline at 35 mm up."
+  expect try_order(tab) == "These ribs can't reach the outline at 35 mm up."
   expect is_red(sheet_color(tab, -38, 35)) and not is_red(sheet_color(tab, -50, 25))
 }
 
