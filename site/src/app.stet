@@ -1,10 +1,10 @@
 import icons { Icon }
 import widgets/dialog
 import widgets/tooltips
+import ./audio
 import ./board
 import ./keys
 import ./kiln
-import ./sound
 import ./views/cabinet { Cabinet }
 import ./views/drawing_board { DrawingBoard }
 import ./views/help { Help }
@@ -18,7 +18,7 @@ view Page() {
   <main class="workshop dark" on.keydown={keys.handle(event)}>
     <header id="top">
       <h1>"Trim the " <em>"Spinning Pot"</em></h1>
-      <SoundSwitch/>
+      <MuteSwitch/>
       <Help/>
     </header>
     <Ticket/>
@@ -41,10 +41,10 @@ view Page() {
   </main>
 }
 
-view SoundSwitch() {
-  live label = if sound.is_muted { "Turn sound on" } else { "Turn sound off" }
+view MuteSwitch() {
+  live label = if audio.is_muted { "Turn sound on" } else { "Turn sound off" }
 
-  <button class="ghost icon" aria-label={@label} data-tip={@label} on.click={sound.toggle()}>
-    <Icon name={if sound.is_muted { icons.volume_x } else { icons.volume_2 }}/>
+  <button class="ghost icon" aria-label={@label} data-tip={@label} on.click={audio.toggle()}>
+    <Icon name={if audio.is_muted { icons.volume_x } else { icons.volume_2 }}/>
   </button>
 }

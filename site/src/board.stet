@@ -3,14 +3,14 @@ import page
 import router
 import worker
 import widgets/dialog
-import ./rules/draft { Draft }
+import ./rules/board_fields { BoardFields }
+import ./rules/curve { Mark, outline_through }
 import ./rules/drawing { Drawing, Fault, fewest_marks, most_marks }
 import ./rules/order { Order }
 import ./rules/own_order { OwnOrder }
 import ./rules/planner { plan }
 import ./rules/ribs { Rib }
 import ./rules/runs { Run }
-import ./rules/sketch { Mark, outline_through }
 import ./rules/surprise { surprise }
 import ./storeroom
 import ./wheel
@@ -27,7 +27,7 @@ pub type State =
 pub type Refusal = not_whole | breaks(Fault) | out_of_reach(List<Run>)
 
 pub var state = State.closed
-pub var draft = Draft("", [], [])
+pub var fields = BoardFields("", [], [])
 pub var refusal: Refusal? = none
 pub var chosen: Int? = none  // The id of the mark that's being worked on.
 
@@ -35,10 +35,10 @@ pub var chosen: Int? = none  // The id of the mark that's being worked on.
 var original = Drawing { name: "", marks: [], ribs: [] }
 
 pub live is_open = @state is not :closed
-live is_changed = @is_open and not @draft.shows(@original)
+live is_changed = @is_open and not @fields.shows(@original)
 pub live out_of_reach: List<Run> = if @refusal is some(:out_of_reach(runs)) { runs } else { [] }
-pub live can_add = @draft.entries.size < most_marks
-pub live can_delete = @draft.entries.size > fewest_marks
+pub live can_add = @fields.entries.size < most_marks
+pub live can_delete = @fields.entries.size > fewest_marks
 
 pub fn open() {
   start_from(Drawing { name: "", marks: wheel.order.marks, ribs: wheel.order.ribs })
@@ -46,7 +46,7 @@ pub fn open() {
 
 fn start_from(fresh: Drawing) {
   @original = fresh
-  @draft = Draft(fresh.name, fresh.marks, fresh.ribs)
+  @fields = BoardFields(fresh.name, fresh.marks, fresh.ribs)
   @refusal = none
   @chosen = none
   @state = :editing
@@ -68,7 +68,7 @@ fn scrap_for(next: State) {
 }
 
 pub fn take_order() {
-  drawn = @draft.drawing() else return refuse(:not_whole)
+  drawn = @fields.drawing() else return refuse(:not_whole)
   if drawn.fault() is some(fault) { return refuse(:breaks(fault)) }
   @refusal = none
   @state = :planning(drawn)
@@ -110,7 +110,7 @@ fn invent_drawing() {
   @refusal = none
 
   // A page that has gone offline can't load a worker, and does the work itself.
-  (seed, stale) = (Random.below(1 << 48), @draft.drawn_marks())
+  (seed, stale) = (Random.below(1 << 48), @fields.drawn_marks())
   made = await worker.run(() => surprise(seed, stale)) else surprise(seed, stale)
   start_from(made.drawing)
 }
@@ -124,7 +124,7 @@ fn plan_order(drawn: Drawing) {
 }
 
 fn save_order(own: OwnOrder) {
-  if not own.is_sound() { panic("the planner's recipe doesn't make the pot") }
+  if not own.is_valid() { panic("the planner's recipe doesn't make the pot") }
 
   // If there's no room, the board is already saying so.
   if storeroom.add_order(own) { close_for(own.order()) }
@@ -136,7 +136,7 @@ action close_for(order: Order) {
 
   @state = :closed
   await next_draw()
-  workshop.take_order(order)
+  workshop.start_order(order)
 }
 
 task ask_before_leaving {
@@ -146,14 +146,14 @@ task ask_before_leaving {
 }
 
 // An answer is about the drawing as it was, so a change drops it, even one that's still to come.
-fn revise(change: fn(edit Draft)) {
-  var revised = copy @draft
+fn revise(change: fn(edit BoardFields)) {
+  var revised = copy @fields
   change(edit revised)
-  if revised == @draft { return }
+  if revised == @fields { return }
 
   if @state is :inventing | :planning(_) { @state = :editing }
   @refusal = none
-  @draft = revised
+  @fields = revised
 }
 
 pub fn choose(id: Int) { @chosen = id }

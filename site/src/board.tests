@@ -11,10 +11,10 @@ import ./player {
   own_niche, own_shelf, press_keys, saved_orders, saved_piece, title_on_wheel, wheel_canvas,
 }
 import ./rules/book
+import ./rules/curve { Mark }
 import ./rules/own_order { twin }
 import ./rules/ribs { Rib }
 import ./rules/samples { beads, groove }
-import ./rules/sketch { Mark }
 
 with test_tabs
 

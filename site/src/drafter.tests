@@ -1,7 +1,7 @@
 // What the tests of the drawing board share.
 import test_tabs { BrowserTab, becomes_true, css }
+import ./rules/curve { Mark }
 import ./rules/ribs { Rib }
-import ./rules/sketch { Mark }
 
 pub fn marks_on_board(tab: BrowserTab) -> List<Mark> {
   List.filled_by(tab.count(css("#marks li")), index => {

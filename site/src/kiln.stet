@@ -1,9 +1,9 @@
 // Glazing and firing the pot that's on the wheel.
 import widgets/dialog
+import ./audio
 import ./rules/firing { Firing }
 import ./rules/grade { judge }
 import ./rules/piece { Glaze, Piece }
-import ./sound
 import ./storeroom
 import ./wheel
 
@@ -68,7 +68,7 @@ pub fn advance(seconds: F64) {
 task ring_when_cool {
   run while @is_cool
 
-  if @firing is some(firing) { sound.ring(firing.piece.grade.stars) }
+  if @firing is some(firing) { audio.ring(firing.piece.grade.stars) }
 }
 
 pub fn unload() { @firing = none }

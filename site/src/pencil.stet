@@ -3,7 +3,7 @@
 import ./board
 import ./paint/camera { Camera }
 import ./paint/sheet { place_of, sheet_camera }
-import ./rules/draft { is_on_paper }
+import ./rules/board_fields { is_on_paper }
 import ./rules/point { Point }
 
 // How near the pointer has to be, in pixels.
@@ -33,7 +33,7 @@ pub fn take_hold(event: PointerEvent) {
 }
 
 fn nearest_mark(at: Point, reach: F64) -> (Int, Point)? {
-  board.draft.entries
+  board.fields.entries
     .filter_map(entry => {
       mark = try entry.mark()
       if is_on_paper(mark) { (entry.id, place_of(mark)) } else { none }
@@ -43,7 +43,7 @@ fn nearest_mark(at: Point, reach: F64) -> (Int, Point)? {
 }
 
 fn add_on_outline(at: Point, camera: Camera) {
-  mark = board.draft.on_outline(at.y.round().to_int_clamped()) else return
+  mark = board.fields.on_outline(at.y.round().to_int_clamped()) else return
   is_near = place_of(mark).minus(at).length() <= outline_reach / camera.scale
   if is_near and board.can_add { _ = board.add_mark(mark) }
 }

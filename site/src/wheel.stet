@@ -1,11 +1,11 @@
 // The pot and the rib that are at the wheel, and each step of trimming.
+import ./audio
 import ./rules/aim { Move }
 import ./rules/order { Order }
 import ./rules/point { Point }
 import ./rules/pose { Pose }
 import ./rules/press_log { MadePress, PressLog }
 import ./rules/stroke { Stroke }
-import ./sound
 import ./storeroom
 
 pub var order = storeroom.shelf.first_open_order()
@@ -105,7 +105,7 @@ task scrape_at_each_cut {
   run while @is_cutting
   restart on @pot
 
-  if @stroke is some(stroke) { sound.scrape(stroke.is_gouge) }
+  if @stroke is some(stroke) { audio.scrape(stroke.is_gouge) }
 }
 
 pub fn undo_press() {

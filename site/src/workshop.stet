@@ -6,7 +6,7 @@ import ./rules/order { Order }
 import ./storeroom
 import ./wheel
 
-pub action take_order(next: Order) {
+pub action start_order(next: Order) {
   skip if running
 
   if kiln.can_fire and not await may_scrap_pot() { return }
@@ -16,9 +16,9 @@ pub action take_order(next: Order) {
   put_on_wheel(if shelf.has_order(next.id) { next } else { shelf.first_open_order() })
 }
 
-pub fn start_over() { take_order(wheel.order) }
+pub fn start_over() { start_order(wheel.order) }
 
-pub fn next_order() { take_order(storeroom.shelf.order_after(wheel.order)) }
+pub fn next_order() { start_order(storeroom.shelf.order_after(wheel.order)) }
 
 fn may_scrap_pot() -> Bool {
   await dialog.confirm(

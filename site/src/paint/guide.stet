@@ -30,7 +30,7 @@ pub fn paint_excess(pen: Pen, clay: Clay, outline: [Radius]) {
     pen.line_to(90, start + 180)
   }
 
-  stroke(pen, "rgb(255 214 180 / 0.17)", 0.3)
+  paint_path(pen, "rgb(255 214 180 / 0.17)", 0.3)
   pen.restore()
 }
 
@@ -39,11 +39,11 @@ pub fn paint_outline(pen: Pen, clay: Clay, outline: [Radius]) {
   fits = List.filled_by(outline.size, row => fit(clay.radii[row], outline[row]))
   trace_along(pen, runs(outline.size, row => fits[row] != :right), outline)
   pen.set_line_dash([1.6, 1.6])
-  stroke(pen, "#fff8ec", 0.55)
+  paint_path(pen, "#fff8ec", 0.55)
   pen.set_line_dash(List<F64>())
 
   trace_along(pen, runs(outline.size, row => fits[row] == :right), outline)
-  stroke(pen, right_color, 0.9)
+  paint_path(pen, right_color, 0.9)
 
   trace_between(pen, runs(outline.size, row => fits[row] == :gouged), clay.radii, outline)
   pen.fill_style = "rgb(240 34 43 / 0.3)"
@@ -62,7 +62,7 @@ pub fn paint_cut(pen: Pen, pot: Pot, after: Clay) {
 pub fn paint_forecast(pen: Pen, pot: Pot, after: Pot, pose: Pose) {
   claim paint_gouges called
   claim before paint_gouges(_, inner, outer, _) {
-    inner == after.sound_radii() and outer == pot.sound_radii()
+    inner == after.inside_radii() and outer == pot.inside_radii()
   }
 
   (fits, new_fits) = (pot.fits(), after.fits())
@@ -71,10 +71,10 @@ pub fn paint_forecast(pen: Pen, pot: Pot, after: Pot, pose: Pose) {
     runs(pot.height(), row => fits[row] == :thick and new_fits[row] == :right),
     pot.outline,
   )
-  stroke(pen, "rgb(255 210 31 / 0.25)", 3.2)
-  stroke(pen, promise_color, 1.2)
+  paint_path(pen, "rgb(255 210 31 / 0.25)", 3.2)
+  paint_path(pen, promise_color, 1.2)
 
-  paint_gouges(pen, after.sound_radii(), pot.sound_radii(), pose)
+  paint_gouges(pen, after.inside_radii(), pot.inside_radii(), pose)
 }
 
 // The red is solid, except that it only tints the rib.
@@ -109,7 +109,7 @@ fn embolden_if_slight(pen: Pen, gouge: Run, inner: [Radius], outer: [Radius]) {
   trace_between(pen, [gouge], inner, outer)
   pen.fill_style = gouge_color
   pen.fill()
-  stroke(pen, gouge_color, 2.0 * min(slight_gouge - size, widest_spread))
+  paint_path(pen, gouge_color, 2.0 * min(slight_gouge - size, widest_spread))
   pen.restore()
 }
 
@@ -119,7 +119,7 @@ fn clip_outside(pen: Pen, shape: [Point]) {
   pen.clip(:evenodd)
 }
 
-fn stroke(pen: Pen, color: Str, width: F64) {
+fn paint_path(pen: Pen, color: Str, width: F64) {
   pen.stroke_style = color
   pen.line_width = width
   pen.stroke()

@@ -1,11 +1,11 @@
 // Paints the drawing board's sheet: squared paper, the pot as it would be glazed, and its marks.
 import browser
+import ../rules/board_fields { BoardFields, is_on_paper, paper_side, paper_top }
 import ../rules/clay { Radius, to_mm }
-import ../rules/draft { Draft, is_on_paper, paper_side, paper_top }
+import ../rules/curve { Mark }
 import ../rules/drawing { highest_rim, narrowest, widest }
 import ../rules/point { Point }
 import ../rules/runs { Run, runs }
-import ../rules/sketch { Mark }
 import ./camera { Camera }
 import ./glazing
 import ./light { Light }
@@ -17,7 +17,7 @@ const faded_ink = "#6b5844"
 const red = "#f0222b"
 
 // `chosen` is the id of the mark that's being worked on.
-pub data Sheet { draft: Draft, chosen: Int?, out_of_reach: List<Run> }
+pub data Sheet { fields: BoardFields, chosen: Int?, out_of_reach: List<Run> }
 
 // The sheet is painted in the page's own pixels, so that its words and pins keep their size. The
 // frame doesn't follow the pot, or a mark would slide from under the hand that drags it.
@@ -38,7 +38,7 @@ pub fn Sheet.paint(self, pen: Pen, light: Light, camera: Camera, density: F64) {
   look_through(pen, Camera { ..camera, scale: camera.scale * density, origin })
 
   paint_paper(pen, Camera { ..camera, origin: origin.times(1.0 / density) })
-  (foot, outline) = @draft.drawn_outline()
+  (foot, outline) = @fields.drawn_outline()
   if outline.size >= 2 {
     pen.save()
     pen.translate(0, foot)
@@ -52,7 +52,7 @@ pub fn Sheet.paint(self, pen: Pen, light: Light, camera: Camera, density: F64) {
   pen.set_transform(density, 0, 0, density, 0, 0)
   pen.text_baseline = :middle
   paint_rulers(pen, camera)
-  for index, entry in @draft.entries {
+  for index, entry in @fields.entries {
     mark = entry.mark() else continue
     if is_on_paper(mark) { paint_pin(pen, camera, mark, index + 1, entry.id == @chosen) }
   }

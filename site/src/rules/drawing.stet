@@ -1,8 +1,8 @@
-// An order as the player draws it, and the limits that it has to keep to.
+// The name, marks and ribs of an order that the player drew, and the limits on those.
 import json { Json }
 import unicode
+import ./curve { Mark, curve_through }
 import ./ribs { Rib }
-import ./sketch { Mark, curve_through }
 
 pub const fewest_marks = 2
 pub const most_marks = 14
@@ -30,7 +30,7 @@ pub type Fault =
   | name
 
 pub spec fn is_within_limits(drawing: Drawing) -> Bool {
-  is_sound_shape(drawing.marks)
+  is_shape_within_limits(drawing.marks)
     and drawing.ribs.size == 3
     and drawing.ribs[0] != drawing.ribs[1]
     and drawing.ribs[0] != drawing.ribs[2]
@@ -39,7 +39,7 @@ pub spec fn is_within_limits(drawing: Drawing) -> Bool {
     and 1 <= unicode.grapheme_count(drawing.name) <= 20
 }
 
-spec fn is_sound_shape(marks: [Mark]) -> Bool {
+spec fn is_shape_within_limits(marks: [Mark]) -> Bool {
   2 <= marks.size <= 14
     and marks[0].0 == 0
     and 40 <= marks[marks.size - 1].0 <= 175
@@ -60,7 +60,7 @@ pub fn Drawing.fault(self) -> Fault? {
 
 // The marks may be any numbers at all, so the curve is only worked out once they're in bounds.
 fn fault_in_shape(marks: [Mark]) -> Fault? {
-  claim (result is none) == is_sound_shape(marks)
+  claim (result is none) == is_shape_within_limits(marks)
 
   if not (fewest_marks <= marks.size <= most_marks) { return :mark_count }
   if marks[0].0 != 0 { return :foot }

@@ -1,11 +1,11 @@
 // A customer's order: an outline, three ribs, and a way to make the one with the others.
 import ./aim
 import ./clay { Edge, Radius, core_radius, to_mm, to_tenths }
+import ./curve { Mark, outline_through }
 import ./piece { Glaze }
 import ./pose { Pose }
 import ./pot { Pot, is_recipe }
 import ./ribs { Rib }
-import ./sketch { Mark, outline_through }
 
 pub data Order {
   key id: Text,  // A finished pot is saved under this.

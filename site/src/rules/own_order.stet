@@ -13,7 +13,7 @@ OwnOrder is Json
 pub fn OwnOrder.order(self) -> Order {
   claim result.id == @id and result.ribs[..] == @drawing.ribs and result.par() == @recipe.size
 
-  [first, second, third] = @drawing.ribs else panic("a sound order has three ribs")
+  [first, second, third] = @drawing.ribs else panic("a valid order has three ribs")
   Order(
     id: @id,
     title: @drawing.name,
@@ -28,7 +28,7 @@ pub fn OwnOrder.order(self) -> Order {
 }
 
 // Neither the planner nor storage is trusted, so every order has to pass this.
-pub fn OwnOrder.is_sound(self) -> Bool {
+pub fn OwnOrder.is_valid(self) -> Bool {
   claim if result { is_within_limits(@drawing) and @order().can_be_made() }
 
   // The outline that's put on the wheel is itself 8 to 70 mm from the axis.

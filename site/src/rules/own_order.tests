@@ -1,7 +1,7 @@
 import ./book
+import ./curve { Mark, outline_through }
 import ./planner { plan }
 import ./ribs { Rib }
-import ./sketch { Mark, outline_through }
 
 pub fn planned(name: Str, marks: [Mark], ribs: [Rib]) -> OwnOrder {
   :recipe(recipe) = plan(outline_through(marks), ribs) else panic("it's out of reach")
@@ -18,10 +18,10 @@ pub fn twin(name: Str) -> OwnOrder {
 test "an own order is for yourself, in Celadon, with the outline of its marks" {
   made = twin("Twin").order()
   expect made is Order { title: "Twin", customer: "yourself", glaze: :celadon, .. }
-  expect made.outline == book.orders[0].outline and made.par() == 2 and twin("Twin").is_sound()
+  expect made.outline == book.orders[0].outline and made.par() == 2 and twin("Twin").is_valid()
 }
 
-test "an order isn't sound if it breaks a limit, or its recipe doesn't make it in just par" {
+test "an order isn't valid if it breaks a limit, or its recipe doesn't make it in just par" {
   var own = twin("Twin")
   match each(0..9) {
     0 => own.drawing.name = " Twin"
@@ -35,13 +35,13 @@ test "an order isn't sound if it breaks a limit, or its recipe doesn't make it i
     else => own.recipe[0].distance -= 1
   }
 
-  expect not own.is_sound()
+  expect not own.is_valid()
 }
 
 test "no saved pose is too wild to be judged" (pose: Pose) {
   var own = twin("Twin")
   own.recipe.push(pose)
-  expect not own.is_sound()
+  expect not own.is_valid()
 }
 
 test "no pose that can be held is thought too wild" (rib: Rib, notch: u8, row: i16, distance: i16) {
@@ -49,12 +49,12 @@ test "no pose that can be held is thought too wild" (rib: Rib, notch: u8, row: i
   expect is_near_wheel(aim.within_reach(Pose { rib, notch: notch % 120, row, distance }, tallest))
 }
 
-test "the extreme orders are sound, and each rib begins in reach and clear of the blank" {
+test "the extreme orders are valid, and each rib begins in reach and clear of the blank" {
   set_time_limit(2m)
   (height, radius) = each((40, 8), (175, 8), (40, 70), (175, 70))
   own = planned("Extreme", [(0, radius), (height, radius)], [:fin, :kidney, :wave])
   blank = own.order().blank()
-  expect own.is_sound() and blank.fits().all(it => it == :thick)
+  expect own.is_valid() and blank.fits().all(it => it == :thick)
   for rib in Rib.all {
     pose = aim.at_rest(rib, blank)
     expect aim.is_in_reach(pose, blank) and not blank.clay.is_cut_by(pose.edge())

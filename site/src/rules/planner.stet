@@ -7,16 +7,16 @@ import ./ribs { Rib }
 import ./rows { Rows }
 import ./runs { Run, runs }
 
-// How many half-made recipes are carried from one press to the next.
-const drafts_kept = 64
+// How many attempts are carried from one press to the next.
+const attempts_kept = 64
 
 pub type Plan = recipe(List<Pose>) | out_of_reach(List<Run>)
 
 // A press that doesn't gouge, and the rows that it brings onto the line.
-type Press { pose: Pose, rows: Rows }
+type SafePress { pose: Pose, rows: Rows }
 
 // The start of a recipe, and the rows that it has finished.
-type Draft { presses: List<Press> = [], rows: Rows = Rows() }
+type Attempt { presses: List<SafePress> = [], rows: Rows = Rows() }
 
 // The recipe may not be the shortest, since proving that could take far too long.
 pub fn plan(outline: [Radius], ribs: [Rib]) -> Plan {
@@ -27,8 +27,8 @@ pub fn plan(outline: [Radius], ribs: [Rib]) -> Plan {
 }
 
 // Lists the presses that finish each row, apart from those that do no more than another.
-fn useful_presses(outline: [Radius], ribs: [Rib]) -> List<List<Press>> {
-  var by_row = List.filled(outline.size, List<Press>())
+fn useful_presses(outline: [Radius], ribs: [Rib]) -> List<List<SafePress>> {
+  var by_row = List.filled(outline.size, List<SafePress>())
   for press in safe_presses(outline, ribs).sorted_by(it => -it.rows.count()) {
     lowest = press.rows.first() else continue
     if by_row[lowest].any(other => other.rows.includes(press.rows)) { continue }
@@ -41,8 +41,8 @@ fn useful_presses(outline: [Radius], ribs: [Rib]) -> List<List<Press>> {
 }
 
 // Tries every way to hold each rib. They're taken in a fixed order, so the player's doesn't matter.
-fn safe_presses(outline: [Radius], ribs: [Rib]) -> List<Press> {
-  var presses = List<Press>()
+fn safe_presses(outline: [Radius], ribs: [Rib]) -> List<SafePress> {
+  var presses = List<SafePress>()
   for rib in Rib.all.filter(it => ribs.has(it)) {
     for is_flipped in [false, true] {
       for notch in 0..notches_per_turn {
@@ -64,7 +64,7 @@ fn safe_presses(outline: [Radius], ribs: [Rib]) -> List<Press> {
 
 // Backs a rib out from the core until it clears the outline. Any further out, it would finish no
 // more rows. `edge` is the one that it has at row 0, on the axis.
-fn pushed_home(start: Pose, edge: Edge, outline: [Radius]) -> Press {
+fn pushed_home(start: Pose, edge: Edge, outline: [Radius]) -> SafePress {
   bottom = start.row + edge.bottom
   (low, high) = (max(bottom, 0), min(bottom + edge.distances.size, outline.size))
   var distance = start.distance, rows = Rows()
@@ -76,36 +76,36 @@ fn pushed_home(start: Pose, edge: Edge, outline: [Radius]) -> Press {
     if distance + edge.distances[row - bottom] - outline[row] <= allowance { rows.add(row) }
   }
 
-  Press { pose: Pose { ..start, distance }, rows }
+  SafePress { pose: Pose { ..start, distance }, rows }
 }
 
-// Each round tries, on each draft, every press that finishes its lowest thick row. The draft that
+// Each round tries, on each attempt, every press that finishes its lowest thick row. The one that
 // has got highest is always kept, so this does at least as well as taking the longest stretch.
-fn work_upward(by_row: [List<Press>]) -> List<Press> {
-  var drafts: List<Draft> = [Draft {}]
-  while drafts[0].rows.first_gap() < by_row.size {
-    var tries = List<(Int, Press, Rows)>()
-    for index, draft in drafts {
-      for press in by_row[draft.rows.first_gap()] {
-        tries.push((index, press, draft.rows.plus(press.rows)))
+fn work_upward(by_row: [List<SafePress>]) -> List<SafePress> {
+  var attempts: List<Attempt> = [Attempt {}]
+  while attempts[0].rows.first_gap() < by_row.size {
+    var tries = List<(Int, SafePress, Rows)>()
+    for index, attempt in attempts {
+      for press in by_row[attempt.rows.first_gap()] {
+        tries.push((index, press, attempt.rows.plus(press.rows)))
       }
     }
 
-    var best = List<Draft>()
+    var best = List<Attempt>()
     for (index, press, rows) in tries.sorted_by(it => (-it.2.first_gap(), -it.2.count())) {
-      if best.size == drafts_kept { break }
+      if best.size == attempts_kept { break }
       if best.any(other => other.rows.includes(rows)) { continue }
-      best.push(Draft { presses: drafts[index].presses + [press], rows })
+      best.push(Attempt { presses: attempts[index].presses + [press], rows })
     }
 
-    drafts = best
+    attempts = best
   }
 
-  drafts[0].presses
+  attempts[0].presses
 }
 
 // Later presses may do all that an earlier one did, and hints would then finish under par.
-fn without_spares(take presses: List<Press>) -> List<Press> {
+fn without_spares(take presses: List<SafePress>) -> List<SafePress> {
   for index in reverse 0..presses.size {
     var others = Rows()
     for other, press in presses {

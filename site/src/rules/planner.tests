@@ -1,11 +1,11 @@
 import random
 import ./book
+import ./curve { Mark, outline_through }
 import ./drawing { Drawing }
 import ./order { Order }
 import ./pot { Pot }
 import ./samples { beads, groove }
 import ./search
-import ./sketch { Mark, outline_through }
 
 fn order_for(marks: [Mark], ribs: [Rib; 3], recipe: [Pose] = []) -> Order {
   Order { ..book.orders[0], marks, outline: outline_through(marks), ribs, recipe }

@@ -102,20 +102,20 @@ pub fn Pot.would_gouge(self, edge: Edge) -> Bool {
 }
 
 // How far the clay that's inside the outline reaches in each row.
-pub fn Pot.sound_radii(self) -> List<Radius> {
+pub fn Pot.inside_radii(self) -> List<Radius> {
   claim result.size == @height()
   claim every row, radius in result { radius == min(@clay.radii[row], @outline[row]) }
 
   List.filled_by(@height(), row => min(@clay.radii[row], @outline[row]))
 }
 
-// The forecast's red lies between a pot's sound radii and those that a press would leave. That's
+// The forecast's red lies between a pot's inside radii and those that a press would leave. That's
 // just the clay that the press would take from inside the outline, and it comes with the warning.
 pub proof fn forecast_is_exact(pot: Pot, edge: Edge) {
   claim if pot.pressed(edge) returns after {
     every row in 0..pot.height() {
       every radius: Int {
-        (after.sound_radii()[row] <= radius < pot.sound_radii()[row])
+        (after.inside_radii()[row] <= radius < pot.inside_radii()[row])
           == (after.clay.radii[row] <= radius < min(pot.clay.radii[row], pot.outline[row]))
       }
     }
@@ -123,7 +123,7 @@ pub proof fn forecast_is_exact(pot: Pot, edge: Edge) {
 
   claim if pot.pressed(edge) returns after {
     pot.would_gouge(edge)
-      == any row in 0..pot.height() { after.sound_radii()[row] < pot.sound_radii()[row] }
+      == any row in 0..pot.height() { after.inside_radii()[row] < pot.inside_radii()[row] }
   }
 }
 

@@ -1,5 +1,5 @@
 // Outlines that several files of tests draw.
-import ./sketch { Mark }
+import ./curve { Mark }
 
 // This is too tight for most ribs.
 pub const groove: List<Mark> = [(0, 50), (25, 50), (30, 50), (35, 38), (40, 50), (45, 50), (70, 50)]

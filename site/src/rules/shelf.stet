@@ -13,15 +13,15 @@ pub type Shelf { pieces: Map<Text, Piece> = Map(), pub readonly own: List<OwnOrd
 pub Shelf is Json
 
 pub fn Shelf.new() -> Shelf {
-  claim result.is_sound()
+  claim result.is_valid()
 
   Shelf {}
 }
 
 // There are at most 12 own orders. Each is within the limits, can be made, and has an id to itself.
-pub spec fn Shelf.is_sound(self) -> Bool {
+pub spec fn Shelf.is_valid(self) -> Bool {
   @own.size <= 12
-    and (every it in @own { it.is_sound() and not book.has(it.id) })
+    and (every it in @own { it.is_valid() and not book.has(it.id) })
     and every later in 0..@own.size {
       every earlier in 0..later { @own[earlier].id != @own[later].id }
     }
@@ -30,7 +30,7 @@ pub spec fn Shelf.is_sound(self) -> Bool {
 // Reads a saved shelf an order and a pot at a time, and leaves out those that can't be read. A pot
 // for an order that isn't known may be a newer version's, so it's kept.
 pub fn salvage(text: Str) -> Shelf? {
-  claim if result is some(shelf) { shelf.is_sound() }
+  claim if result is some(shelf) { shelf.is_valid() }
 
   // These let a fault inside one pot wait until that pot is read.
   lenient = json.Options { allow_duplicates: true, keep_deeper_raw: true }
@@ -51,7 +51,7 @@ pub fn salvage(text: Str) -> Shelf? {
 }
 
 fn salvage_orders(saved: json.Node) -> Shelf {
-  claim result.is_sound()
+  claim result.is_valid()
 
   var shelf = Shelf()
   items = saved.items() catch _ { return shelf }
@@ -65,7 +65,7 @@ fn salvage_orders(saved: json.Node) -> Shelf {
 
 // Reads a saved shelf, unless `salvage` would have to leave some of it out.
 pub fn read_whole(text: Str) -> Shelf? {
-  claim if result is some(shelf) { shelf.is_sound() }
+  claim if result is some(shelf) { shelf.is_valid() }
 
   // Every shelf is saved with its pieces, even if there are none, so one without has lost them.
   _ = json.parse(text).at("pieces").entries() catch _ { return none }
@@ -76,7 +76,7 @@ pub fn read_whole(text: Str) -> Shelf? {
 
 pub fn Shelf.own_orders(self) -> List<Order> {
   claim result.size == @own.size
-  claim if @is_sound() {
+  claim if @is_valid() {
     every order in result { order.can_be_made() }
   }
 
@@ -94,30 +94,30 @@ pub fn Shelf.is_full(self) -> Bool { @own.size >= most_own_orders }
 
 // Returns false if the order is refused.
 pub fn Shelf.add(edit self, order: OwnOrder) -> Bool {
-  claim result == (old @own.size < 12 and not (old self).has_order(order.id) and order.is_sound())
-  claim if (old self).is_sound() { @is_sound() }
+  claim result == (old @own.size < 12 and not (old self).has_order(order.id) and order.is_valid())
+  claim if (old self).is_valid() { @is_valid() }
 
   // It stands last, and no other order or pot changes.
   claim if result { @own == old @own + [order] } else { @own == old @own }
   claim @pieces == old @pieces
 
-  if @is_full() or @has_order(order.id) or not order.is_sound() { return false }
+  if @is_full() or @has_order(order.id) or not order.is_valid() { return false }
   @own.push(order)
   true
 }
 
 // Removes one of the player's own orders, with its pot.
 pub fn Shelf.remove(edit self, id: Str) {
-  claim if (old self).is_sound() { @is_sound() }
+  claim if (old self).is_valid() { @is_valid() }
   claim if any it in old @own { it.id == id } { @pieces.get(id) is none }
 
   // The other orders and their pots stay as they were, and so do all of the nine's pots.
-  claim if (old self).is_sound() { @own == (old @own).filter(it => it.id != id) }
+  claim if (old self).is_valid() { @own == (old @own).filter(it => it.id != id) }
   claim every other: Text {
     other == id or @pieces.get(other) == (old @pieces).get(other)
   }
 
-  claim if (old self).is_sound() and book.has(id) { identical(self, old self) }
+  claim if (old self).is_valid() and book.has(id) { identical(self, old self) }
 
   if not @own.any(it => it.id == id) { return }
   @own = @own.filter(it => it.id != id)

@@ -85,18 +85,18 @@ test "each order keeps its own best pot, through every save" (tries: List<(u8, G
   expect shelf.stars() == stars
 }
 
-test "a shelf is read whole only if every pot is sound, and the sound ones are always salvaged" (
+test "a shelf is read whole only if every pot is intact, and the intact ones are always salvaged" (
   entries: [(Bool, u8); 10],
   junk: Text,
 ) {
-  var sound = Shelf(), text = json.object()
-  for index, (is_sound, pick) in entries {
+  var intact = Shelf(), text = json.object()
+  for index, (is_intact, pick) in entries {
     // The last pot is for an order that isn't in the book.
     order = book.orders.get(index) else Order { ..cup, id: "teapot" }
     piece = Piece { ..made(:fine, pick), radii: order.outline }
-    if is_sound { sound.pieces[order.id] = piece }
+    if is_intact { intact.pieces[order.id] = piece }
     text = match pick % 4 {
-      _ if is_sound => text.put(order.id, piece)
+      _ if is_intact => text.put(order.id, piece)
       0 => text.put(order.id, junk)
       1 => text.put(order.id, [piece])
       2 if index < 9 => text.put(order.id, Piece { ..piece, radii: [] })
@@ -105,9 +105,9 @@ test "a shelf is read whole only if every pot is sound, and the sound ones are a
   }
 
   saved = "\{\"pieces\":{text.finish()}\}"
-  expect salvage(saved) == sound
+  expect salvage(saved) == intact
   expect (read_whole(saved) is not none) == entries.all(it => it.0)
-  expect read_whole(json.encode(sound)) == sound
+  expect read_whole(json.encode(intact)) == intact
 }
 
 test "an order that's saved twice keeps its better pot" {

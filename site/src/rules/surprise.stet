@@ -1,10 +1,10 @@
 // Makes up an order, by stretching and nudging one of the forms that potters have always made.
 import random { Rng }
+import ./curve { Mark, outline_through }
 import ./drawing { Drawing }
 import ./own_order { OwnOrder }
 import ./planner { plan }
 import ./ribs { Rib }
-import ./sketch { Mark, outline_through }
 
 type Form = amphora | bottle | caddy | chalice | crock | flask | jug | planter | tureen
 
@@ -29,7 +29,7 @@ const moods = [
 
 // Most tries succeed, so this seldom takes more than two. The marks are never the `stale` ones.
 pub fn surprise(seed: Int, stale: [Mark]) -> OwnOrder {
-  claim result.is_sound() and 3 <= result.recipe.size <= 6 and result.drawing.marks != stale
+  claim result.is_valid() and 3 <= result.recipe.size <= 6 and result.drawing.marks != stale
 
   var generator = random.new(seed)
   loop {
@@ -37,7 +37,7 @@ pub fn surprise(seed: Int, stale: [Mark]) -> OwnOrder {
     if drawing.marks == stale or drawing.fault() is not none { continue }
     :recipe(recipe) = plan(outline_through(drawing.marks), drawing.ribs) else continue
     own = OwnOrder { id: "surprise", drawing, recipe }
-    if 3 <= recipe.size <= 6 and own.is_sound() { return own }
+    if 3 <= recipe.size <= 6 and own.is_valid() { return own }
   }
 }
 

@@ -68,7 +68,7 @@ view Niche(order: Order) {
     class="plain"
     aria-label={if @piece is none { order.title } else { "{order.title}, {@stars} of 3 stars" }}
     aria-current={order.id == wheel.order.id}
-    on.click={if order.id != wheel.order.id or kiln.is_fired { workshop.take_order(order) }}
+    on.click={if order.id != wheel.order.id or kiln.is_fired { workshop.start_order(order) }}
   >
     // A new key brings a new canvas, which is painted once, and again if the browser wipes it.
     <canvas

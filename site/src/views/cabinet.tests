@@ -113,7 +113,7 @@ test "a pot whose glaze is unknown is set aside, and the others stay on the shel
   expect tab.stored(:local, "shelf.unread") == damaged
 }
 
-test "text that isn't a shelf gets the notice, and an empty or a sound shelf doesn't" {
+test "text that isn't a shelf gets the notice, and an empty or an intact shelf doesn't" {
   set_time_limit(2m)
   tab = open_workshop()
   expect not tab.is_visible(notice)
@@ -145,7 +145,7 @@ test "a second text that can't be read is set aside next to the first" {
   expect tab.texts(css("#tally")) == ["2 of 27 stars"] and not tab.is_visible(notice)
 }
 
-fn sound_piece(order: Order) -> Piece {
+fn one_star_piece(order: Order) -> Piece {
   Piece { radii: order.outline, glaze: :snow, presses: 9, grade: :sound }
 }
 
@@ -164,7 +164,7 @@ const damages: List<(Text, Text)> = [
 // This has a pot for every order but the cup.
 fn shelf_text(spoiled: Order, damage: (Text, Text)) -> Text {
   entries = book.orders[1..].map(order => {
-    text = json.encode(sound_piece(order))
+    text = json.encode(one_star_piece(order))
     "\"{order.id}\":{if order == spoiled { text.replace(damage.0, damage.1) } else { text }}"
   })
 
@@ -190,7 +190,7 @@ test "whichever pot is damaged, and however, every other one is shown and outlas
   press_keys(tab, "h p h p g")
   expect book_shelf(tab) == ["Tea cup, 2 of 3 stars"] + names + ["9 of 27 stars"]
   kept = json.decode<Shelf>(saved_text(tab))
-  expect others.all(order => kept.piece_for(order) == sound_piece(order))
+  expect others.all(order => kept.piece_for(order) == one_star_piece(order))
   expect tab.stored(:local, "shelf.unread") == text
 }
 

@@ -3,7 +3,7 @@ import browser
 import icons { Icon }
 import widgets/dialog
 import ../board { Refusal }
-import ../rules/draft { Entry }
+import ../rules/board_fields { Entry }
 import ../rules/drawing { Fault }
 import ../rules/ribs { Rib }
 import ../storeroom
@@ -45,7 +45,7 @@ pub view DrawingBoard() {
       if storeroom.shelf.is_full() { <MakeRoom/> }
       <label>
         "Name"
-        <input autocomplete="off" value={board.draft.name} on.input={board.set_name(value)}/>
+        <input autocomplete="off" value={board.fields.name} on.input={board.set_name(value)}/>
       </label>
       <RibChoice/>
       <Marks/>
@@ -73,12 +73,12 @@ view MakeRoom() {
 }
 
 view RibChoice() {
-  <h3>"Ribs " <small>"{board.draft.ribs.size} chosen, and an order has 3"</small></h3>
+  <h3>"Ribs " <small>"{board.fields.ribs.size} chosen, and an order has 3"</small></h3>
   <div class="ribs" role="group" aria-label="The order's ribs">
     for rib in Rib.all {
       <button
         class="ghost"
-        aria-pressed={board.draft.ribs.has(rib)}
+        aria-pressed={board.fields.ribs.has(rib)}
         on.click={board.toggle_rib(rib)}
       >
         <RibShape rib={rib}/>
@@ -95,12 +95,12 @@ view Marks() {
     <span></span><span>"Height"</span><span>"Radius"</span>
   </div>
   <ol id="marks" tabindex="-1" aria-label="Marks">
-    for index, entry in board.draft.entries { <MarkRow index={index} entry={entry}/> }
+    for index, entry in board.fields.entries { <MarkRow index={index} entry={entry}/> }
   </ol>
   <button
     class="add"
     disabled={not board.can_add}
-    on.click={Window.focus("height-{board.add_mark(board.draft.spare_place())}")}
+    on.click={Window.focus("height-{board.add_mark(board.fields.spare_place())}")}
   >
     <Icon name={icons.plus}/>
     "Add a mark"

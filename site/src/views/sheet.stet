@@ -40,7 +40,7 @@ fn paint_changes(canvas: HTMLCanvasElement, light: Light) {
   var painted: (Sheet, Int, Int)? = none
   loop {
     match_screen(canvas)
-    sheet = Sheet { draft: board.draft, chosen: board.chosen, out_of_reach: board.out_of_reach }
+    sheet = Sheet { fields: board.fields, chosen: board.chosen, out_of_reach: board.out_of_reach }
     if painted != (sheet, canvas.width, canvas.height) and canvas.client_width > 0 {
       camera = sheet_camera(F64(canvas.client_width), F64(canvas.client_height))
       sheet.paint(pen, light, camera, F64(canvas.width) / camera.width)

@@ -1,4 +1,4 @@
-// Turns a customer's sketch into an outline with a radius for every row.
+// The smooth curve through an order's marks, which is its outline, with a radius for every row.
 import ./clay { Radius, to_tenths }
 
 // A height and a radius, in millimeters.

@@ -1,10 +1,10 @@
-// What's on the drawing board. Its numbers are kept as they were typed, so they may be half
-// written, out of order or beyond the limits.
+// The drawing board's fields. Their numbers are kept as they were typed, so they may be half
+// written, out of order or beyond the limits. Once they're all whole, they make a Drawing.
 import unicode
 import ./clay { Radius }
+import ./curve { Mark, curve_through }
 import ./drawing { Drawing, highest_rim, least_rise, lowest_rim, narrowest, widest }
 import ./ribs { Rib }
-import ./sketch { Mark, curve_through }
 
 // How far the paper reaches, in millimeters. It has a margin round the limits.
 pub const paper_top = 185
@@ -18,35 +18,37 @@ fn Entry.whole_height(self) -> Int? { @height.trim().to_int() }
 
 pub fn Entry.mark(self) -> Mark? { (try @whole_height(), try @radius.trim().to_int()) }
 
-pub data Draft { name: Text, entries: List<Entry>, ribs: List<Rib> }
+pub data BoardFields { name: Text, entries: List<Entry>, ribs: List<Rib> }
 
-pub fn Draft.new(name: Str, marks: [Mark], ribs: [Rib]) -> Draft {
-  Draft { name, entries: List.filled_by(marks.size, id => Entry(id, marks[id])), ribs }
+pub fn BoardFields.new(name: Str, marks: [Mark], ribs: [Rib]) -> BoardFields {
+  BoardFields { name, entries: List.filled_by(marks.size, id => Entry(id, marks[id])), ribs }
 }
 
 // This is none if a number is missing, or isn't whole.
-pub fn Draft.drawing(self) -> Drawing? {
+pub fn BoardFields.drawing(self) -> Drawing? {
   marks = @entries.filter_map(entry => entry.mark())
   if marks.size < @entries.size { return none }
   Drawing { name: unicode.trim(@name), marks: marks.sorted(), ribs: @ribs }
 }
 
 // It doesn't matter how the marks are listed, or in what order the ribs were chosen.
-pub fn Draft.shows(self, other: Drawing) -> Bool {
+pub fn BoardFields.shows(self, other: Drawing) -> Bool {
   drawn = @drawing() else return false
   drawn.name == other.name and drawn.marks == other.marks and Set.of(@ribs) == Set.of(other.ribs)
 }
 
-pub fn Draft.toggle(edit self, rib: Rib) {
+pub fn BoardFields.toggle(edit self, rib: Rib) {
   if @ribs.has(rib) { @ribs.retain(it => it != rib) } else { @ribs.push(rib) }
 }
 
 // Every mark that has a height takes up room there, even if it can't be drawn.
-fn Draft.heights(self) -> List<Int> { @entries.filter_map(entry => entry.whole_height()).sorted() }
+fn BoardFields.heights(self) -> List<Int> {
+  @entries.filter_map(entry => entry.whole_height()).sorted()
+}
 
 // The marks that the pot can be drawn through, from the foot up. They're on the paper, and no two
 // are level.
-pub fn Draft.drawn_marks(self) -> List<Mark> {
+pub fn BoardFields.drawn_marks(self) -> List<Mark> {
   var marks = List<Mark>()
   for mark in @entries.filter_map(entry => entry.mark()).sorted() {
     if is_on_paper(mark) and marks.last()?.0 != mark.0 { marks.push(mark) }
@@ -57,7 +59,7 @@ pub fn Draft.drawn_marks(self) -> List<Mark> {
 
 // The height of the lowest of those marks, and the outline from there up. A curve that breaks the
 // limits is still drawn, as far as the axis and the edge of the paper.
-pub fn Draft.drawn_outline(self) -> (Int, List<Radius>) {
+pub fn BoardFields.drawn_outline(self) -> (Int, List<Radius>) {
   marks = @drawn_marks()
   foot = marks.first() else return (0, [])
   (foot.0, curve_through(marks).map(tenths => Radius(tenths.clamp(0, 10 * paper_side))))
@@ -67,7 +69,7 @@ pub fn is_on_paper(mark: Mark) -> Bool { 0 <= mark.0 <= paper_top and 0 <= mark.
 
 // A new mark goes on the outline, halfway up its longest gap. If that's too short to split, it goes
 // above the rim. Where there's no outline, it's as wide as the nearest mark.
-pub fn Draft.spare_place(self) -> Mark {
+pub fn BoardFields.spare_place(self) -> Mark {
   heights = @heights().filter(it => 0 <= it <= paper_top)
   rim = heights.last() else return (0, 30)
   gaps = List.filled_by(heights.size - 1, index => (heights[index], heights[index + 1]))
@@ -79,7 +81,7 @@ pub fn Draft.spare_place(self) -> Mark {
 }
 
 // The place on the outline at this height, if there's room for a mark there.
-pub fn Draft.on_outline(self, height: Int) -> Mark? {
+pub fn BoardFields.on_outline(self, height: Int) -> Mark? {
   (foot, outline) = @drawn_outline()
   if not (foot <= height < foot + outline.size) { return none }
   if @heights().any(it => height - least_rise < it < height + least_rise) { return none }
@@ -87,7 +89,7 @@ pub fn Draft.on_outline(self, height: Int) -> Mark? {
 }
 
 // Lists a mark by its height, and returns its id.
-pub fn Draft.add(edit self, mark: Mark) -> Int {
+pub fn BoardFields.add(edit self, mark: Mark) -> Int {
   id = (@entries.map(entry => entry.id).max() else -1) + 1
   place = @entries.find_where(entry => entry.whole_height() is some(other) and other > mark.0)
   @entries.insert(place else @entries.size, Entry(id, mark))
@@ -96,7 +98,7 @@ pub fn Draft.add(edit self, mark: Mark) -> Int {
 
 // While a height is missing, there's no telling who the neighbors are, so a mark only moves in and
 // out.
-pub fn Draft.drag(edit self, id: Int, wanted: Mark) {
+pub fn BoardFields.drag(edit self, id: Int, wanted: Mark) {
   index = @entries.find_where(entry => entry.id == id) else return
   mark = @entries[index].mark() else return
   if not is_on_paper(mark) { return }
@@ -120,4 +122,4 @@ fn dragged_height(from: Int, wanted: Int, others: [Int]) -> Int {
   if low <= high { wanted.clamp(low, high) } else { from }
 }
 
-pub fn Draft.delete(edit self, id: Int) { @entries.retain(entry => entry.id != id) }
+pub fn BoardFields.delete(edit self, id: Int) { @entries.retain(entry => entry.id != id) }

@@ -1,44 +1,45 @@
-fn draft_of(marks: [Mark]) -> Draft { Draft("Mug", marks, [:fin, :kidney, :wave]) }
+fn fields_of(marks: [Mark]) -> BoardFields { BoardFields("Mug", marks, [:fin, :kidney, :wave]) }
 
 test "a drawing has the marks by height, and the name without its outer spaces" {
-  drawn = Draft { ..draft_of([(60, 30), (0, 20), (9, 25)]), name: "\u{a0} My mug " }.drawing()
+  drawn =
+    BoardFields { ..fields_of([(60, 30), (0, 20), (9, 25)]), name: "\u{a0} My mug " }.drawing()
   expect drawn?.name == "My mug" and drawn?.marks == [(0, 20), (9, 25), (60, 30)]
 }
 
 test "there's no drawing while a number is missing or isn't whole, but the rest is still drawn" {
-  var draft = draft_of([(0, 20), (30, 25), (60, 30)])
-  draft.entries[1].radius = each("", "2.5", "1e1", "9".repeat(30))
-  expect draft.drawing() is none and draft.drawn_marks() == [(0, 20), (60, 30)]
+  var fields = fields_of([(0, 20), (30, 25), (60, 30)])
+  fields.entries[1].radius = each("", "2.5", "1e1", "9".repeat(30))
+  expect fields.drawing() is none and fields.drawn_marks() == [(0, 20), (60, 30)]
 }
 
 test "marks that are off the paper, or level with another, aren't drawn through" {
-  draft = draft_of([(0, 20), (-1, 20), (30, 25), (30, 26), (40, 81), (50, -1), (186, 30)])
-  expect draft.drawn_marks() == [(0, 20), (30, 25)]
+  fields = fields_of([(0, 20), (-1, 20), (30, 25), (30, 26), (40, 81), (50, -1), (186, 30)])
+  expect fields.drawn_marks() == [(0, 20), (30, 25)]
 }
 
 test "marks can be added up to 14 without breaking a limit, and are listed by height" {
-  var draft = draft_of([(0, 20), (each(40, 60, 175), 40)])
+  var fields = fields_of([(0, 20), (each(40, 60, 175), 40)])
   for _ in 0..12 {
-    _ = draft.add(draft.spare_place())
-    expect draft.drawing() is some(drawn) and drawn.fault() is none
+    _ = fields.add(fields.spare_place())
+    expect fields.drawing() is some(drawn) and drawn.fault() is none
   }
 
-  expect draft.entries.filter_map(entry => entry.mark()) == draft.drawn_marks()
-  expect Set.of(draft.entries.map(entry => entry.id)).size == 14
+  expect fields.entries.filter_map(entry => entry.mark()) == fields.drawn_marks()
+  expect Set.of(fields.entries.map(entry => entry.id)).size == 14
 }
 
-expect draft_of([(0, 20), (10, 25), (60, 50)]).spare_place() == (35, 38)
+expect fields_of([(0, 20), (10, 25), (60, 50)]).spare_place() == (35, 38)
 
 test "whatever was typed, there's a place on the paper for another mark" (marks: List<Mark>) {
-  expect is_on_paper(draft_of(marks).spare_place())
+  expect is_on_paper(fields_of(marks).spare_place())
 }
 
 test "no drag takes a mark past a limit or a neighbor, or moves another" (drags: List<(u8, Mark)>) {
-  var draft = draft_of([(0, 20), (5, 25), (20, 40), (30, 30), (60, 30)])
+  var fields = fields_of([(0, 20), (5, 25), (20, 40), (30, 30), (60, 30)])
   for (pick, wanted) in drags {
-    before = draft.drawn_marks()
-    draft.drag(pick % 5, wanted)
-    marks = draft.entries.filter_map(entry => entry.mark())
+    before = fields.drawn_marks()
+    fields.drag(pick % 5, wanted)
+    marks = fields.entries.filter_map(entry => entry.mark())
     expect marks[0].0 == 0 and 40 <= marks[4].0 <= 175 and marks.all(mark => 8 <= mark.1 <= 70)
     expect [1, 2, 3, 4].all(index => marks[index].0 >= marks[index - 1].0 + 5)
     expect [0, 1, 2, 3, 4].all(index => index == pick % 5 or marks[index] == before[index])
@@ -46,17 +47,17 @@ test "no drag takes a mark past a limit or a neighbor, or moves another" (drags:
 }
 
 test "a mark that was typed too close to its neighbors is only dragged in and out" {
-  var draft = draft_of([(0, 20), (3, 25), (6, 40), (60, 30)])
-  draft.drag(1, (30, 33))
-  expect draft.drawn_marks() == [(0, 20), (3, 33), (6, 40), (60, 30)]
+  var fields = fields_of([(0, 20), (3, 25), (6, 40), (60, 30)])
+  fields.drag(1, (30, 33))
+  expect fields.drawn_marks() == [(0, 20), (3, 33), (6, 40), (60, 30)]
 }
 
 // What a field may hold while it's being typed in.
-type Typed = sound(u8) | any_whole(Int) | blank | fraction
+type Typed = on_paper(u8) | any_whole(Int) | blank | fraction
 
 fn Typed.text(self, limit: Int) -> Text {
   match self {
-    :sound(number) => "{Int(number) % limit}"
+    :on_paper(number) => "{Int(number) % limit}"
     :any_whole(number) => "{number}"
     :blank => ""
     :fraction => "2.5"
@@ -64,13 +65,13 @@ fn Typed.text(self, limit: Int) -> Text {
 }
 
 // The first mark can be drawn, and the rest have whatever was typed.
-fn draft_around(first: u8, rest: [(Typed, Typed)]) -> Draft {
-  var draft = draft_of([(Int(first) % 186, 30)])
+fn fields_around(first: u8, rest: [(Typed, Typed)]) -> BoardFields {
+  var fields = fields_of([(Int(first) % 186, 30)])
   for index, (height, radius) in rest {
-    draft.entries.push(Entry { id: index + 1, height: height.text(186), radius: radius.text(81) })
+    fields.entries.push(Entry { id: index + 1, height: height.text(186), radius: radius.text(81) })
   }
 
-  draft
+  fields
 }
 
 // A slow model of a drag, which tries every height and never looks at a radius.
@@ -93,9 +94,9 @@ test "whatever is typed for the other marks, a drag goes as far as their heights
   wanted: u8,
 ) {
   for count in 0..=min(rest.size, 13) {
-    before = draft_around(first, rest[..count])
-    var draft = copy before
-    draft.drag(0, (Int(wanted) - 30, 44))
+    before = fields_around(first, rest[..count])
+    var fields = copy before
+    fields.drag(0, (Int(wanted) - 30, 44))
 
     (from, others) = (Int(first) % 186, before.entries[1..].filter_map(it => it.height.to_int()))
     to = if others.size < count {
@@ -104,7 +105,7 @@ test "whatever is typed for the other marks, a drag goes as far as their heights
       nearest_free_height(from, others, Int(wanted) - 30)
     }
 
-    expect draft.entries[0].mark() == (to, 44) and draft.entries[1..] == before.entries[1..]
+    expect fields.entries[0].mark() == (to, 44) and fields.entries[1..] == before.entries[1..]
   }
 }
 
@@ -112,15 +113,15 @@ test "whatever is typed for the radii, a new mark keeps clear of the others, and
   first: u8,
   rest: List<(Typed, Typed)>,
 ) {
-  var draft = draft_around(first, rest[..min(rest.size, 12)])
-  heights = draft.entries.filter_map(it => it.height.to_int())
+  var fields = fields_around(first, rest[..min(rest.size, 12)])
+  heights = fields.entries.filter_map(it => it.height.to_int())
   for height in 0..=185 {
-    if draft.on_outline(height) is none { continue }
+    if fields.on_outline(height) is none { continue }
     expect heights.all(it => it <= height - 5 or it >= height + 5)
   }
 
-  var sound = copy draft
-  for edit entry in sound.entries { entry.radius = "30" }
-  (id, sound_id) = (draft.add(draft.spare_place()), sound.add(sound.spare_place()))
-  expect id == sound_id and draft.entries.map(it => it.height) == sound.entries.map(it => it.height)
+  var tidy = copy fields
+  for edit entry in tidy.entries { entry.radius = "30" }
+  (id, tidy_id) = (fields.add(fields.spare_place()), tidy.add(tidy.spare_place()))
+  expect id == tidy_id and fields.entries.map(it => it.height) == tidy.entries.map(it => it.height)
 }

@@ -8,19 +8,19 @@ live muting = storage.slot("muted", false)
 pub live is_muted = @muting.value
 
 // A browser allows sound only after a click or a key, so this is made for the first one.
-var audio: AudioContext? = none
+var speakers: AudioContext? = none
 
 pub fn toggle() { @muting.set(not @is_muted) }
 
-fn open_audio() -> AudioContext? {
+fn open_speakers() -> AudioContext? {
   if @is_muted { return none }
-  if @audio is none and window.supports("AudioContext") { @audio = AudioContext() }
-  @audio
+  if @speakers is none and window.supports("AudioContext") { @speakers = AudioContext() }
+  @speakers
 }
 
 // Steel hisses on wet clay, and growls when it digs in.
 pub fn scrape(is_gouge: Bool) {
-  context = open_audio() else return
+  context = open_speakers() else return
   start = context.current_time + stroke.cut_begins
   end = context.current_time + stroke.cut_ends
 
@@ -37,7 +37,7 @@ pub fn scrape(is_gouge: Bool) {
 
 // A good pot rings as it cools, with a rising note for each star. A spoiled one thuds.
 pub fn ring(stars: Int) {
-  context = open_audio() else return
+  context = open_speakers() else return
   if stars == 0 { strike(context, 150.0, 0.0, 0.3) }
   for index, pitch in [784.0, 988.0, 1319.0][..stars] {
     strike(context, pitch, 0.16 * F64(index), 1.6)
