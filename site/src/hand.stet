@@ -1,5 +1,6 @@
 // What a mouse or a finger does on the wheel. A drag on the rib's knob turns it, and a drag
 // anywhere else slides it, so a finger needn't cover what it's moving.
+import ./grip { Grip }
 import ./kiln
 import ./paint/camera { Camera }
 import ./paint/knob
@@ -18,16 +19,14 @@ type Hold =
   | sliding(Slide)
   | turning(pivot: Point, degrees: F64)  // The bearing of the pointer at the latest notch.
 
-type Grip { pointer: Int, hold: Hold }
-
-var grip: Grip? = none
+var grip = Grip<Hold>.new()
 var scrolled = 0.0
 pub var is_over_knob = false
 
-pub live is_holding = @grip is not none
+pub live is_holding = @grip.held is not none
 
 // The knob goes round with the pointer, and then springs back to where it's easy to reach.
-pub live knob_bearing = if @grip?.hold is some(:turning(_, degrees)) {
+pub live knob_bearing = if @grip.held is some(:turning(_, degrees)) {
   degrees
 } else {
   knob.resting_bearing
@@ -42,8 +41,7 @@ fn is_on_knob(event: PointerEvent) -> Bool {
 }
 
 pub fn take_hold(event: PointerEvent) {
-  is_second_finger = @grip is some(grip) and grip.pointer != event.id
-  if event.button != 0 or is_second_finger or kiln.is_fired { return }
+  if not @grip.can_take_hold(event) or kiln.is_fired { return }
 
   pivot = wheel.pose.middle()
   at = camera_for(event).to_world(event.x, event.y)
@@ -53,24 +51,20 @@ pub fn take_hold(event: PointerEvent) {
     :sliding(Slide { offset: pivot.minus(at), pixel: Point(event.x, event.y), middle: pivot })
   }
 
-  @grip = Grip { pointer: event.id, hold }
+  @grip.hold(event, hold)
 }
 
 pub fn follow(event: PointerEvent) {
-  held = @grip else {
-    @is_over_knob = is_on_knob(event)
-    return
-  }
-
-  if held.pointer != event.id { return }
-  match held.hold {
-    :sliding(slide) => @grip = Grip { ..held, hold: :sliding(slide_on(slide, event)) }
+  if not @is_holding { @is_over_knob = is_on_knob(event) }
+  hold = @grip.held_by(event) else return
+  match hold {
+    :sliding(slide) => @grip.hold(event, :sliding(slide_on(slide, event)))
     :turning(pivot, degrees) => {
       at = camera_for(event).to_world(event.x, event.y)
       swing = (at.minus(pivot).bearing() - degrees + 180.0).floor_mod(360.0) - 180.0
       notches = (swing / F64(degrees_per_notch)).round().to_int_clamped()
       wheel.move_rib(:turn(notches))
-      @grip = Grip { ..held, hold: :turning(pivot, degrees + F64(notches * degrees_per_notch)) }
+      @grip.hold(event, :turning(pivot, degrees + F64(notches * degrees_per_notch)))
     }
   }
 }
@@ -89,9 +83,7 @@ fn slide_on(last: Slide, event: PointerEvent) -> Slide {
   Slide { offset, pixel: Point(event.x, event.y), middle: wheel.pose.middle() }
 }
 
-pub fn let_go(event: PointerEvent) {
-  if @grip?.pointer == event.id { @grip = none }
-}
+pub fn let_go(event: PointerEvent) { @grip.let_go(event) }
 
 // A mouse wheel's click is one notch. A trackpad sends many small steps, which are added up.
 pub fn scroll(event: PointerEvent) {

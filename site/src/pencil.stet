@@ -1,6 +1,7 @@
 // What a mouse or a finger does on the drawing. It drags the nearest mark, or else adds one where
 // the outline is pressed.
 import ./board
+import ./grip { Grip }
 import ./paint/camera { Camera }
 import ./paint/sheet { place_of, sheet_camera }
 import ./rules/board_fields { is_on_paper }
@@ -11,23 +12,22 @@ const mark_reach = 22.0
 const outline_reach = 12.0
 
 // `offset` is from the pointer to its mark, so that a mark doesn't jump when it's picked up.
-type Grip { pointer: Int, id: Int, offset: Point }
+type HeldMark { id: Int, offset: Point }
 
-var grip: Grip? = none
+var grip = Grip<HeldMark>.new()
 
-pub live is_holding = @grip is not none
+pub live is_holding = @grip.held is not none
 
 fn camera_for(event: PointerEvent) -> Camera { sheet_camera(event.width, event.height) }
 
 pub fn take_hold(event: PointerEvent) {
-  is_second_finger = @grip is some(grip) and grip.pointer != event.id
-  if event.button != 0 or is_second_finger { return }
+  if not @grip.can_take_hold(event) { return }
 
   camera = camera_for(event)
   at = camera.to_world(event.x, event.y)
   if nearest_mark(at, mark_reach / camera.scale) is none { add_on_outline(at, camera) }
   (id, place) = nearest_mark(at, mark_reach / camera.scale) else return
-  @grip = Grip { pointer: event.id, id, offset: place.minus(at) }
+  @grip.hold(event, HeldMark { id, offset: place.minus(at) })
   board.choose(id)
   show_numbers(id)
 }
@@ -56,19 +56,16 @@ action show_numbers(id: Int) {
 }
 
 pub fn follow(event: PointerEvent) {
-  held = @grip else return
-  if held.pointer != event.id { return }
+  held = @grip.held_by(event) else return
   to = camera_for(event).to_world(event.x, event.y).plus(held.offset)
   board.drag_mark(held.id, (to.y.round().to_int_clamped(), to.x.round().to_int_clamped()))
 }
 
-pub fn let_go(event: PointerEvent) {
-  if @grip?.pointer == event.id { @grip = none }
-}
+pub fn let_go(event: PointerEvent) { @grip.let_go(event) }
 
 // Escape can close the board, or bring up a question, in the middle of a drag.
 task drop_grip {
   run while board.state is :closed | :asking(_)
 
-  @grip = none
+  @grip = Grip<HeldMark>.new()
 }
