@@ -5,12 +5,14 @@ import ../rules/point { Point }
 import ../rules/pose { Pose }
 import ../rules/pot { Pot, fit }
 import ../rules/runs { Run, runs }
-import ./pen { Pen, on_disc, trace_line }
+import ./pen { Pen, gouge_color, on_disc, trace_line }
 import ./wall { Wall }
 
 const right_color = "#6ff0b0"
 const promise_color = "#ffd21f"
-const gouge_color = "#f0222b"
+const solid_red = gouge_color()
+const red_over_rib = gouge_color(opacity: 0.58)
+const earlier_red = gouge_color(opacity: 0.3)
 
 // In millimeters, the size below which a gouge's mark spreads, and how far it may.
 const slight_gouge = 3.2
@@ -46,7 +48,7 @@ pub fn paint_outline(pen: Pen, clay: Clay, outline: [Radius]) {
   paint_path(pen, right_color, 0.9)
 
   trace_between(pen, runs(outline.size, row => fits[row] == :gouged), clay.radii, outline)
-  pen.fill_style = "rgb(240 34 43 / 0.3)"
+  pen.fill_style = earlier_red
   pen.fill()
 }
 
@@ -82,13 +84,13 @@ fn paint_gouges(pen: Pen, inner: [Radius], outer: [Radius], pose: Pose) {
   gouges = runs(outer.size, row => inner[row] < outer[row])
   if gouges.is_empty() { return }
   trace_between(pen, gouges, inner, outer)
-  pen.fill_style = "rgb(240 34 43 / 0.58)"
+  pen.fill_style = red_over_rib
   pen.fill()
 
   pen.save()
   clip_outside(pen, pose.shape().map(point => point.plus(pose.middle())))
   trace_between(pen, gouges, inner, outer)
-  pen.fill_style = gouge_color
+  pen.fill_style = solid_red
   pen.fill()
   pen.restore()
 
@@ -107,9 +109,9 @@ fn embolden_if_slight(pen: Pen, gouge: Run, inner: [Radius], outer: [Radius]) {
   Wall(outer, outer).trace_silhouette(pen)
   pen.clip()
   trace_between(pen, [gouge], inner, outer)
-  pen.fill_style = gouge_color
+  pen.fill_style = solid_red
   pen.fill()
-  paint_path(pen, gouge_color, 2.0 * min(slight_gouge - size, widest_spread))
+  paint_path(pen, solid_red, 2.0 * min(slight_gouge - size, widest_spread))
   pen.restore()
 }
 

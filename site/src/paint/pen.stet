@@ -10,6 +10,9 @@ pub type Pen = CanvasRenderingContext2D
 // pot's sides are still drawn exactly in profile, so that what's seen is what's judged.
 pub const tilt = 0.13
 
+// The red of a gouge, which also marks what's wrong with a drawing. views/help.css shows it too.
+pub fn gouge_color(opacity: F64 = 1.0) -> Text { "rgb(240 34 43 / {opacity})" }
+
 pub fn look_through(pen: Pen, camera: Camera) {
   pen.set_transform(camera.scale, 0, 0, -camera.scale, camera.origin.x, camera.origin.y)
   pen.line_cap = :round

@@ -9,12 +9,15 @@ import ../rules/runs { Run, runs }
 import ./camera { Camera }
 import ./glazing
 import ./light { Light }
-import ./pen { Pen, fill_view, glow, look_through, trace_circle, trace_disc, trace_line }
+import ./pen {
+  Pen, fill_view, glow, gouge_color, look_through, trace_circle, trace_disc, trace_line,
+}
 import ./wall { Wall }
 
 const ink = "#33261c"
 const faded_ink = "#6b5844"
-const red = "#f0222b"
+const red = gouge_color()
+const faded_red = gouge_color(opacity: 0.35)
 
 // `chosen` is the id of the mark that's being worked on.
 pub data Sheet { fields: BoardFields, chosen: Int?, out_of_reach: List<Run> }
@@ -94,7 +97,7 @@ fn paint_pot(pen: Pen, light: Light, outline: [Radius], pixel: F64) {
 }
 
 fn paint_band(pen: Pen, run: Run, camera: Camera) {
-  pen.fill_style = "rgb(240 34 43 / 0.35)"
+  pen.fill_style = faded_red
   (left, width) = (camera.bottom_left().x, camera.width / camera.scale)
   pen.fill_rect(left, F64(run.start) - 0.5, width, run.end - run.start)
 }

@@ -6,7 +6,7 @@ import ./ribs { Rib }
 
 pub const fewest_marks = 2
 pub const most_marks = 14
-const longest_name = 20
+pub const longest_name = 20
 
 // These are in millimeters.
 pub const least_rise = 5

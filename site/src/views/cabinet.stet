@@ -5,6 +5,7 @@ import json
 import ../board
 import ../kiln
 import ../paint/miniature { paint_miniature }
+import ../paint/pen { when_wiped }
 import ../rules/book
 import ../rules/order { Order }
 import ../rules/piece { Piece }
@@ -75,14 +76,14 @@ view Niche(order: Order) {
       width="200"
       height="220"
       key={json.encode(@piece)}
-      on.mount={keep_painted(element, order, @piece)}
+      on.mount={paint_niche(element, order, @piece)}
     ></canvas>
     if @piece is not none { <span class="rating"><Stars count={@stars}/></span> }
     <span class="name">{order.title}</span>
   </button>
 }
 
-fn keep_painted(canvas: HTMLCanvasElement, take order: Order, take piece: Piece?) {
+fn paint_niche(canvas: HTMLCanvasElement, take order: Order, take piece: Piece?) {
   paint_miniature(canvas, order.outline, piece)
-  canvas.on_contextrestored(_ => paint_miniature(canvas, order.outline, piece))
+  when_wiped(canvas, [], () => paint_miniature(canvas, order.outline, piece))
 }

@@ -4,7 +4,10 @@ import icons { Icon }
 import widgets/dialog
 import ../board { Refusal }
 import ../rules/board_fields { Entry }
-import ../rules/drawing { Fault }
+import ../rules/drawing {
+  Fault, fewest_marks, highest_rim, least_rise, longest_name, lowest_rim, most_marks, narrowest,
+  widest,
+}
 import ../rules/ribs { Rib }
 import ../storeroom
 import ../workshop
@@ -89,7 +92,7 @@ view RibChoice() {
 }
 
 view Marks() {
-  <h3>"Marks " <small>"2 to 14, in whole millimeters"</small></h3>
+  <h3>"Marks " <small>"{fewest_marks} to {most_marks}, in whole millimeters"</small></h3>
   <p class="advice">"Drag them on the drawing, or press its outline to add one."</p>
   <div class="mark heads" aria-hidden="true">
     <span></span><span>"Height"</span><span>"Radius"</span>
@@ -157,16 +160,16 @@ fn wording(refusal: Refusal) -> Text {
 }
 
 fn limit(fault: Fault) -> Text {
-  width = "The outline has to stay 8 to 70 mm from the axis."
+  width = "The outline has to stay {narrowest} to {widest} mm from the axis."
+  rise = "Each mark has to be at least {least_rise} mm above the last"
   match fault {
-    :mark_count => "There have to be 2 to 14 marks."
+    :mark_count => "There have to be {fewest_marks} to {most_marks} marks."
     :foot => "The lowest mark has to be at height 0."
-    :rim => "The highest mark has to be at 40 to 175 mm."
-    :crowded(lower, upper) =>
-      "Each mark has to be at least 5 mm above the last, but two are at {lower} and {upper} mm."
+    :rim => "The highest mark has to be at {lowest_rim} to {highest_rim} mm."
+    :crowded(lower, upper) => "{rise}, but two are at {lower} and {upper} mm."
     :too_narrow(height) => "{width} It's too narrow at {height} mm up."
     :too_wide(height) => "{width} It's too wide at {height} mm up."
     :ribs => "Choose three different ribs."
-    :name => "The name has to have 1 to 20 characters, without outer spaces."
+    :name => "The name has to have 1 to {longest_name} characters, without outer spaces."
   }
 }

@@ -8,10 +8,10 @@ import ../pencil
 import ../rules/runs { Run }
 
 pub view DrawingSheet() {
-  task keep_painted {
+  task paint_sheet {
     await next_draw()
     (canvas, light) = (document.element("canvas#sheet"), Light(:glossy))
-    when_wiped(canvas, [light.picture], () => keep_painted.restart())
+    when_wiped(canvas, [light.picture], () => paint_sheet.restart())
     await paint_changes(canvas, light)
   }
 

@@ -11,11 +11,11 @@ import ../stage
 import ../wheel
 
 pub view Wheel() {
-  task keep_painted {
+  task paint_wheel {
     await next_draw()
     canvas = document.element("canvas#wheel")
     var painter = Painter(canvas.get_context("2d") else return)
-    when_wiped(canvas, painter.kept_pictures(), () => keep_painted.restart())
+    when_wiped(canvas, painter.kept_pictures(), () => paint_wheel.restart())
     await animate(canvas, edit painter)
   }
 
