@@ -153,17 +153,11 @@ pub fn Shelf.own_stars(self) -> Int { @own_orders().sum(order => @stars_for(orde
 
 // The newer piece wins a tie. A pot for an order that has been removed has no place.
 pub fn Shelf.offer(edit self, order: Order, piece: Piece) {
-  // Trying an order again never loses stars, and the other orders' pots stay as they were.
-  claim @stars_for(order) >= (old self).stars_for(order)
+  // The other orders' pots stay as they were.
   claim every id: Text { id == order.id or @pieces.get(id) == (old @pieces).get(id) }
 
   // No order is changed, and none that was removed comes back.
   claim @own == old @own
-
-  // A pot is never lost, except to one that's at least as good.
-  claim if (old self).piece_for(order) is some(had) {
-    @piece_for(order) is some(has) and not is_better(had, has, order)
-  }
 
   // This order keeps the new pot, unless its old one is better.
   spec is_beaten = (old self).piece_for(order) is some(kept) and is_better(kept, piece, order)
@@ -174,6 +168,7 @@ pub fn Shelf.offer(edit self, order: Order, piece: Piece) {
     identical(self, old self)
   }
 
+  // No star is ever lost. This doesn't rely on `is_better`, so it would catch a wrong ranking too.
   claim if has_place {
     @stars_for(order) == max((old self).stars_for(order), piece.grade.stars)
   }
