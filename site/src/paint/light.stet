@@ -28,8 +28,10 @@ pub fn Light.new(finish: Finish, is_off_gpu: Bool = false) -> Light {
   }
 
   picture = OffscreenCanvas(columns, leans)
-  if picture.get_context("2d", will_read_frequently: if is_off_gpu { true } else { none })
-      is some(pen) {
+
+  // With none, the browser chooses where to keep it. False would tie it to the GPU.
+  will_read: Bool? = if is_off_gpu { true } else { none }
+  if picture.get_context("2d", will_read_frequently: will_read) is some(pen) {
     pen.put_image_data(ImageData(Uint8ClampedArray(pixels), columns), 0, 0)
   }
 

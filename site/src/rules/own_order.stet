@@ -38,6 +38,9 @@ pub fn OwnOrder.is_valid(self) -> Bool {
 
   if @drawing.fault() is not none { return false }
   made = @order()
+
+  // Each press has to finish a row that no other does, so there can't be more presses than rows.
+  // Testing that first spares the slow checks a saved recipe that's huge.
   @recipe.size <= made.outline.size
     and @recipe.all(is_near_wheel)
     and made.can_be_made()

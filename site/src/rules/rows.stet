@@ -1,6 +1,10 @@
 // A set of a pot's rows, with a bit for each. A browser is quickest with words of 32 bits.
+import ./drawing { highest_rim }
+
 const word_size = 32
-const word_count = 6
+
+// A fixed size keeps the planner quick. These words hold 192 rows, and the tallest order has 176.
+const word_count = highest_rim / word_size + 1
 
 pub type Rows { words: [u32; word_count] = [0; word_count] }
 

@@ -23,10 +23,9 @@ fn Rows.without(self, other: Rows) -> Rows {
 // A press, and the rows that are still too thick after it.
 type Choice { pose: Pose, left: Rows }
 
-// With less `slack` than the allowance, this finds a recipe that a player needn't hit exactly.
-pub fn shortest_recipe(pot: Pot, ribs: [Rib], limit: Int, slack: Int = allowance) -> List<Pose>? {
-  choices =
-    best_of(snug_poses(pot, ribs).map(pose => Choice { pose, left: left_by(pose, pot, slack) }))
+// This is none if it would take more than `limit` presses.
+pub fn shortest_recipe(pot: Pot, ribs: [Rib], limit: Int) -> List<Pose>? {
+  choices = best_of(snug_poses(pot, ribs).map(pose => Choice { pose, left: left_by(pose, pot) }))
   for presses in 1..=limit {
     if finish(choices, presses) is some(recipe) { return recipe }
   }
@@ -50,10 +49,10 @@ pub fn snug_poses(pot: Pot, ribs: [Rib]) -> List<Pose> {
   poses
 }
 
-fn left_by(pose: Pose, pot: Pot, slack: Int) -> Rows {
+fn left_by(pose: Pose, pot: Pot) -> Rows {
   var left = Rows {}
   for row, radius in pot.clay.pressed(pose.edge()).radii {
-    if radius > pot.outline[row] + slack { left.add(row) }
+    if radius > pot.outline[row] + allowance { left.add(row) }
   }
 
   left
