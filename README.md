@@ -249,8 +249,8 @@ Claims, tests and slow models state their own numbers and sentences, and don't b
 The page uses Stet's look, icons, dialog, tooltips, shortcuts and extra/undo. It leaves out these
 parts that might have fitted:
 
-- extra/undo's own redo brings back an old pot, and is forgotten at a fresh press. Ours cuts the clay
-  as it now stands, so rules/press_log.stet keeps the waiting presses beside that history.
+- extra/undo's own redo brings back an old pot, and is forgotten at a fresh press. Ours cuts the
+  clay as it now stands, so rules/press_log.stet keeps the waiting presses beside that history.
 - extra/gestures pans and zooms, but doesn't turn things.
 - extra/data_table sorts and filters records, and its grid edits a cell at a time. The marks are a
   short form, whose fields are always open and redraw the pot at each key.

@@ -91,6 +91,7 @@ task await_answer {
 }
 
 // A wait may lead to no other state: the drawing is kept, the shelf is full, or the work panics.
+// Tasks are checked from the top down, so `await_answer` has already begun any new wait.
 task resume_editing {
   run while @is_open and @state is not :editing and not await_answer.running
 
